@@ -1,0 +1,32 @@
+// Robot 0 holds rock, and each of the others holds the one before.
+fn chain_of(length: Int) -> Crew {
+  var crew = Crew()
+  crew.grab(0, :left, :rock(0))
+  for id in 1..length { crew.grab(id, :left, :robot(id - 1)) }
+  crew
+}
+
+test "the tally tells the four kinds apart" {
+  expect Crew().tally() == Tally { waiting: 100, linked: 0, across: 0, fallen: 0 }
+
+  var crew = chain_of(3)
+  crew.arrive(10)
+  crew.arrive(11)
+  crew.fall(12)
+  expect crew.tally() == Tally { waiting: 94, linked: 3, across: 2, fallen: 1 }
+}
+
+test "a robot has two hands, and each holds one thing" {
+  var crew = chain_of(3)
+  expect crew.grab(2, :right, :robot(0))
+  expect not crew.grab(2, :left, :rock(1)) and not crew.grab(2, :right, :rock(1))
+  expect crew.robots[2] == Robot { status: :linked, left: :robot(1), right: :robot(0) }
+}
+
+test "only rock and fixed companions can be grabbed" {
+  var crew = chain_of(1)
+  expect not crew.grab(5, :left, :robot(6))
+  expect not crew.grab(0, :right, :robot(0))
+  expect not crew.grab(5, :left, :nothing)
+  expect crew.tally().linked == 1
+}
