@@ -30,3 +30,40 @@ test "only rock and fixed companions can be grabbed" {
   expect not crew.grab(5, :left, :nothing)
   expect crew.tally().linked == 1
 }
+
+fn loads_with(id: RobotId, loads: Loads) -> List<Loads> {
+  List.filled_by(crew_size, other => if other == id { loads } else { Loads {} })
+}
+
+test "a grip holds at its limit and releases above it, dropping all who hung from it" {
+  var crew = chain_of(5)
+  crew.release_overloaded(loads_with(2, Loads { left: grip_limit }))
+  expect crew.tally().linked == 5
+
+  crew.release_overloaded(loads_with(2, Loads { left: grip_limit + 0.1 }))
+  expect crew.tally() == Tally { waiting: 98, linked: 2, across: 0, fallen: 0 }
+  expect crew.robots[3] == Robot {}
+}
+
+test "a bridge that's held at both ends survives one broken grip" {
+  var crew = chain_of(5)
+  crew.grab(4, :right, :rock(1))
+  crew.release_overloaded(loads_with(2, Loads { left: 1000.0 }))
+  expect crew.tally().linked == 5 and crew.robots[2].left == :nothing
+}
+
+test "a hanging chain can only be left from its loose end" {
+  var crew = chain_of(3)
+  expect not crew.volunteer(0) and not crew.volunteer(1)
+  expect crew.volunteer(2) and crew.volunteer(1) and crew.volunteer(0)
+  expect not crew.volunteer(0)
+  expect crew.tally().waiting == 100
+}
+
+test "the near anchor may leave once the far end holds rock" {
+  var crew = chain_of(3)
+  crew.grab(2, :right, :rock(1))
+  expect crew.volunteer(0)
+  expect crew.robots[1] == Robot { status: :linked }
+  expect not crew.volunteer(2)
+}

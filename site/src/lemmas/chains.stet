@@ -88,3 +88,21 @@ proof fn chain_is_kept(before: Roster, after: Roster, id: RobotId, grips: Int) {
     }
   }
 }
+
+// The two ends of a grip are both connected, or neither is.
+pub proof fn grips_join_like_with_like(robots: Roster) {
+  claim every a in 0..crew_size {
+    every b in 0..crew_size {
+      if are_joined(robots, a, b) { is_connected(robots, a) == is_connected(robots, b) }
+    }
+  }
+
+  prove every a in 0..crew_size {
+    every b in 0..crew_size {
+      if are_joined(robots, a, b) { is_connected(robots, a) == is_connected(robots, b) }
+    }
+  } by {
+    neighbor_is_connected(robots, a, b)
+    neighbor_is_connected(robots, b, a)
+  }
+}
