@@ -1,0 +1,43 @@
+// How the launcher is set, and how that throws each robot of a volley.
+import ./canyon { gravity }
+import ./vector { Vector, at }
+
+pub const volley_size = 10
+pub const muzzle = at(-34.0, -36.0)
+
+// No robot leaves faster than this, which is what makes each canyon too wide to jump.
+const top_speed = 470.0
+
+// At full spread, the first and last robots' speeds differ from the middle by this share.
+const widest_spread = 0.25
+
+pub type Degrees = Int where 5 <= it <= 80
+pub type Strength = Int where 20 <= it <= 100
+pub type Spread = Int where 0 <= it <= 100
+
+pub data Aim { angle: Degrees, strength: Strength, spread: Spread }
+
+// The nearest setting that the launcher has.
+pub fn nearest_aim(angle: Int, strength: Int, spread: Int) -> Aim {
+  Aim { angle: angle.clamp(5, 80), strength: strength.clamp(20, 100), spread: spread.clamp(0, 100) }
+}
+
+pub fn Aim.heading(self) -> Vector {
+  radians = F64(@angle).to_radians()
+  at(radians.cos(), -radians.sin())
+}
+
+fn Aim.speed(self) -> F64 { top_speed * F64(@strength) / 100.0 }
+
+// A volley goes from its shortest throw to its longest, so each robot can catch the one before.
+pub fn Aim.velocity(self, place: Int) -> Vector {
+  margin = @speed() * widest_spread * F64(@spread) / 100.0
+  slowest = @speed() - margin
+  fastest = min(@speed() + margin, top_speed)
+  @heading() * (slowest + (fastest - slowest) * F64(place) / F64(volley_size - 1))
+}
+
+// Where a throw is after this long, if it has met nothing.
+pub fn flight_at(velocity: Vector, seconds: F64) -> Vector {
+  muzzle + velocity * seconds + at(0.0, gravity * seconds * seconds / 2.0)
+}
