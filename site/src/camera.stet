@@ -1,0 +1,23 @@
+// Fits a canyon to a canvas of any shape.
+import ./canyon { Canyon, river_level }
+import ./vector { Vector, at }
+
+// However small the canvas is, it shows at least this much.
+const top = -290.0
+const bottom = river_level + 40.0
+const least_ledge = 150.0
+
+// `origin` is where the near lip is on the canvas, and `size` is the canvas's, both in CSS pixels.
+pub data Camera { size: Vector, origin: Vector, scale: F64 }
+
+pub fn Camera.new(canyon: Canyon, size: Vector) -> Camera {
+  gap = canyon.far_lip.x
+  scale = min(size.x / (gap + 2.0 * least_ledge), size.y / (bottom - top))
+
+  // Any height that's left over goes to the sky.
+  Camera { size, scale, origin: at((size.x - gap * scale) / 2.0, size.y - bottom * scale) }
+}
+
+pub fn Camera.to_world(self, pixel: Vector) -> Vector { (pixel - @origin) / @scale }
+pub fn Camera.top_left(self) -> Vector { @to_world(Vector {}) }
+pub fn Camera.bottom_right(self) -> Vector { @to_world(@size) }
