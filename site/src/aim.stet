@@ -3,15 +3,15 @@ import ./canyon { gravity }
 import ./vector { Vector, at }
 
 pub const volley_size = 10
-pub const muzzle = at(-34.0, -36.0)
+pub const muzzle = at(-62.0, -104.0)
 
 // No robot leaves faster than this, which is what makes each canyon too wide to jump.
-const top_speed = 470.0
+const top_speed = 440.0
 
 // At full spread, the first and last robots' speeds differ from the middle by this share.
 const widest_spread = 0.25
 
-pub type Degrees = Int where 5 <= it <= 80
+pub type Degrees = Int where 0 <= it <= 75
 pub type Strength = Int where 20 <= it <= 100
 pub type Spread = Int where 0 <= it <= 100
 
@@ -19,7 +19,7 @@ pub data Aim { angle: Degrees, strength: Strength, spread: Spread }
 
 // The nearest setting that the launcher has.
 pub fn nearest_aim(angle: Int, strength: Int, spread: Int) -> Aim {
-  Aim { angle: angle.clamp(5, 80), strength: strength.clamp(20, 100), spread: spread.clamp(0, 100) }
+  Aim { angle: angle.clamp(0, 75), strength: strength.clamp(20, 100), spread: spread.clamp(0, 100) }
 }
 
 pub fn Aim.heading(self) -> Vector {

@@ -20,7 +20,7 @@ pub table Site | title: Str {
 
 pub fn Site.canyon(self) -> Canyon {
   match self {
-    :first_gap => between_cliffs(at(440.0, 0.0))
+    :first_gap => between_cliffs(at(400.0, 0.0))
   }
 }
 

@@ -4,7 +4,7 @@ import ./chains { find_connected, is_anchor, is_connected }
 import ./grips { Hand, Hold, Robot, RobotId, Roster, Status, crew_size }
 
 // The most that one hand can bear, in robots' weights.
-pub const grip_limit = 60.0
+pub const grip_limit = 120.0
 
 // What each of a robot's hands is bearing, in robots' weights.
 pub data Loads { left: F64 = 0.0, right: F64 = 0.0 }

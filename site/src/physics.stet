@@ -7,7 +7,7 @@ import ./world { World, robot_radius, tick_seconds }
 
 // Springs this stiff are only stable in steps much shorter than a tick.
 const substeps = 8
-const stiffness = 12000.0
+const stiffness = 18000.0
 const damping = 36.0
 
 // A bridge loses this much of its speed each second, so that it stops swinging.
@@ -18,6 +18,10 @@ const load_response = 0.12
 
 // Two things that are further apart than this can't meet within a tick.
 const contact_margin = 14.0
+
+// Robots that overlap by more than this push no harder, or one that lands in a crowd would burst
+// it.
+const deepest_squeeze = 1.5
 
 // Everything that may push or pull during one tick.
 data Links {
@@ -62,7 +66,7 @@ pub fn advance(edit world: World) {
 
   for spring in links.springs {
     edit arm = world.bodies[spring.id].arm(spring.hand)
-    arm.load += (max(spring.tension, 0.0) / gravity - arm.load) * load_response
+    arm.load += (spring.tension / gravity - arm.load) * load_response
   }
 }
 
@@ -118,7 +122,7 @@ fn pull(edit particles: List<Particle>, edit spring: Spring) {
 
 fn push_apart(edit particles: List<Particle>, a: RobotId, b: RobotId) {
   span = particles[b].position - particles[a].position
-  overlap = 2.0 * robot_radius - span.length()
+  overlap = min(2.0 * robot_radius - span.length(), deepest_squeeze)
   if overlap <= 0.0 { return }
   heading = span.direction()
   push = contact_force(overlap, (particles[b].velocity - particles[a].velocity).dot(heading))

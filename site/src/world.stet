@@ -6,16 +6,16 @@ import ./vector { Vector }
 
 pub const ticks_per_second = 60
 pub const tick_seconds = 1.0 / 60.0
-pub const robot_radius = 10.0
+pub const robot_radius = 11.0
 
 // Lengths are from the middle of the robot, to the middle of a companion or to the face of a rock.
 pub data Arm {
   length: F64 = 0.0,
-  load: F64 = 0.0,           // This is in robots' weights.
+  load: F64 = 0.0,  // This is in robots' weights, and is negative if the arm is being squashed.
   spot: Vector = Vector {},  // This is where the hand is, if it holds rock.
 }
 
-pub type Activity = queuing | flying | holding | finished
+pub type Activity = queuing | flying | holding | arrived(place: Int, tick: Int) | afloat(tick: Int)
 
 pub data Body {
   activity: Activity = :queuing,
@@ -23,6 +23,8 @@ pub data Body {
   velocity: Vector = Vector {},
   left: Arm = Arm {},
   right: Arm = Arm {},
+  rolled: Int = 0,       // This is how many ticks it has spent rolling over the bridge.
+  dazed_until: Int = 0,  // It can't grab anything before this tick.
 }
 
 pub fn Body.arm(self, hand: Hand) -> edit Arm {
@@ -32,7 +34,17 @@ pub fn Body.arm(self, hand: Hand) -> edit Arm {
   }
 }
 
-pub data World { canyon: Canyon, crew: Crew, bodies: List<Body> }
+// Something that's worth a spark or a sound.
+pub type Happening = launch | grab | bounce | snap | splash | arrival
+pub data Event { kind: Happening, position: Vector }
+
+pub data World {
+  canyon: Canyon,
+  crew: Crew,
+  bodies: List<Body>,
+  tick: Int = 0,
+  events: List<Event> = [],  // These are the latest tick's.
+}
 
 pub fn World.new(canyon: Canyon) -> World {
   World { canyon, crew: Crew(), bodies: List.filled(crew_size, Body {}) }
@@ -50,6 +62,35 @@ pub fn World.ids_where(self, is_wanted: fn(Body) -> Bool) -> List<RobotId> {
 pub fn World.holders(self) -> List<RobotId> { @ids_where(body => body.activity is :holding) }
 pub fn World.flyers(self) -> List<RobotId> { @ids_where(body => body.activity is :flying) }
 
+pub fn World.is_dazed(self, id: RobotId) -> Bool { @tick < @bodies[id].dazed_until }
+
 pub fn World.throw(edit self, id: RobotId, position: Vector, velocity: Vector) {
   @bodies[id] = Body { activity: :flying, position, velocity }
+}
+
+pub fn World.report(edit self, kind: Happening, id: RobotId) {
+  @events.push(Event { kind, position: @bodies[id].position })
+}
+
+pub fn World.arrive(edit self, id: RobotId) {
+  @bodies[id].activity = :arrived(place: @crew.tally().across, tick: @tick)
+  @crew.arrive(id)
+  @report(:arrival, id)
+}
+
+pub fn World.fall(edit self, id: RobotId) {
+  @bodies[id].activity = :afloat(tick: @tick)
+  @crew.fall(id)
+  @report(:splash, id)
+}
+
+pub fn World.next_in_line(self) -> RobotId? { @ids_where(body => body.activity is :queuing).last() }
+
+// The far end of an arm, unless its hand is empty.
+pub fn World.hand_position(self, id: RobotId, hand: Hand) -> Vector? {
+  match @crew.robots[id].hold(hand) {
+    :nothing => none
+    :rock(_) => @bodies[id].arm(hand).spot
+    :robot(other) => @bodies[other].position
+  }
 }

@@ -1,0 +1,30 @@
+import ./scenes { empty_canyon, hang, pin, run }
+import ./vector { at }
+
+test "a free hand takes a second companion, and both arms haul in" {
+  var world = empty_canyon()
+  pin(edit world, 0, at(180.0, 100.0))
+  pin(edit world, 1, at(220.0, 100.0))
+  hang(edit world, 2, at(200.0, 145.0), from: 0)
+  run(edit world, 120)
+  expect world.crew.robots[2].right == :robot(1)
+  for id in 0..2 {
+    expect world.bodies[2].position.distance_to(world.bodies[id].position).is_near(34.0, 1.0)
+  }
+}
+
+test "an overloaded hand opens, and all who hung from it fall" {
+  var world = empty_canyon()
+  pin(edit world, 0, at(200.0, 0.0))
+  for id in 1..4 {
+    hang(edit world, id, at(200.0, 34.0 * F64(id)), from: id - 1)
+  }
+
+  world.bodies[2].left.load = grip_limit * 2.0
+  run(edit world, 1)
+  expect world.holders() == [0, 1] and world.flyers() == [2, 3]
+  expect world.events.count(event => event.kind == :snap) == 1
+
+  run(edit world, 120)
+  expect world.crew.tally().fallen == 2
+}
