@@ -2,26 +2,49 @@
 import browser
 import ./camera { Camera }
 import ./canyon { Site }
-import ./picture/pen as draw
+import ./picture/crowd
+import ./picture/launcher
+import ./picture/pen as draw { Pen }
 import ./picture/scenery
+import ./session
 import ./vector { Vector, at }
 
-fn size_of(canvas: HTMLCanvasElement) -> Vector {
-  at(F64(max(canvas.client_width, 1)), F64(max(canvas.client_height, 1)))
+// A hidden tab gets no frames, so a long gap between two counts as this many seconds.
+const longest_frame = 0.25
+
+fn camera_for(canvas: HTMLCanvasElement) -> Camera {
+  size = at(F64(max(canvas.client_width, 1)), F64(max(canvas.client_height, 1)))
+  Camera(session.game.world.canyon, size)
 }
 
 fn keep_scenery_painted(canvas: HTMLCanvasElement) {
-  var painted: Vector? = none
+  var painted: (Site, Vector, F64)? = none
   loop {
-    size = size_of(canvas)
-    if painted != size {
-      camera = Camera(Site.first_gap.canyon(), size)
-      if draw.start(canvas, camera) is some(pen) { scenery.paint(pen, camera, :first_gap) }
-      painted = size
+    camera = camera_for(canvas)
+    wanted = (session.game.site, camera.size, window.device_pixel_ratio)
+    if painted != wanted and draw.start(canvas, camera) is some(pen) {
+      scenery.paint(pen, camera, session.game.site)
+      painted = wanted
     }
 
     _ = await Window.next_frame()
   }
+}
+
+fn animate(canvas: HTMLCanvasElement) {
+  var last_frame = await Window.next_frame()
+  loop {
+    now = await Window.next_frame()
+    session.pass_time(min((now - last_frame) / 1000.0, longest_frame))
+    last_frame = now
+    if draw.start(canvas, camera_for(canvas)) is some(pen) { paint_action(pen, now / 1000.0) }
+  }
+}
+
+fn paint_action(pen: Pen, seconds: F64) {
+  launcher.paint_tower(pen)
+  crowd.paint(pen, session.game.world, seconds)
+  launcher.paint_barrel(pen, session.aim)
 }
 
 pub view Stage() {
@@ -30,6 +53,12 @@ pub view Stage() {
       class="scenery"
       aria-hidden="true"
       on.mount={await keep_scenery_painted(element)}
+    ></canvas>
+    <canvas
+      class="action"
+      role="img"
+      aria-label="The canyon"
+      on.mount={await animate(element)}
     ></canvas>
   </div>
 }

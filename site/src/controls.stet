@@ -1,0 +1,64 @@
+// The sliders, the buttons and the tally.
+import ./session
+
+pub view Controls() {
+  live aim = session.aim
+
+  <footer class="controls">
+    <Setting
+      label="Angle"
+      unit="°"
+      low={0}
+      high={75}
+      amount={@aim.angle}
+      on.set={session.set_aim(value, @aim.strength, @aim.spread)}
+    />
+    <Setting
+      label="Strength"
+      unit="%"
+      low={20}
+      high={100}
+      amount={@aim.strength}
+      on.set={session.set_aim(@aim.angle, value, @aim.spread)}
+    />
+    <Setting
+      label="Spread"
+      unit="%"
+      low={0}
+      high={100}
+      amount={@aim.spread}
+      on.set={session.set_aim(@aim.angle, @aim.strength, value)}
+    />
+    <div class="actions">
+      <button class="primary" disabled={session.phase != :aiming} on.click={session.launch()}>
+        "Launch"
+      </button>
+    </div>
+  </footer>
+}
+
+view Setting(label: Str, unit: Str, low: Int, high: Int, amount: Int, on.set: Int) {
+  <div class="setting">
+    <span aria-hidden="true">{label}</span>
+    <b aria-hidden="true">"{amount}{unit}"</b>
+    <input
+      type="range"
+      aria-label={label}
+      min={low}
+      max={high}
+      value={amount}
+      on.input={on.set(value)}
+    />
+  </div>
+}
+
+pub view Tally() {
+  live tally = session.tally
+
+  <dl class="tally">
+    <div class="waiting"><dt>"Waiting"</dt><dd>"{@tally.waiting}"</dd></div>
+    <div class="linked"><dt>"Linked"</dt><dd>"{@tally.linked}"</dd></div>
+    <div class="across"><dt>"Across"</dt><dd>"{@tally.across}"</dd></div>
+    <div class="fallen"><dt>"Fallen"</dt><dd>"{@tally.fallen}"</dd></div>
+  </dl>
+}
