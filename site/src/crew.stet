@@ -182,6 +182,20 @@ fn without_strays(robots: Roster) -> Roster {
   kept
 }
 
+// Opens one hand of a linked robot, unless that would cut someone off from rock.
+pub fn Crew.let_go(edit self, id: RobotId, hand: Hand) -> Bool {
+  claim if result { @robots[id].hold(hand) == :nothing } else { identical(self, old self) }
+  claim @robots[id].status == (old @robots)[id].status
+  claim others_are_unchanged(old @robots, @robots, id)
+
+  if @robots[id].status != :linked { return false }
+  var remaining = copy @robots
+  remaining[id].set_hold(hand, :nothing)
+  if not are_all_connected(remaining) { return false }
+  @robots = remaining
+  true
+}
+
 // Lets a robot leave the bridge if all the others would remain connected to rock.
 pub fn Crew.volunteer(edit self, id: RobotId) -> Bool {
   spec rest = without(old @robots, id)

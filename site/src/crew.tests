@@ -67,3 +67,10 @@ test "the near anchor may leave once the far end holds rock" {
   expect crew.robots[1] == Robot { status: :linked }
   expect not crew.volunteer(2)
 }
+
+test "a hand only opens by choice if its grip can be spared" {
+  var crew = chain_of(3)
+  expect not crew.let_go(1, :left)
+  crew.grab(2, :right, :robot(0))
+  expect crew.let_go(1, :left) and crew.tally().linked == 3
+}

@@ -3,6 +3,7 @@ import ./aim { Aim, muzzle, volley_size }
 import ./canyon { Site }
 import ./flight
 import ./hands
+import ./joining
 import ./physics
 import ./world { World }
 
@@ -40,6 +41,7 @@ pub fn Game.advance(edit self) {
   physics.advance(edit @world)
   flight.advance(edit @world)
   hands.advance(edit @world)
+  joining.advance(edit @world)
   @world.tick += 1
 }
 

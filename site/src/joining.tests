@@ -1,0 +1,30 @@
+import ./scenes { empty_canyon, pin }
+import ./vector { at }
+
+fn is_bridged(world: World) -> Bool { Routes(Network(world.crew, 2), 1).has_way_from(:rock(0)) }
+
+fn two_full_handed_robots(apart: F64) -> World {
+  var world = empty_canyon()
+  pin(edit world, 0, at(180.0, 100.0), rock: 0)
+  pin(edit world, 1, at(180.0 + apart, 100.0), rock: 1)
+  world
+}
+
+test "two parts join when they touch, though every hand is full" {
+  var world = two_full_handed_robots(40.0)
+  advance(edit world)
+  expect is_bridged(world) and world.crew.robots[0].holds(:rock(0))
+}
+
+test "they don't join from out of reach" {
+  var world = two_full_handed_robots(60.0)
+  advance(edit world)
+  expect not is_bridged(world)
+}
+
+test "a part that touches the other wall grabs it" {
+  var world = empty_canyon()
+  pin(edit world, 0, at(385.0, 100.0), rock: 0)
+  advance(edit world)
+  expect is_bridged(world)
+}
