@@ -1,6 +1,8 @@
 // One attempt at a canyon, a tick at a time. The same volleys always give the same game.
 import ./aim { Aim, muzzle, volley_size }
-import ./canyon { Site }
+import ./canyon { Site, far_rock, near_rock }
+import ./climbing
+import ./routes { Network, Routes }
 import ./flight
 import ./hands
 import ./joining
@@ -8,41 +10,90 @@ import ./physics
 import ./world { World }
 
 const ticks_between_throws = 9
+const ticks_between_climbers = 7
 
-pub type Phase = aiming | launching | over
+// The bridge is at rest once nothing has happened for a while and it has all but stopped swaying.
+const settling_ticks = 90
+const resting_speed = 5.0
+const longest_sway = 400
+
+// In `settling` there's nobody left to move, but the bridge might yet sag into a route.
+pub type Phase = aiming | launching | crossing | settling | over
 
 data Volley { aim: Aim, thrown: Int = 0, next_tick: Int }
 
 pub type Game {
   pub readonly site: Site,
   pub readonly world: World,
+  pub readonly phase: Phase = :aiming,
   pub readonly volleys: Int = 0,
+  pub readonly was_bridged: Bool = false,
   volley: Volley? = none,
+  next_departure: Int = 0,
+  quiet_ticks: Int = 0,
 }
 
 pub fn Game.new(site: Site) -> Game { Game { site, world: World(site.canyon()) } }
 
-pub fn Game.phase(self) -> Phase {
-  if @volley is not none or not @world.flyers().is_empty() { return :launching }
-  if @world.next_in_line() is none { :over } else { :aiming }
-}
-
 // Starts a volley, unless this isn't the time for one.
 pub fn Game.launch(edit self, aim: Aim) -> ignorable Bool {
-  if @phase() != :aiming { return false }
+  if @phase != :aiming { return false }
   @volley = Volley { aim, next_tick: @world.tick }
   @volleys += 1
+  @phase = :launching
+  @quiet_ticks = 0
   true
+}
+
+// Nothing moves in a game that's at rest, so it doesn't matter how long the player takes to aim.
+pub fn Game.is_at_rest(self) -> Bool {
+  if @quiet_ticks < settling_ticks { return false }
+  @quiet_ticks >= longest_sway
+    or @world.holders().all(id => @world.bodies[id].velocity.length() < resting_speed)
 }
 
 pub fn Game.advance(edit self) {
   @world.events.clear()
+  if not @is_at_rest() { @move_everyone() }
+  @world.tick += 1
+}
+
+fn Game.move_everyone(edit self) {
   @throw_next()
   physics.advance(edit @world)
   flight.advance(edit @world)
   hands.advance(edit @world)
   joining.advance(edit @world)
-  @world.tick += 1
+
+  routes = Routes(Network(@world.crew, @world.canyon.rocks.size), far_rock)
+  if routes.has_way_from(:rock(near_rock)) { @was_bridged = true }
+  climbing.advance(edit @world, routes)
+  @send_next(routes)
+  @update_phase(routes)
+}
+
+fn Game.update_phase(edit self, routes: Routes) {
+  @phase = @phase_given(routes)
+  is_quiet = @phase is :aiming | :settling and @world.events.is_empty()
+  @quiet_ticks = if is_quiet { @quiet_ticks + 1 } else { 0 }
+  if @phase == :settling and @is_at_rest() { @phase = :over }
+}
+
+fn Game.phase_given(self, routes: Routes) -> Phase {
+  has_line = @world.next_in_line() is not none
+  if @volley is not none { return :launching }
+  if has_line and routes.has_way_from(:rock(near_rock)) { return :crossing }
+  if not @world.climbers().is_empty() { return :crossing }
+  if not @world.flyers().is_empty() { return :launching }
+  if has_line { :aiming } else { :settling }
+}
+
+fn Game.send_next(edit self, routes: Routes) {
+  if @volley is not none or @world.tick < @next_departure { return }
+  if routes.has_way_from(:rock(near_rock)) and @world.next_in_line() is some(id) {
+    climbing.leave_line(edit @world, id)
+    @next_departure = @world.tick + ticks_between_climbers
+  }
 }
 
 fn Game.throw_next(edit self) {

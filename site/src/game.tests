@@ -1,8 +1,9 @@
 import ./crew { Tally }
+import ./scenes
 
 fn play(edit game: Game, aim: Aim) {
   expect game.launch(aim)
-  while game.phase() == :launching { game.advance() }
+  while not game.is_at_rest() { game.advance() }
 }
 
 const at_far_wall = Aim { angle: 35, strength: 98, spread: 0 }
@@ -25,5 +26,12 @@ test "a second volley has to wait for the first" {
 test "the game is over when there's nobody left to launch" {
   var game = Game(:first_gap)
   for _ in 0..10 { play(edit game, into_river) }
-  expect game.phase() == :over and not game.launch(into_river)
+  expect game.phase == :over and not game.launch(into_river)
+}
+
+test "once a route exists, everyone in line crosses it" {
+  var game = Game { site: :first_gap, world: scenes.short_cut() }
+  while game.phase != :over { game.advance() }
+  expect game.was_bridged and game.world.next_in_line() is none
+  expect game.world.crew.tally().across >= 88
 }

@@ -40,8 +40,14 @@ data Spring {
   tension: F64 = 0.0,
 }
 
-// A robot weighs 1, so a force is also its acceleration.
-data Particle { position: Vector, velocity: Vector, drag: F64, force: Vector = Vector {} }
+// A robot weighs 1, so a force is also its acceleration. `burden` counts the climbers on its back.
+data Particle {
+  position: Vector,
+  velocity: Vector,
+  drag: F64,
+  burden: F64 = 0.0,
+  force: Vector = Vector {},
+}
 
 pub fn advance(edit world: World) {
   moving = world.ids_where(body => body.activity is :flying | :holding)
@@ -51,6 +57,10 @@ pub fn advance(edit world: World) {
     velocity: body.velocity,
     drag: if body.activity is :holding { bridge_drag } else { 0.0 },
   })
+
+  for body in world.bodies {
+    if body.activity is :climbing(:robot(carrier)) { particles[carrier].burden += 1.0 }
+  }
 
   for _ in 0..substeps {
     for edit spring in links.springs { pull(edit particles, edit spring) }
@@ -142,7 +152,7 @@ fn contact_force(overlap: F64, parting_speed: F64) -> F64 {
 }
 
 fn Particle.move(edit self, seconds: F64) {
-  @velocity += (@force + at(0.0, gravity) - @velocity * @drag) * seconds
+  @velocity += (@force + at(0.0, gravity * (1.0 + @burden)) - @velocity * @drag) * seconds
   @position += @velocity * seconds
   @force = Vector {}
 }

@@ -43,3 +43,10 @@ test "rock stops a robot, however fast it comes" {
 
   expect world.bodies[0].velocity.x < 0.0
 }
+
+test "a climber's weight is borne by the robot that it's on, and by those above" {
+  var world = hanging_chain(3)
+  world.bodies[50].activity = :climbing(:robot(1))
+  run(edit world, 240)
+  for id, load in [4.0, 3.0, 1.0] { expect world.bodies[id].left.load.is_near(load, 0.05) }
+}

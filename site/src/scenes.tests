@@ -38,3 +38,15 @@ pub fn hang(edit world: World, id: RobotId, position: Vector, from: RobotId) {
   handhold = hands.Handhold { hold: :robot(from), point: world.bodies[from].position }
   hands.grab(edit world, id, :left, handhold)
 }
+
+// A single file of robots 0 to 11, from the near wall to the far one.
+pub fn short_cut() -> World {
+  var world = empty_canyon()
+  pin(edit world, 0, at(10.0, 100.0))
+  for id in 1..12 {
+    hang(edit world, id, at(10.0 + 34.0 * F64(id), 100.0), from: id - 1)
+  }
+
+  hands.grab(edit world, 11, :right, hands.Handhold { hold: :rock(1), point: at(400.0, 100.0) })
+  world
+}

@@ -9,7 +9,7 @@ pub var aim = Aim { angle: 35, strength: 98, spread: 0 }
 // This is time that has passed, but is too short to have made a tick.
 var spare_seconds = 0.0
 
-pub live phase = @game.phase()
+pub live phase = @game.phase
 pub live tally = @game.world.crew.tally()
 
 pub fn set_aim(angle: Int, strength: Int, spread: Int) {

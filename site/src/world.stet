@@ -15,7 +15,16 @@ pub data Arm {
   spot: Vector = Vector {},  // This is where the hand is, if it holds rock.
 }
 
-pub type Activity = queuing | flying | holding | arrived(place: Int, tick: Int) | afloat(tick: Int)
+// What a climber is on, or is reaching for. On a rock, that's a place along its outline.
+pub type Foothold = robot(RobotId) | rock(Int, along: F64)
+
+pub type Activity =
+  | queuing
+  | flying
+  | holding
+  | climbing(Foothold)
+  | arrived(place: Int, tick: Int)
+  | afloat(tick: Int)
 
 pub data Body {
   activity: Activity = :queuing,
@@ -60,6 +69,7 @@ pub fn World.ids_where(self, is_wanted: fn(Body) -> Bool) -> List<RobotId> {
 }
 
 pub fn World.holders(self) -> List<RobotId> { @ids_where(body => body.activity is :holding) }
+pub fn World.climbers(self) -> List<RobotId> { @ids_where(body => body.activity is :climbing(_)) }
 pub fn World.flyers(self) -> List<RobotId> { @ids_where(body => body.activity is :flying) }
 
 pub fn World.is_dazed(self, id: RobotId) -> Bool { @tick < @bodies[id].dazed_until }

@@ -30,6 +30,7 @@ pub fn paint(pen: Pen, world: World, seconds: F64) {
   for id, body in world.bodies {
     match body.activity {
       :flying => robot.paint(pen, flying_pose(world, id))
+      :climbing(_) => robot.paint(pen, climbing_pose(world, id))
       :arrived(place, tick) =>
         robot.paint(pen, arrived_pose(world, id, place, age_of(world, tick), seconds))
       :afloat(tick) => paint_swimmer(pen, world, id, age_of(world, tick), seconds)
@@ -90,6 +91,12 @@ fn flying_pose(world: World, id: RobotId) -> Pose {
   body = world.bodies[id]
   mood = if body.velocity.y > 330.0 { Mood.startled } else { Mood.happy }
   Pose { position: body.position, status: :waiting, mood, tilt: body.position.x / 30.0 }
+}
+
+fn climbing_pose(world: World, id: RobotId) -> Pose {
+  gait = (F64(world.tick) * 0.45 + F64(id)).sin()
+  position = world.bodies[id].position + up * 3.0 * gait.abs()
+  Pose { position, status: :waiting, mood: :happy, tilt: 0.2 + 0.25 * gait, size: 0.9 }
 }
 
 // A new arrival leaps to its place in the pyramid, and then bobs with the rest.
