@@ -7,6 +7,7 @@ import ./flight
 import ./hands
 import ./joining
 import ./physics
+import ./unpicking
 import ./world { World }
 
 const ticks_between_throws = 9
@@ -18,7 +19,7 @@ const resting_speed = 5.0
 const longest_sway = 400
 
 // In `settling` there's nobody left to move, but the bridge might yet sag into a route.
-pub type Phase = aiming | launching | crossing | settling | over
+pub type Phase = aiming | launching | crossing | unpicking | settling | over
 
 data Volley { aim: Aim, thrown: Int = 0, next_tick: Int }
 
@@ -81,19 +82,31 @@ fn Game.update_phase(edit self, routes: Routes) {
 
 fn Game.phase_given(self, routes: Routes) -> Phase {
   has_line = @world.next_in_line() is not none
+  has_climbers = not @world.climbers().is_empty()
   if @volley is not none { return :launching }
-  if has_line and routes.has_way_from(:rock(near_rock)) { return :crossing }
-  if not @world.climbers().is_empty() { return :crossing }
-  if not @world.flyers().is_empty() { return :launching }
+  if has_line and (has_climbers or routes.has_way_from(:rock(near_rock))) { return :crossing }
+  if not has_line and @was_bridged {
+    if has_climbers or not unpicking.rescuable(@world, routes).is_empty() { return :unpicking }
+  }
+
+  if not @world.flyers().is_empty() {
+    return if has_line or not @was_bridged { :launching } else { :unpicking }
+  }
+
   if has_line { :aiming } else { :settling }
 }
 
+// The line goes first, and then the bridge itself.
 fn Game.send_next(edit self, routes: Routes) {
-  if @volley is not none or @world.tick < @next_departure { return }
-  if routes.has_way_from(:rock(near_rock)) and @world.next_in_line() is some(id) {
+  if @volley is not none or not @was_bridged or @world.tick < @next_departure { return }
+  if @world.next_in_line() is some(id) {
+    if not routes.has_way_from(:rock(near_rock)) { return }
     climbing.leave_line(edit @world, id)
-    @next_departure = @world.tick + ticks_between_climbers
+  } else if not unpicking.release_one(edit @world, routes) {
+    return
   }
+
+  @next_departure = @world.tick + ticks_between_climbers
 }
 
 fn Game.throw_next(edit self) {

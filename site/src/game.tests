@@ -29,9 +29,9 @@ test "the game is over when there's nobody left to launch" {
   expect game.phase == :over and not game.launch(into_river)
 }
 
-test "once a route exists, everyone in line crosses it" {
+test "once a route exists, everyone in line crosses it, and the bridge follows" {
   var game = Game { site: :first_gap, world: scenes.short_cut() }
   while game.phase != :over { game.advance() }
   expect game.was_bridged and game.world.next_in_line() is none
-  expect game.world.crew.tally().across >= 88
+  expect game.world.crew.tally().across == 100
 }
