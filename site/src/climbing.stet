@@ -52,6 +52,7 @@ fn give_up(edit world: World, id: RobotId, foothold: Foothold) {
 }
 
 fn climb_robot(edit world: World, routes: Routes, id: RobotId, carrier: RobotId) {
+  world.bodies[id].position += world.bodies[carrier].velocity * tick_seconds
   goal = world.bodies[carrier].position + up * shoulder_height
   world.bodies[id].position = world.bodies[id].position.moved_toward(goal, stride)
   if world.bodies[id].position.distance_to(goal) > robot_radius { return }

@@ -31,3 +31,13 @@ test "when the route breaks, those on the ledge get back in line and those furth
   climb(edit world, 1)
   expect world.bodies[98].activity is :queuing and world.bodies[99].activity is :flying
 }
+
+test "a climber swings with the robot that it's on" {
+  var world = short_cut()
+  world.bodies[99].position = world.bodies[5].position + up * shoulder_height
+  world.bodies[99].activity = :climbing(:robot(5))
+  world.bodies[5].velocity = at(0.0, 600.0)
+  world.bodies[5].position += at(0.0, 10.0)
+  climb(edit world, 1)
+  expect world.bodies[99].position.y.is_near(95.0, 0.01)
+}

@@ -9,10 +9,10 @@ import ./world { Body, World, robot_radius }
 const brushing_distance = 43.0
 
 // A robot that lands on top of the bridge rolls toward the far side, for up to this many ticks.
-const longest_roll = 60
+const longest_roll = 110
 const rolling_distance = 2.0 * robot_radius + 5.0
 const rolling_speed = 120.0
-const traction = 0.3
+const traction = 0.6
 
 // The bridge soaks up this much of a landing's speed, and gives back a share of the rest. That goes
 // straight up, so a slope that faces the launcher is a ramp and not a wall.

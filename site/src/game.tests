@@ -6,7 +6,7 @@ fn play(edit game: Game, aim: Aim) {
   while not game.is_at_rest() { game.advance() }
 }
 
-const at_far_wall = Aim { angle: 35, strength: 98, spread: 0 }
+const at_far_wall = Aim { angle: 15, strength: 98, spread: 0 }
 const into_river = Aim { angle: 60, strength: 65, spread: 0 }
 
 test "a volley is ten robots" {

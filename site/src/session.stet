@@ -4,7 +4,7 @@ import ./game { Game }
 import ./world { tick_seconds }
 
 pub var game = Game(:first_gap)
-pub var aim = Aim { angle: 35, strength: 98, spread: 0 }
+pub var aim = Aim { angle: 15, strength: 98, spread: 0 }
 
 // This is time that has passed, but is too short to have made a tick.
 var spare_seconds = 0.0
