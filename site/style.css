@@ -28,6 +28,7 @@ h1 { margin: 0; font-size: 1.2rem }
 
 .stage { position: relative; overflow: hidden }
 .stage canvas { position: absolute; inset: 0; width: 100%; height: 100% }
+.stage .action { cursor: crosshair; touch-action: none }
 
 /* The robots in picture/robot.stet have the same colors. */
 .waiting { --tone: #ffc94d }
@@ -66,3 +67,5 @@ h1 { margin: 0; font-size: 1.2rem }
 
 .actions { display: flex; align-items: center; gap: 0.4rem }
 .actions .primary { min-width: 8.5rem; min-height: 2.75rem; font-size: 1.05rem; font-weight: 700 }
+
+.canyons { display: flex; gap: 0.15rem }

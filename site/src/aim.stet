@@ -41,3 +41,27 @@ pub fn Aim.velocity(self, place: Int) -> Vector {
 pub fn flight_at(velocity: Vector, seconds: F64) -> Vector {
   muzzle + velocity * seconds + at(0.0, gravity * seconds * seconds / 2.0)
 }
+
+// The aim whose middle throw passes through a point. It keeps this angle if that can reach, and
+// otherwise turns no further than it has to. If nothing can reach, it comes as near as it can.
+pub fn Aim.toward(self, target: Vector) -> Aim {
+  offset = at(max(target.x - muzzle.x, 1.0), target.y - muzzle.y)
+  angles = List.filled_by(76, angle => angle).sorted_by(angle => (angle - @angle).abs())
+  angle =
+    angles.first_where(angle => strength_to_reach(offset, angle) <= 100.0) else best_angle(offset)
+  nearest_aim(angle, strength_to_reach(offset, angle).round().to_int_clamped(0, 100), @spread)
+}
+
+fn strength_to_reach(offset: Vector, angle: Int) -> F64 {
+  radians = F64(angle).to_radians()
+  drop = offset.y + offset.x * radians.tan()
+  if drop <= 0.0 { return F64.infinity() }
+  seconds = (2.0 * drop / gravity).sqrt()
+  100.0 * offset.x / (seconds * radians.cos()) / top_speed
+}
+
+// A throw goes furthest along a slope if it's aimed halfway between the slope and straight up.
+fn best_angle(offset: Vector) -> Int {
+  slope = (-offset.y).atan2(offset.x).to_degrees()
+  ((slope + 90.0) / 2.0).round().to_int_clamped(0, 75)
+}

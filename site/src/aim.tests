@@ -25,3 +25,24 @@ test "every canyon is too wide to jump, at every angle" {
     }
   }
 }
+
+fn miss(aim: Aim, target: Vector) -> F64 {
+  velocity = aim.velocity(0)
+  (flight_at(velocity, (target.x - muzzle.x) / velocity.x).y - target.y).abs()
+}
+
+test "pointing at a place keeps the angle, if that can reach it" {
+  aim = Aim { angle: 30, strength: 20, spread: 0 }.toward(at(200.0, 50.0))
+  expect aim.angle == 30 and miss(aim, at(200.0, 50.0)) < 6.0
+}
+
+test "pointing above the barrel's line raises it" {
+  aim = Aim { angle: 5, strength: 20, spread: 0 }.toward(at(100.0, -160.0))
+  expect aim.angle > 30 and miss(aim, at(100.0, -160.0)) < 6.0
+}
+
+test "pointing out of range throws as far as it can, and pointing behind as little" {
+  start = Aim { angle: 10, strength: 50, spread: 30 }
+  expect start.toward(at(900.0, muzzle.y)) == Aim { angle: 45, strength: 100, spread: 30 }
+  expect start.toward(at(-300.0, 0.0)) == Aim { angle: 10, strength: 20, spread: 30 }
+}

@@ -1,10 +1,11 @@
-import ./controls { Controls, Tally }
+import ./controls { Canyons, Controls, Tally }
 import ./stage { Stage }
 
 view Page() {
   <main class="game dark">
     <header>
       <h1>"The Misses Become the Bridge"</h1>
+      <Canyons/>
       <Tally/>
     </header>
     <Stage/>

@@ -1,10 +1,11 @@
-import test_tabs { BrowserTab, css, open_tab, wait }
+import test_tabs { css, wait }
+import ./aim { Aim }
+import ./playing { open_game, set_aim, tally }
 
 with test_tabs
 
 test "there's red rock under each ledge, and a gap between them" {
-  tab = open_tab("/")
-  wait(100ms)
+  tab = open_game()
   for x in [100.0, 1180.0] {
     rock = tab.color_at(css(".scenery"), x, 380.0)
     expect rock.r > rock.b + 40
@@ -14,21 +15,29 @@ test "there's red rock under each ledge, and a gap between them" {
   expect gap.r < gap.b + 20
 }
 
-fn tally(tab: BrowserTab) -> List<Text> { tab.texts(css(".tally div")) }
-
 test "a volley at the far wall links ten, and one into the river loses ten" {
-  tab = open_tab("/")
-  tab.set_frame_rate(5)
+  tab = open_game()
   expect tally(tab) == ["Waiting 100", "Linked 0", "Across 0", "Fallen 0"]
+  set_aim(tab, Aim { angle: 15, strength: 98, spread: 0 })
   tab.click("Launch")
   expect tab.is_disabled("Launch")
   wait(6s)
   expect tally(tab) == ["Waiting 90", "Linked 10", "Across 0", "Fallen 0"]
 
-  tab.type("Angle", "60")
-  tab.type("Strength", "60")
+  set_aim(tab, Aim { angle: 60, strength: 60, spread: 0 })
   expect tab.texts(css(".setting")) == ["Angle 60°", "Strength 60%", "Spread 0%"]
   tab.click("Launch")
   wait(6s)
   expect tally(tab) == ["Waiting 80", "Linked 10", "Across 0", "Fallen 10"]
+}
+
+test "choosing a canyon starts afresh there, with its own rocks" {
+  tab = open_game()
+  tab.click("Launch")
+  wait(3s)
+  tab.click("The Needle")
+  wait(1s)
+  expect tally(tab) == ["Waiting 100", "Linked 0", "Across 0", "Fallen 0"]
+  needle = tab.color_at(css(".scenery"), 640.0, 370.0)
+  expect needle.r > needle.b + 40
 }

@@ -1,4 +1,6 @@
 // The sliders, the buttons and the tally.
+import ./aim { nearest_aim }
+import ./canyon { Site }
 import ./session
 
 pub view Controls() {
@@ -11,7 +13,7 @@ pub view Controls() {
       low={0}
       high={75}
       amount={@aim.angle}
-      on.set={session.set_aim(value, @aim.strength, @aim.spread)}
+      on.set={session.set_aim(nearest_aim(value, @aim.strength, @aim.spread))}
     />
     <Setting
       label="Strength"
@@ -19,7 +21,7 @@ pub view Controls() {
       low={20}
       high={100}
       amount={@aim.strength}
-      on.set={session.set_aim(@aim.angle, value, @aim.spread)}
+      on.set={session.set_aim(nearest_aim(@aim.angle, value, @aim.spread))}
     />
     <Setting
       label="Spread"
@@ -27,7 +29,7 @@ pub view Controls() {
       low={0}
       high={100}
       amount={@aim.spread}
-      on.set={session.set_aim(@aim.angle, @aim.strength, value)}
+      on.set={session.set_aim(nearest_aim(@aim.angle, @aim.strength, value))}
     />
     <div class="actions">
       <button class="primary" disabled={session.phase != :aiming} on.click={session.launch()}>
@@ -61,4 +63,18 @@ pub view Tally() {
     <div class="across"><dt>"Across"</dt><dd>"{@tally.across}"</dd></div>
     <div class="fallen"><dt>"Fallen"</dt><dd>"{@tally.fallen}"</dd></div>
   </dl>
+}
+
+pub view Canyons() {
+  <nav class="canyons" aria-label="Canyons">
+    for site in Site.all {
+      <button
+        class="ghost small"
+        aria-pressed={site == session.game.site}
+        on.click={session.visit(site)}
+      >
+        {site.title}
+      </button>
+    }
+  </nav>
 }

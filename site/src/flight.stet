@@ -6,7 +6,7 @@ import ./vector { Vector, up }
 import ./world { Body, World, robot_radius }
 
 // Passing this near a companion is brushing it.
-const brushing_distance = 43.0
+pub const brushing_distance = 43.0
 
 // A robot that lands on top of the bridge rolls toward the far side, for up to this many ticks.
 const longest_roll = 110

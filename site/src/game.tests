@@ -1,4 +1,6 @@
+import random
 import ./crew { Tally }
+import ./grips { Status }
 import ./scenes
 
 fn play(edit game: Game, aim: Aim) {
@@ -34,4 +36,58 @@ test "once a route exists, everyone in line crosses it, and the bridge follows" 
   while game.phase != :over { game.advance() }
   expect game.was_bridged and game.world.next_in_line() is none
   expect game.world.crew.tally().across == 100
+}
+
+// The bodies have to tell the same story as the crew, whose own rules are proved.
+fn check_bodies(world: World) {
+  for id, body in world.bodies {
+    expect world.crew.robots[id].status == match body.activity {
+      :queuing | :flying | :climbing(_) => Status.waiting
+      :holding => Status.linked
+      :arrived(_, _) => Status.across
+      :afloat(_) => Status.fallen
+    }
+
+    expect body.position.length() < 2000.0
+    expect max(body.left.load, body.right.load) <= crew.grip_limit
+    if body.activity is :holding {
+      expect not world.canyon.rocks.any(rock => rock.contains(body.position))
+    }
+  }
+}
+
+// Plays a volley until all is still, which mustn't take more than a minute.
+fn play_checked(edit game: Game, aim: Aim) {
+  expect game.launch(aim)
+  for _ in 0..3600 {
+    game.advance()
+    check_bodies(game.world)
+    if game.is_at_rest() { break }
+  }
+
+  expect game.is_at_rest() and game.phase is :aiming | :over
+}
+
+test "whatever is launched, the bodies agree with the rules and the game comes to an end" {
+  set_time_limit(3m)
+  for seed in 0..10 {
+    var game = Game(Site.all[seed % Site.all.size]), rng = random.new(seed)
+    while game.phase != :over {
+      play_checked(edit game, aim.nearest_aim(rng.below(76), rng.between(20, 100), rng.below(101)))
+    }
+
+    expect game.world.crew.tally().waiting == 0
+  }
+}
+
+test "the time spent aiming makes no difference" {
+  var hasty = Game(:first_gap), patient = Game(:first_gap)
+  for _ in 0..2 {
+    play(edit hasty, at_far_wall)
+    play(edit patient, at_far_wall)
+    for _ in 0..77 { patient.advance() }
+  }
+
+  expect hasty.world.bodies.map(body => body.position)
+    == patient.world.bodies.map(body => body.position)
 }

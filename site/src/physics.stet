@@ -7,6 +7,7 @@ import ./world { World, robot_radius, tick_seconds }
 
 // Springs this stiff are only stable in steps much shorter than a tick.
 const substeps = 8
+pub const substep_seconds = tick_seconds / F64(substeps)
 const stiffness = 18000.0
 const damping = 36.0
 
@@ -66,7 +67,7 @@ pub fn advance(edit world: World) {
     for edit spring in links.springs { pull(edit particles, edit spring) }
     for (a, b) in links.neighbors { push_apart(edit particles, a, b) }
     for (id, face) in links.faces { push_out(edit particles[id], face) }
-    for id in moving { particles[id].move(tick_seconds / F64(substeps)) }
+    for id in moving { particles[id].move(substep_seconds) }
   }
 
   for id in moving {

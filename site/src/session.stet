@@ -1,10 +1,12 @@
 // The game that's on the page, and everything that the player can do to it.
-import ./aim { Aim, nearest_aim }
+import ./aim { Aim }
+import ./canyon { Site }
 import ./game { Game }
+import ./plans
 import ./world { tick_seconds }
 
 pub var game = Game(:first_gap)
-pub var aim = Aim { angle: 15, strength: 98, spread: 0 }
+pub var aim = plans.for_site(:first_gap)[0]
 
 // This is time that has passed, but is too short to have made a tick.
 var spare_seconds = 0.0
@@ -12,9 +14,12 @@ var spare_seconds = 0.0
 pub live phase = @game.phase
 pub live tally = @game.world.crew.tally()
 
-pub fn set_aim(angle: Int, strength: Int, spread: Int) {
-  @aim = nearest_aim(angle, strength, spread)
+pub fn visit(site: Site) {
+  @game = Game(site)
+  @aim = plans.for_site(site)[0]
 }
+
+pub fn set_aim(wanted: Aim) { @aim = wanted }
 
 pub fn launch() { @game.launch(@aim) }
 

@@ -1,11 +1,13 @@
 // The canvases, and the loop that keeps them up to date.
 import browser
+import ./aim { Aim }
 import ./camera { Camera }
 import ./canyon { Site }
 import ./picture/crowd
 import ./picture/launcher
 import ./picture/pen as draw { Pen }
 import ./picture/scenery
+import ./picture/sights
 import ./session
 import ./vector { Vector, at }
 
@@ -43,11 +45,35 @@ fn animate(canvas: HTMLCanvasElement) {
 
 fn paint_action(pen: Pen, seconds: F64) {
   launcher.paint_tower(pen)
+  if session.phase == :aiming { sights.paint(pen, session.game.world, session.aim, seconds) }
   crowd.paint(pen, session.game.world, seconds)
   launcher.paint_barrel(pen, session.aim)
 }
 
+// A drag works from the aim that it began with, so wandering out of range and back undoes itself.
+data Drag { pointer: Int, start: Aim }
+
 pub view Stage() {
+  var drag: Drag? = none
+
+  fn begin_drag(event: PointerEvent) {
+    if event.button != 0 or @drag is not none { return }
+    @drag = Drag { pointer: event.id, start: session.aim }
+    follow(event)
+  }
+
+  fn follow(event: PointerEvent) {
+    held = @drag else return
+    if held.pointer != event.id { return }
+    camera = Camera(session.game.world.canyon, at(event.width, event.height))
+    start = Aim { ..held.start, spread: session.aim.spread }
+    session.set_aim(start.toward(camera.to_world(at(event.x, event.y))))
+  }
+
+  fn end_drag(event: PointerEvent) {
+    if @drag?.pointer == event.id { @drag = none }
+  }
+
   <div class="stage">
     <canvas
       class="scenery"
@@ -59,6 +85,10 @@ pub view Stage() {
       role="img"
       aria-label="The canyon"
       on.mount={await animate(element)}
+      on.pointerdown={begin_drag(event)}
+      on.pointermove={follow(event)}
+      on.pointerup={end_drag(event)}
+      on.pointercancel={end_drag(event)}
     ></canvas>
   </div>
 }

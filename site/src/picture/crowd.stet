@@ -2,7 +2,7 @@
 import browser
 import ../canyon { river_level }
 import ../crew { grip_limit }
-import ../grips { Hand, RobotId }
+import ../grips { Hand, RobotId, crew_size }
 import ../vector { Vector, at, up }
 import ../world { World, robot_radius, tick_seconds }
 import ./pen as draw { Pen }
@@ -49,6 +49,8 @@ fn pyramid_slot(place: Int) -> Vector {
     row += 1
   }
 
+  // The hundredth robot has the top row to itself, so it stands in the middle.
+  if place == crew_size - 1 { column = 1 }
   at((F64(column) + F64(row) / 2.0) * pyramid_spacing, -9.0 - F64(row) * 15.0)
 }
 

@@ -5,7 +5,7 @@ import ../vector { Vector, at }
 import ./pen as draw { Pen }
 import ./robot { ink }
 
-const girder = "#3a2a55"
+const girder = "#57488a"
 
 pub fn paint_tower(pen: Pen) {
   legs = [at(-24.0, 0.0), at(-7.0, muzzle.y), at(7.0, muzzle.y), at(24.0, 0.0)]

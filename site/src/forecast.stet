@@ -1,0 +1,35 @@
+// Where a throw will first meet something, if nothing moves in the meantime.
+import ./aim { flight_at }
+import ./canyon { gravity, river_level }
+import ./flight { brushing_distance }
+import ./hands { rock_reach }
+import ./physics { substep_seconds }
+import ./vector { Vector }
+import ./world { World, tick_seconds }
+
+pub type Landing = rock | bridge | river
+
+// The path has a point for each tick.
+pub data Forecast { path: List<Vector>, end: Vector, landing: Landing }
+
+pub fn of_throw(world: World, velocity: Vector) -> Forecast {
+  bridge = world.holders().map(id => world.bodies[id].position)
+
+  // The physics adds gravity at the start of each step, which comes to half a step's head start.
+  stepped = velocity + Vector { y: gravity * substep_seconds / 2.0 }
+  var path = List<Vector>()
+  loop {
+    point = flight_at(stepped, F64(path.size) * tick_seconds)
+    path.push(point)
+    if landing_at(world, bridge, point) is some(landing) {
+      return Forecast { path, end: point, landing }
+    }
+  }
+}
+
+fn landing_at(world: World, bridge: [Vector], point: Vector) -> Landing? {
+  if point.y > river_level { return :river }
+  if world.canyon.rocks.any(rock => rock.nearest(point).gap < rock_reach) { return :rock }
+  if bridge.any(robot => robot.distance_to(point) < brushing_distance) { return :bridge }
+  none
+}

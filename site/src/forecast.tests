@@ -1,0 +1,17 @@
+import ./aim { Aim, muzzle }
+import ./canyon { Site }
+import ./scenes { run, short_cut }
+
+test "a lone robot ends up where its forecast says" (site: Site, aim: Aim) {
+  var world = World(site.canyon())
+  forecast = of_throw(world, aim.velocity(0))
+  world.throw(0, muzzle, aim.velocity(0))
+  while world.bodies[0].activity is :flying { run(edit world, 1) }
+  expect world.bodies[0].position.distance_to(forecast.end) < 0.001
+  expect (forecast.landing == :river) == (world.crew.robots[0].status == :fallen)
+}
+
+test "a forecast stops at the bridge" {
+  forecast = of_throw(short_cut(), Aim { angle: 60, strength: 65, spread: 0 }.velocity(0))
+  expect forecast.landing == :bridge and 57.0 < forecast.end.y < 70.0
+}

@@ -1,0 +1,32 @@
+// The fan of the next volley, with a mark where each of the ten will first meet something.
+import browser
+import ../aim { Aim, volley_size }
+import ../forecast { Forecast }
+import ../vector { at }
+import ../world { World }
+import ./pen as draw { Pen }
+
+pub fn paint(pen: Pen, world: World, aim: Aim, seconds: F64) {
+  throws = List.filled_by(volley_size, place => forecast.of_throw(world, aim.velocity(place)))
+  shortest = throws[0]
+  longest = throws[volley_size - 1]
+  fan = shortest.path + throws.map(throw => throw.end) + longest.path.reversed()
+  draw.polygon(pen, fan, "#ffffff22")
+
+  pen.set_line_dash([0.1, 11.0])
+  pen.line_dash_offset = -seconds * 24.0
+  draw.line(pen, shortest.path, 3.5, "#fffaf0")
+  draw.line(pen, longest.path, 3.5, "#fffaf0")
+  pen.set_line_dash([0.0; 0])
+  for throw in throws { paint_mark(pen, throw) }
+}
+
+fn paint_mark(pen: Pen, throw: Forecast) {
+  end = throw.end
+  if throw.landing == :river {
+    draw.line(pen, [end + at(-6.0, -6.0), end + at(6.0, 6.0)], 3.5, "#ff5d55")
+    draw.line(pen, [end + at(-6.0, 6.0), end + at(6.0, -6.0)], 3.5, "#ff5d55")
+  } else {
+    draw.ring(pen, end, 7.0, 2.2, "#fffaf0")
+  }
+}

@@ -1,0 +1,35 @@
+// What the page's tests do, in a player's terms.
+import test_tabs { BrowserTab, css, open_tab, wait }
+import ./aim { Aim }
+import ./camera { Camera }
+import ./canyon { Site }
+import ./vector { Vector, at }
+
+// Few frames make a long game quick to test, and the game itself doesn't depend on them.
+pub fn open_game() -> BrowserTab {
+  tab = open_tab("/")
+  tab.set_frame_rate(5)
+  wait(500ms)
+  tab
+}
+
+pub fn set_aim(tab: BrowserTab, aim: Aim) {
+  tab.type("Angle", "{aim.angle}")
+  tab.type("Strength", "{aim.strength}")
+  tab.type("Spread", "{aim.spread}")
+}
+
+pub fn settings(tab: BrowserTab) -> List<Text> { tab.texts(css(".setting b")) }
+pub fn tally(tab: BrowserTab) -> List<Text> { tab.texts(css(".tally div")) }
+
+// Where a point of the canyon is on the canvas.
+pub fn pixel_of(tab: BrowserTab, point: Vector, site: Site = :first_gap) -> Vector {
+  box = tab.bounding_box(css(".action"))
+  camera = Camera(site.canyon(), at(box.width, box.height))
+  camera.origin + point * camera.scale
+}
+
+pub fn point_at(tab: BrowserTab, point: Vector) {
+  pixel = pixel_of(tab, point)
+  tab.point_at(css(".action"), pixel.x, pixel.y)
+}

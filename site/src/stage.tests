@@ -1,0 +1,45 @@
+import test_tabs { css, wait }
+import ./playing { open_game, pixel_of, point_at, set_aim, settings }
+
+with test_tabs
+
+// A level throw drops 300 units in a second, so it takes 60% of 440 to go 264 units meanwhile.
+const level = Aim { angle: 0, strength: 30, spread: 0 }
+const one_second_out = at(-62.0 + 264.0, -104.0 + 300.0)
+
+test "dragging aims at the pointer, and moving afterward doesn't" {
+  tab = open_game()
+  set_aim(tab, level)
+  point_at(tab, at(100.0, 0.0))
+  tab.pointer_down()
+  point_at(tab, at(800.0, -200.0))
+  expect settings(tab)[1] == "100%" and settings(tab)[0] != "0°"
+  point_at(tab, one_second_out)
+  tab.pointer_up()
+  point_at(tab, at(50.0, 50.0))
+  expect settings(tab) == ["0°", "60%", "0%"]
+}
+
+test "a second finger is ignored, and an interrupted touch doesn't block the next" {
+  tab = open_game()
+  set_aim(tab, level)
+  target = pixel_of(tab, one_second_out)
+  tab.finger_down(css(".action"), target.x, target.y)
+  tab.finger_down(css(".action"), 500.0, 300.0, finger: 2)
+  expect settings(tab) == ["0°", "60%", "0%"]
+
+  tab.cancel_touch()
+  tab.finger_down(css(".action"), 100.0, 300.0)
+  expect settings(tab) == ["0°", "20%", "0%"]
+}
+
+test "a throw that will miss everything is marked in red at the river" {
+  tab = open_game()
+  set_aim(tab, Aim { ..level, strength: 60 })
+  wait(500ms)
+
+  // It's past the river's level after 78 ticks, which is 1.3 seconds.
+  mark = pixel_of(tab, at(-62.0 + 264.0 * 1.3, -104.0 + 300.0 * 1.3 * 1.3))
+  color = tab.color_at(css(".action"), mark.x, mark.y)
+  expect (color.r, color.g, color.b) == (255, 93, 85)
+}
