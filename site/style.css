@@ -69,3 +69,21 @@ h1 { margin: 0; font-size: 1.2rem }
 .actions .primary { min-width: 8.5rem; min-height: 2.75rem; font-size: 1.05rem; font-weight: 700 }
 
 .canyons { display: flex; gap: 0.15rem }
+.canyons button { flex-direction: column; gap: 0; height: auto; padding: 0.2rem 0.65rem; line-height: 1.2; white-space: nowrap }
+.canyons [aria-pressed="true"] { background: #352a5c }
+.stars { color: #5b5180; font-size: 0.7rem; letter-spacing: 0.1em }
+.stars b { color: #ffc94d; font-weight: inherit }
+
+dialog { border: 1px solid #43376e; border-radius: 18px; background: #1f1738 }
+dialog::backdrop { background: #17112a30; backdrop-filter: none }
+
+.result { width: min(24rem, 100vw - 2rem); margin-bottom: max(6rem, 14vh); text-align: center }
+.result h2 { margin: 0; font-size: 1.6rem }
+.result p { margin: 0; color: #cfc8e6 }
+.result .best { font-size: 0.85rem }
+.result ul { display: grid; gap: 0.4rem; width: fit-content; margin: 1rem auto; padding: 0 }
+.result li { display: flex; align-items: center; gap: 0.6rem; margin: 0; color: #a59dc4; text-align: left }
+.result li svg { width: 1.4rem; height: 1.4rem }
+.result .met { color: white }
+.result .met svg { color: #ffc94d; fill: currentColor }
+.result footer { display: flex; justify-content: center; gap: 0.5rem; margin-top: 1rem }

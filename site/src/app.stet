@@ -1,4 +1,6 @@
 import ./controls { Canyons, Controls, Tally }
+import ./result { Result }
+import ./session
 import ./stage { Stage }
 
 view Page() {
@@ -10,5 +12,6 @@ view Page() {
     </header>
     <Stage/>
     <Controls/>
+    if session.phase == :over { <Result/> }
   </main>
 }

@@ -35,7 +35,7 @@ test "choosing a canyon starts afresh there, with its own rocks" {
   tab = open_game()
   tab.click("Launch")
   wait(3s)
-  tab.click("The Needle")
+  tab.click("The Needle, 0 stars")
   wait(1s)
   expect tally(tab) == ["Waiting 100", "Linked 0", "Across 0", "Fallen 0"]
   needle = tab.color_at(css(".scenery"), 640.0, 370.0)

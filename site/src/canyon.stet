@@ -14,12 +14,13 @@ const beyond = 3000.0
 
 pub data Canyon { far_lip: Vector, rocks: List<Rock> }
 
-pub table Site | title: Str {
-  first_gap    | "First Gap"
-  needle       | "The Needle"
-  high_road    | "High Road"
-  long_drop    | "Long Drop"
-  fang         | "The Fang"
+// `par` is how many volleys a good player needs to make a route.
+pub table Site | title: Str   | par: Int {
+  first_gap    | "First Gap"  | 5
+  needle       | "The Needle" | 6
+  high_road    | "High Road"  | 6
+  long_drop    | "Long Drop"  | 7
+  fang         | "The Fang"   | 6
 }
 
 pub fn Site.canyon(self) -> Canyon {

@@ -1,6 +1,7 @@
 // The sliders, the buttons and the tally.
 import ./aim { nearest_aim }
 import ./canyon { Site }
+import ./records
 import ./session
 
 pub view Controls() {
@@ -68,12 +69,16 @@ pub view Tally() {
 pub view Canyons() {
   <nav class="canyons" aria-label="Canyons">
     for site in Site.all {
+      stars = records.best_in(site).map(best => best.stars(site)) else 0
+      is_current = site == session.game.site
       <button
         class="ghost small"
-        aria-pressed={site == session.game.site}
-        on.click={session.visit(site)}
+        aria-label="{site.title}, {stars.with_noun("star", "stars")}"
+        aria-pressed={is_current}
+        on.click={if not is_current { session.visit(site) }}
       >
         {site.title}
+        <span class="stars"><b>{"★".repeat(stars)}</b>{"★".repeat(3 - stars)}</span>
       </button>
     }
   </nav>

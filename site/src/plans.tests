@@ -1,6 +1,6 @@
 import ./game { Game }
 
-test "every canyon can be crossed by all hundred" {
+test "every canyon can be crossed by all hundred, within par" {
   set_time_limit(2m)
   for site in Site.all {
     var game = Game(site)
@@ -10,5 +10,6 @@ test "every canyon can be crossed by all hundred" {
     }
 
     expect game.phase == :over and game.world.crew.tally().across == 100
+    expect game.volleys <= site.par
   }
 }

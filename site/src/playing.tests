@@ -3,6 +3,7 @@ import test_tabs { BrowserTab, css, open_tab, wait }
 import ./aim { Aim }
 import ./camera { Camera }
 import ./canyon { Site }
+import ./plans
 import ./vector { Vector, at }
 
 // Few frames make a long game quick to test, and the game itself doesn't depend on them.
@@ -33,3 +34,17 @@ pub fn point_at(tab: BrowserTab, point: Vector) {
   pixel = pixel_of(tab, point)
   tab.point_at(css(".action"), pixel.x, pixel.y)
 }
+
+// Launches a volley, and waits long enough for the bridge to come to rest.
+pub fn launch(tab: BrowserTab, aim: Aim) {
+  set_aim(tab, aim)
+  tab.click("Launch")
+  wait(12s)
+}
+
+pub fn win(tab: BrowserTab, site: Site) {
+  for aim in plans.for_site(site) { launch(tab, aim) }
+  wait(20s)
+}
+
+pub const into_river = Aim { angle: 60, strength: 65, spread: 0 }

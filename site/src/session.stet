@@ -3,6 +3,8 @@ import ./aim { Aim }
 import ./canyon { Site }
 import ./game { Game }
 import ./plans
+import ./records
+import ./score
 import ./world { tick_seconds }
 
 pub var game = Game(:first_gap)
@@ -19,6 +21,8 @@ pub fn visit(site: Site) {
   @aim = plans.for_site(site)[0]
 }
 
+pub fn start_over() { visit(@game.site) }
+
 pub fn set_aim(wanted: Aim) { @aim = wanted }
 
 pub fn launch() { @game.launch(@aim) }
@@ -27,6 +31,12 @@ pub fn pass_time(seconds: F64) {
   @spare_seconds += seconds
   while @spare_seconds >= tick_seconds {
     @spare_seconds -= tick_seconds
-    @game.advance()
+    advance()
   }
+}
+
+fn advance() {
+  was_over = @game.phase == :over
+  @game.advance()
+  if @game.phase == :over and not was_over { records.add(@game.site, score.of(@game)) }
 }

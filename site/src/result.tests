@@ -1,0 +1,42 @@
+import test_tabs { css, role }
+import ./aim
+import ./playing { launch, open_game, tally, win }
+
+with test_tabs
+
+test "a perfect game earns three stars, which outlast a reload" {
+  set_time_limit(2m)
+  tab = open_game()
+  win(tab, :first_gap)
+  expect tab.texts(css(".result h2, .result p"))
+    == ["All hundred across!", "3 volleys · 100 across", "Your best here: 100 across in 3 volleys"]
+  expect tab.count(css(".result .met")) == 3
+
+  tab.click("On to The Needle")
+  expect tab.attribute("The Needle, 0 stars", "aria-pressed") == "true"
+  expect tally(tab) == ["Waiting 100", "Linked 0", "Across 0", "Fallen 0"]
+  tab.reload()
+  expect tab.is_visible(role(:button, "First Gap, 3 stars"))
+}
+
+test "a lost game says who's where, and doesn't replace a better record" {
+  set_time_limit(2m)
+  tab = open_game()
+  tab.store(
+    :local,
+    "records",
+    `{"by_canyon":{"first_gap":{"across":97,"volleys":5,"was_bridged":true}}}`,
+  )
+  launch(tab, aim.nearest_aim(15, 98, 0))
+  for _ in 0..9 { launch(tab, aim.nearest_aim(60, 58, 0)) }
+  expect tab.texts(css(".result h2, .result p")) == [
+    "No way across",
+    "10 volleys · 0 across · 10 left hanging · 90 in the river",
+    "Your best here: 97 across in 5 volleys",
+  ]
+  expect tab.count(css(".result .met")) == 0 and tab.texts(css(".result button")) == ["Try again"]
+
+  tab.click("Try again")
+  expect tally(tab) == ["Waiting 100", "Linked 0", "Across 0", "Fallen 0"]
+  expect tab.is_visible(role(:button, "First Gap, 2 stars"))
+}

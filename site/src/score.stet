@@ -1,0 +1,41 @@
+// What a finished game earns, and which of two is the better.
+import json { Json }
+import ./canyon { Site }
+import ./game { Game }
+import ./grips { crew_size }
+
+pub data Score { across: Int, volleys: Int, was_bridged: Bool }
+pub Score is Json
+
+pub fn of(game: Game) -> Score {
+  Score {
+    across: game.world.crew.tally().across,
+    volleys: game.volleys,
+    was_bridged: game.was_bridged,
+  }
+}
+
+// Each goal that's met is a star.
+pub type Goal = route | everyone | par
+
+pub fn Score.meets(self, goal: Goal, site: Site) -> Bool {
+  match goal {
+    :route => @was_bridged
+    :everyone => @across == crew_size
+    :par => @was_bridged and @volleys <= site.par
+  }
+}
+
+pub fn Score.stars(self, site: Site) -> Int { Goal.all.count(goal => @meets(goal, site)) }
+
+// Stars come first, then robots saved, and then volleys.
+pub fn better(best: Score?, latest: Score, site: Site) -> Score {
+  claim result == latest or result == best
+  claim result.stars(site) >= latest.stars(site)
+  claim if best is some(earlier) { result.stars(site) >= earlier.stars(site) }
+
+  earlier = best else return latest
+  is_better = (latest.stars(site), latest.across, earlier.volleys)
+    > (earlier.stars(site), earlier.across, latest.volleys)
+  if is_better { latest } else { earlier }
+}
