@@ -26,7 +26,21 @@ body { background: var(--ink) }
 
 h1 { margin: 0; font-size: 1.2rem }
 
-.stage { position: relative; overflow: hidden }
+.advice {
+  z-index: 1;
+  grid-area: 2 / 1;
+  place-self: start center;
+  max-width: calc(100% - 1.5rem);
+  margin: 0.75rem 0 0;
+  padding: 0.4rem 1rem;
+  border-radius: 1.1rem;
+  background: #17112ac0;
+  color: white;
+  text-align: center;
+  pointer-events: none;
+}
+
+.stage { position: relative; grid-area: 2 / 1; overflow: hidden }
 .stage canvas { position: absolute; inset: 0; width: 100%; height: 100% }
 .stage .action { cursor: crosshair; touch-action: none }
 
@@ -66,11 +80,11 @@ h1 { margin: 0; font-size: 1.2rem }
 .setting input { grid-column: 1 / -1; width: 100%; accent-color: #ffc94d }
 
 .actions { display: flex; align-items: center; gap: 0.4rem }
-.actions .primary { min-width: 8.5rem; min-height: 2.75rem; font-size: 1.05rem; font-weight: 700 }
+.actions .primary { min-width: 8.5rem; min-height: 2.75rem; margin-right: 0.6rem; font-size: 1.05rem; font-weight: 700 }
 
 .canyons { display: flex; gap: 0.15rem }
 .canyons button { flex-direction: column; gap: 0; height: auto; padding: 0.2rem 0.65rem; line-height: 1.2; white-space: nowrap }
-.canyons [aria-pressed="true"] { background: #352a5c }
+button.ghost[aria-pressed="true"] { background: #3d3169 }
 .stars { color: #5b5180; font-size: 0.7rem; letter-spacing: 0.1em }
 .stars b { color: #ffc94d; font-weight: inherit }
 

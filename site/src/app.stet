@@ -1,3 +1,5 @@
+import widgets/tooltips
+import ./advice
 import ./controls { Canyons, Controls, Tally }
 import ./result { Result }
 import ./session
@@ -11,7 +13,9 @@ view Page() {
       <Tally/>
     </header>
     <Stage/>
+    <p class="advice" role="status">{advice.for_game(session.game)}</p>
     <Controls/>
+    <tooltips.Tooltips/>
     if session.phase == :over { <Result/> }
   </main>
 }

@@ -1,6 +1,7 @@
-import test_tabs { css, wait }
+import test_tabs { becomes_true, css, wait }
 import ./aim { Aim }
-import ./playing { open_game, set_aim, tally }
+import ./plans
+import ./playing { into_river, launch, open_game, set_aim, tally }
 
 with test_tabs
 
@@ -40,4 +41,74 @@ test "choosing a canyon starts afresh there, with its own rocks" {
   expect tally(tab) == ["Waiting 100", "Linked 0", "Across 0", "Fallen 0"]
   needle = tab.color_at(css(".scenery"), 640.0, 370.0)
   expect needle.r > needle.b + 40
+}
+
+test "the advice follows the game from the first volley to the last robot" {
+  tab = open_game()
+  plan = plans.for_site(:first_gap)
+  expect tab.has_text(css(".advice"), "too wide to jump")
+  launch(tab, plan[0])
+  expect tab.texts(css(".advice")) == [
+    "The bridge needs an end on this side. Drop a gentle volley on the near lip. 9 volleys left.",
+  ]
+  launch(tab, plan[1])
+  expect tab.texts(css(".advice"))
+    == ["Land robots on top of the bridge, and they'll roll to its end. 8 volleys left."]
+
+  set_aim(tab, plan[2])
+  tab.click("Launch")
+  expect tab.is_visible("Volley 3 is away.")
+  expect becomes_true(
+    10s,
+    () => tab.is_visible("There's a route! The robots in line are crossing."),
+  )
+  expect tab.is_disabled("Launch")
+  expect becomes_true(20s, () => tab.is_visible("The bridge is unpicking itself from behind."))
+  expect becomes_true(20s, () => tab.is_visible("Everyone who could cross has crossed."))
+}
+
+test "a volley can be taken back, even in mid-air, but not after starting over" {
+  tab = open_game()
+  expect tab.is_disabled("Take back the volley") and tab.is_disabled("Start over")
+  launch(tab, into_river)
+  tab.click("Launch")
+  wait(1s)
+  tab.click("Take back the volley")
+  wait(5s)
+  expect tally(tab) == ["Waiting 90", "Linked 0", "Across 0", "Fallen 10"]
+
+  tab.click("Start over")
+  expect tally(tab) == ["Waiting 100", "Linked 0", "Across 0", "Fallen 0"]
+  expect tab.is_disabled("Take back the volley")
+}
+
+test "choosing the canyon that's being played doesn't throw the game away" {
+  tab = open_game()
+  launch(tab, into_river)
+  tab.click("First Gap, 0 stars")
+  expect tally(tab)[3] == "Fallen 10"
+}
+
+test "fast forward gets through a volley in a third of the time" {
+  tab = open_game()
+  set_aim(tab, into_river)
+  tab.click("Launch")
+  wait(1400ms)
+  expect tally(tab)[3] == "Fallen 0"
+  wait(4s)
+  tab.click("Fast forward")
+  tab.click("Launch")
+  wait(1400ms)
+  expect tally(tab)[3] == "Fallen 20"
+}
+
+test "the game stands still while its tab is hidden" {
+  tab = open_game()
+  set_aim(tab, into_river)
+  tab.click("Launch")
+  tab.hide()
+  wait(1m)
+  tab.show()
+  wait(400ms)
+  expect tally(tab)[3] == "Fallen 0"
 }

@@ -1,4 +1,5 @@
 // The sliders, the buttons and the tally.
+import icons { Icon }
 import ./aim { nearest_aim }
 import ./canyon { Site }
 import ./records
@@ -36,8 +37,25 @@ pub view Controls() {
       <button class="primary" disabled={session.phase != :aiming} on.click={session.launch()}>
         "Launch"
       </button>
+      <Tool
+        label="Take back the volley"
+        disabled={not session.can_undo}
+        on.click={session.take_back()}
+      >
+        <Icon name={icons.undo_2}/>
+      </Tool>
+      <Tool label="Start over" disabled={session.game.volleys == 0} on.click={session.start_over()}>
+        <Icon name={icons.rotate_ccw}/>
+      </Tool>
+      <Tool label="Fast forward" aria-pressed={session.is_fast} on.click={session.toggle_speed()}>
+        <Icon name={icons.fast_forward}/>
+      </Tool>
     </div>
   </footer>
+}
+
+view Tool(label: Str, children: view(), ...button) {
+  <button class="ghost icon" aria-label={label} data-tip={label} ...>children()</button>
 }
 
 view Setting(label: Str, unit: Str, low: Int, high: Int, amount: Int, on.set: Int) {

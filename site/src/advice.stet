@@ -1,0 +1,45 @@
+// One sentence on what's happening, or on what to try next.
+import ./aim { volley_size }
+import ./canyon { Site, near_rock }
+import ./game { Game }
+
+table opening(site: Site) -> Str {
+  :first_gap => "It's too wide to jump. Launch anyway: the robots that fall short will grab hold."
+  :needle    => "The far wall is out of range, but that pillar isn't. Build out to it, and then beyond."
+  :high_road => "You can't throw that high, but robots can climb. Any hold on the far wall will do."
+  :long_drop => "One long arm will tear under its own weight. Build from both sides."
+  :fang      => "Throw flat to get under the fang. A bridge can hang from it too."
+}
+
+pub fn for_game(game: Game) -> Text {
+  match game.phase {
+    :aiming => if game.volleys == 0 {
+      opening(game.site)
+    } else {
+      "{next_step(game)} {supply(game)}"
+    }
+    :launching => "Volley {game.volleys} is away."
+    :crossing => "There's a route! The robots in line are crossing."
+    :unpicking => "The bridge is unpicking itself from behind."
+    :settling | :over => if game.was_bridged {
+      "Everyone who could cross has crossed."
+    } else {
+      "There's nobody left to launch."
+    }
+  }
+}
+
+fn next_step(game: Game) -> Str {
+  robots = game.world.crew.robots
+  if game.was_bridged { return "The route broke! Close the gap again." }
+  if not robots.any(robot => robot.holds(:rock(near_rock))) {
+    return "The bridge needs an end on this side. Drop a gentle volley on the near lip."
+  }
+
+  "Land robots on top of the bridge, and they'll roll to its end."
+}
+
+fn supply(game: Game) -> Text {
+  in_line = game.world.bodies.count(body => body.activity is :queuing)
+  "{in_line.ceil_div(volley_size).with_noun("volley", "volleys")} left."
+}
