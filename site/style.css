@@ -101,3 +101,9 @@ dialog::backdrop { background: #17112a30; backdrop-filter: none }
 .result .met { color: white }
 .result .met svg { color: #ffc94d; fill: currentColor }
 .result footer { display: flex; justify-content: center; gap: 0.5rem; margin-top: 1rem }
+
+.help { width: min(36rem, 100vw - 2rem) }
+.help ul { padding-left: 1.1rem }
+.help b { color: #62dcd8 }
+.help footer { display: flex; flex-wrap: wrap; justify-content: end; gap: 0.5rem }
+.help .shortcuts { display: block; columns: 2; column-gap: 2rem; font-size: 0.85rem }

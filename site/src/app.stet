@@ -1,21 +1,30 @@
 import widgets/tooltips
 import ./advice
 import ./controls { Canyons, Controls, Tally }
+import ./help { Help }
+import ./keys
 import ./result { Result }
 import ./session
 import ./stage { Stage }
 
 view Page() {
-  <main class="game dark">
+  <main class="game dark" on.keydown={keys.press(event)}>
     <header>
       <h1>"The Misses Become the Bridge"</h1>
       <Canyons/>
       <Tally/>
     </header>
     <Stage/>
-    <p class="advice" role="status">{advice.for_game(session.game)}</p>
+    <p class="advice" role="status">
+      if session.is_watching {
+        "You're watching a solution. Start over to take a turn."
+      } else {
+        {advice.for_game(session.game)}
+      }
+    </p>
     <Controls/>
     <tooltips.Tooltips/>
     if session.phase == :over { <Result/> }
+    if session.shows_help { <Help/> }
   </main>
 }

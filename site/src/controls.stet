@@ -34,7 +34,7 @@ pub view Controls() {
       on.set={session.set_aim(nearest_aim(@aim.angle, @aim.strength, value))}
     />
     <div class="actions">
-      <button class="primary" disabled={session.phase != :aiming} on.click={session.launch()}>
+      <button class="primary" disabled={not session.can_launch} on.click={session.launch()}>
         "Launch"
       </button>
       <Tool
@@ -44,11 +44,18 @@ pub view Controls() {
       >
         <Icon name={icons.undo_2}/>
       </Tool>
-      <Tool label="Start over" disabled={session.game.volleys == 0} on.click={session.start_over()}>
+      <Tool
+        label="Start over"
+        disabled={session.game.volleys == 0 and not session.is_watching}
+        on.click={session.start_over()}
+      >
         <Icon name={icons.rotate_ccw}/>
       </Tool>
       <Tool label="Fast forward" aria-pressed={session.is_fast} on.click={session.toggle_speed()}>
         <Icon name={icons.fast_forward}/>
+      </Tool>
+      <Tool label="How to play" on.click={session.show_help(true)}>
+        <Icon name={icons.circle_question_mark}/>
       </Tool>
     </div>
   </footer>
@@ -58,6 +65,7 @@ view Tool(label: Str, children: view(), ...button) {
   <button class="ghost icon" aria-label={label} data-tip={label} ...>children()</button>
 }
 
+// A slider that has the focus keeps the arrow keys for itself.
 view Setting(label: Str, unit: Str, low: Int, high: Int, amount: Int, on.set: Int) {
   <div class="setting">
     <span aria-hidden="true">{label}</span>
@@ -68,7 +76,9 @@ view Setting(label: Str, unit: Str, low: Int, high: Int, amount: Int, on.set: In
       min={low}
       max={high}
       value={amount}
+      disabled={session.is_watching}
       on.input={on.set(value)}
+      on.keydown={if event.key.starts_with("Arrow") { event.stop_propagation() }}
     />
   </div>
 }

@@ -31,7 +31,11 @@ pub view Result() {
   var is_open = true
   live site = session.game.site
   live outcome = score.of(session.game)
-  live next = if @outcome.was_bridged { Site.all.get(Int(@site) + 1) } else { none }
+  live next = if @outcome.was_bridged and not session.is_watching {
+    Site.all.get(Int(@site) + 1)
+  } else {
+    none
+  }
 
   if @is_open {
     <dialog.Dialog class="result" aria-label="Result" on.close={@is_open = false}>
@@ -55,12 +59,13 @@ pub view Result() {
         </p>
       }
       <footer>
+        if not @outcome.was_bridged { <button on.click={session.watch()}>"Show me how"</button> }
         <button
           class.primary={@next is none}
           autofocus={@next is none}
           on.click={session.start_over()}
         >
-          "Try again"
+          if session.is_watching { "Your turn" } else { "Try again" }
         </button>
         if @next is some(next) {
           <button class="primary" autofocus on.click={session.visit(next)}>

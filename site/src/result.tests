@@ -1,4 +1,4 @@
-import test_tabs { css, role }
+import test_tabs { css, role, wait }
 import ./aim
 import ./playing { launch, open_game, tally, win }
 
@@ -34,9 +34,26 @@ test "a lost game says who's where, and doesn't replace a better record" {
     "10 volleys · 0 across · 10 left hanging · 90 in the river",
     "Your best here: 97 across in 5 volleys",
   ]
-  expect tab.count(css(".result .met")) == 0 and tab.texts(css(".result button")) == ["Try again"]
+  expect tab.count(css(".result .met")) == 0
+    and tab.texts(css(".result button")) == ["Show me how", "Try again"]
 
   tab.click("Try again")
   expect tally(tab) == ["Waiting 100", "Linked 0", "Across 0", "Fallen 0"]
   expect tab.is_visible(role(:button, "First Gap, 2 stars"))
+}
+
+test "watching a solution takes no input, and earns no record" {
+  set_time_limit(2m)
+  tab = open_game()
+  tab.click("The Fang, 0 stars")
+  tab.click("How to play")
+  tab.click("Watch this canyon solved")
+  expect tab.is_disabled("Launch") and tab.is_disabled("Angle")
+  tab.press("up")
+  wait(60s)
+  expect tab.texts(css(".result h2, .result p"))
+    == ["All hundred across!", "4 volleys · 100 across"]
+
+  tab.click("Your turn")
+  expect tab.is_enabled("Launch") and tab.is_visible(role(:button, "The Fang, 0 stars"))
 }

@@ -14,6 +14,10 @@ pub var game = Game(:first_gap)
 pub var aim = plans.for_site(:first_gap)[0]
 
 pub var is_fast = false
+pub var shows_help = false
+
+// While this is true the page plays the canyon's plan, and the player only looks on.
+pub var is_watching = false
 
 // Each step is the game as it was just before a volley.
 var history = undo.History<Game>.new()
@@ -22,30 +26,42 @@ var history = undo.History<Game>.new()
 var spare_seconds = 0.0
 
 pub live phase = @game.phase
-pub live can_undo = @history.can_undo()
 pub live tally = @game.world.crew.tally()
+pub live can_launch = @phase == :aiming and not @is_watching
+pub live can_undo = @history.can_undo()
 
 pub fn visit(site: Site) {
   @game = Game(site)
-  @history.clear()
   @aim = plans.for_site(site)[0]
+  @history.clear()
+  @is_watching = false
 }
 
 pub fn start_over() { visit(@game.site) }
 
-pub fn set_aim(wanted: Aim) { @aim = wanted }
+pub fn watch() {
+  start_over()
+  @is_watching = true
+  @shows_help = false
+}
+
+pub fn set_aim(wanted: Aim) {
+  if not @is_watching { @aim = wanted }
+}
 
 pub fn launch() {
-  if @game.phase != :aiming { return }
+  if not @can_launch { return }
   @history.record(copy @game)
   @game.launch(@aim)
 }
 
 pub fn take_back() { @history.undo(edit @game) }
-
 pub fn toggle_speed() { @is_fast = not @is_fast }
+pub fn show_help(is_shown: Bool) { @shows_help = is_shown }
 
+// The game waits while the player reads the help.
 pub fn pass_time(seconds: F64) {
+  if @shows_help { return }
   @spare_seconds += if @is_fast { seconds * fast_speed } else { seconds }
   while @spare_seconds >= tick_seconds {
     @spare_seconds -= tick_seconds
@@ -56,5 +72,16 @@ pub fn pass_time(seconds: F64) {
 fn advance() {
   was_over = @game.phase == :over
   @game.advance()
-  if @game.phase == :over and not was_over { records.add(@game.site, score.of(@game)) }
+  if @is_watching {
+    follow_plan()
+  } else if @game.phase == :over and not was_over {
+    records.add(@game.site, score.of(@game))
+  }
+}
+
+// The next aim is on show for as long as the bridge takes to come to rest.
+fn follow_plan() {
+  if @game.phase != :aiming { return }
+  @aim = plans.for_site(@game.site).get(@game.volleys) else return
+  if @game.is_at_rest() { @game.launch(@aim) }
 }

@@ -1,0 +1,26 @@
+import widgets/dialog
+import widgets/shortcuts
+import ./keys
+import ./session
+
+pub view Help() {
+  <dialog.Dialog class="help" aria-label="How to play" on.close={session.show_help(false)}>
+    <h2>"How to play"</h2>
+    <p>
+      "Get a hundred robots over the canyon. Drag on the picture or use the sliders to aim, and launch ten at a time."
+    </p>
+    <ul>
+      <li><b>"Misses grab hold"</b>" of rock, or of a fixed robot that they brush past."</li>
+      <li><b>"Those who land on top"</b>" bounce or roll on, and grab hold at the end."</li>
+      <li><b>"Each has two hands."</b>" An arm turns amber, then red, and then lets go."</li>
+      <li>
+        <b>"Once there's a route,"</b>" the rest walk over, and the bridge climbs out after them."
+      </li>
+    </ul>
+    <shortcuts.Sheet commands={keys.commands}/>
+    <footer>
+      <button on.click={session.watch()}>"Watch this canyon solved"</button>
+      <button class="primary" autofocus on.click={session.show_help(false)}>"Play"</button>
+    </footer>
+  </dialog.Dialog>
+}
