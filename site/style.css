@@ -107,3 +107,45 @@ dialog::backdrop { background: #17112a30; backdrop-filter: none }
 .help b { color: #62dcd8 }
 .help footer { display: flex; flex-wrap: wrap; justify-content: end; gap: 0.5rem }
 .help .shortcuts { display: block; columns: 2; column-gap: 2rem; font-size: 0.85rem }
+
+@media (max-width: 1180px) {
+  .game > header { flex-wrap: wrap; row-gap: 0.1rem }
+  .canyons { order: 1; justify-content: center; width: 100% }
+  .controls { column-gap: 1.25rem }
+}
+
+/* A phone that's upright. */
+@media (max-width: 720px) {
+  h1 { width: 100%; font-size: 1.05rem; text-align: center }
+  .game > header { padding: 0.5rem 0.25rem 0.3rem }
+  .canyons { gap: 0 }
+  .canyons button { flex: 1; min-width: 0; padding-inline: 0; font-size: 0.72rem }
+  .tally { order: 2; justify-content: space-evenly; gap: 0; width: 100% }
+  .tally div { gap: 0.25rem }
+  .tally dt { font-size: 0.75rem }
+  .tally dd { font-size: 1.1rem }
+  .advice { font-size: 0.85rem }
+  .controls { grid-template-columns: repeat(3, minmax(0, 1fr)); gap: 0.4rem 0.9rem; padding: 0.6rem 0.75rem }
+  .setting { font-size: 0.8rem }
+  .actions { grid-column: 1 / -1; gap: 0 }
+  .actions .primary { flex: 1; min-width: 0 }
+}
+
+/* A phone on its side has no height to spare, so the controls go beside the picture. */
+@media (max-height: 500px) and (min-width: 560px) {
+  .game { grid-template: auto minmax(0, 1fr) / minmax(0, 1fr) 13.5rem }
+  .game > header { grid-column: 1 / -1; flex-wrap: nowrap; gap: 0.5rem; padding: 0.15rem 0.5rem }
+  h1 { position: absolute; width: 1px; height: 1px; overflow: hidden; clip-path: inset(50%) }
+  .canyons { order: 0; width: auto }
+  .canyons button { flex: none; padding-inline: 0.35rem; font-size: 0.72rem }
+  .tally { gap: 0.3rem; width: auto }
+  .tally div { flex-direction: column; align-items: center; gap: 0; line-height: 1.1 }
+  .tally dt { font-size: 0.7rem }
+  .tally dd { font-size: 1rem; text-align: center }
+  .advice { margin-top: 0.25rem; padding-block: 0.2rem; font-size: 0.75rem }
+  .controls { grid-area: 2 / 2; grid-template-columns: minmax(0, 1fr); align-content: space-evenly; gap: 0; padding: 0 0.6rem }
+  .actions { flex-wrap: wrap; justify-content: space-between; gap: 0.2rem 0 }
+  .actions .primary { flex: 1 0 100%; margin: 0 }
+  .actions .icon { width: 2.4rem; min-width: 0 }
+  .result { margin-bottom: auto }
+}

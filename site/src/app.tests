@@ -112,3 +112,23 @@ test "the game stands still while its tab is hidden" {
   wait(400ms)
   expect tally(tab)[3] == "Fallen 0"
 }
+
+test "muting outlasts a reload" {
+  tab = open_game()
+  tab.click("Mute")
+  tab.reload()
+  expect tab.is_visible("Unmute")
+  tab.press("m")
+  expect tab.is_visible("Mute")
+}
+
+test "everything fits on a phone, either way up, and on a tablet" {
+  tab = open_game()
+  for (width, height) in [(340, 640), (390, 800), (667, 375), (800, 1100), (1200, 700)] {
+    tab.resize(width, height)
+    expect not tab.overflows_horizontally(css("html, header, .controls"))
+    for box in tab.bounding_boxes(css("button, input, .tally")) {
+      expect box.x + box.width <= F64(width) and box.y + box.height <= F64(height)
+    }
+  }
+}

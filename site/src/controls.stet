@@ -4,6 +4,7 @@ import ./aim { nearest_aim }
 import ./canyon { Site }
 import ./records
 import ./session
+import ./sound
 
 pub view Controls() {
   live aim = session.aim
@@ -53,6 +54,9 @@ pub view Controls() {
       </Tool>
       <Tool label="Fast forward" aria-pressed={session.is_fast} on.click={session.toggle_speed()}>
         <Icon name={icons.fast_forward}/>
+      </Tool>
+      <Tool label={if sound.is_on { "Mute" } else { "Unmute" }} on.click={sound.toggle()}>
+        <Icon name={if sound.is_on { icons.volume_2 } else { icons.volume_x }}/>
       </Tool>
       <Tool label="How to play" on.click={session.show_help(true)}>
         <Icon name={icons.circle_question_mark}/>

@@ -2,6 +2,7 @@
 import widgets/shortcuts { Command }
 import ./aim { nearest_aim }
 import ./session
+import ./sound
 
 pub type Order =
   | adjust(angle: Int, strength: Int, spread: Int)
@@ -9,6 +10,7 @@ pub type Order =
   | take_back
   | start_over
   | fast_forward
+  | mute
   | help
 
 pub const commands: List<Command<Order>> = [
@@ -22,6 +24,7 @@ pub const commands: List<Command<Order>> = [
   Command { id: :take_back, label: "Take back", keys: "z" },
   Command { id: :start_over, label: "Start over", keys: "r" },
   Command { id: :fast_forward, label: "Fast forward", keys: "f" },
+  Command { id: :mute, label: "Mute", keys: "m" },
   Command { id: :help, label: "Help", keys: "?" },
 ]
 
@@ -41,6 +44,7 @@ pub fn press(event: KeyEvent) {
     :take_back => session.take_back()
     :start_over => session.start_over()
     :fast_forward => session.toggle_speed()
+    :mute => sound.toggle()
     :help => session.show_help(true)
   }
 }

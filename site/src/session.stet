@@ -6,7 +6,7 @@ import ./game { Game }
 import ./plans
 import ./records
 import ./score
-import ./world { tick_seconds }
+import ./world { Event, tick_seconds }
 
 const fast_speed = 3.0
 
@@ -59,14 +59,18 @@ pub fn take_back() { @history.undo(edit @game) }
 pub fn toggle_speed() { @is_fast = not @is_fast }
 pub fn show_help(is_shown: Bool) { @shows_help = is_shown }
 
-// The game waits while the player reads the help.
-pub fn pass_time(seconds: F64) {
-  if @shows_help { return }
+// Returns what happened meanwhile. The game waits while the player reads the help.
+pub fn pass_time(seconds: F64) -> List<Event> {
+  if @shows_help { return [] }
+  var events = List<Event>()
   @spare_seconds += if @is_fast { seconds * fast_speed } else { seconds }
   while @spare_seconds >= tick_seconds {
     @spare_seconds -= tick_seconds
     advance()
+    events.extend(@game.world.events)
   }
+
+  events
 }
 
 fn advance() {

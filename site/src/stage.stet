@@ -8,7 +8,9 @@ import ./picture/launcher
 import ./picture/pen as draw { Pen }
 import ./picture/scenery
 import ./picture/sights
+import ./picture/sparks { Spark }
 import ./session
+import ./sound
 import ./vector { Vector, at }
 
 // A hidden tab gets no frames, so a long gap between two counts as this many seconds.
@@ -34,19 +36,35 @@ fn keep_scenery_painted(canvas: HTMLCanvasElement) {
 }
 
 fn animate(canvas: HTMLCanvasElement) {
-  var last_frame = await Window.next_frame()
+  var last_frame = await Window.next_frame(), flourishes = List<Spark>()
   loop {
     now = await Window.next_frame()
-    session.pass_time(min((now - last_frame) / 1000.0, longest_frame))
+    seconds = min((now - last_frame) / 1000.0, longest_frame)
     last_frame = now
-    if draw.start(canvas, camera_for(canvas)) is some(pen) { paint_action(pen, now / 1000.0) }
+    events = session.pass_time(seconds)
+    sound.play(events, session.tally.across)
+
+    for edit spark in flourishes { spark.age += seconds }
+    flourishes.retain(spark => spark.age < sparks.lifetime)
+    flourishes.extend(events.map(event => Spark { event }))
+
+    pen = draw.start(canvas, camera_for(canvas)) else continue
+    paint_action(pen, flourishes, idle_clock(now))
   }
 }
 
-fn paint_action(pen: Pen, seconds: F64) {
+// The fidgeting stops for someone who has asked their device for less motion.
+fn idle_clock(now: F64) -> F64 {
+  if Window.matches_media("(prefers-reduced-motion: reduce)") { 0.0 } else { now / 1000.0 }
+}
+
+fn paint_action(pen: Pen, flourishes: [Spark], seconds: F64) {
+  game = session.game
+  sparks.paint_flag(pen, game.world.canyon.far_lip + at(46.0, 0.0), game.was_bridged, seconds)
   launcher.paint_tower(pen)
-  if session.phase == :aiming { sights.paint(pen, session.game.world, session.aim, seconds) }
-  crowd.paint(pen, session.game.world, seconds)
+  if game.phase == :aiming { sights.paint(pen, game.world, session.aim, seconds) }
+  crowd.paint(pen, game.world, seconds)
+  for spark in flourishes { sparks.paint(pen, spark) }
   launcher.paint_barrel(pen, session.aim)
 }
 
