@@ -40,6 +40,16 @@ h1 { margin: 0; font-size: 1.2rem }
   pointer-events: none;
 }
 
+.par {
+  z-index: 1;
+  grid-area: 2 / 1;
+  place-self: end start;
+  margin: 0 0 0.6rem 1.25rem;
+  color: #e9e2ff;
+  font-size: 0.85rem;
+  pointer-events: none;
+}
+
 .stage { position: relative; grid-area: 2 / 1; overflow: hidden }
 .stage canvas { position: absolute; inset: 0; width: 100%; height: 100% }
 .stage .action { cursor: crosshair; touch-action: none }
@@ -80,18 +90,24 @@ h1 { margin: 0; font-size: 1.2rem }
 .setting input { grid-column: 1 / -1; width: 100%; accent-color: #ffc94d }
 
 .actions { display: flex; align-items: center; gap: 0.4rem }
+.actions .icon { color: #e9e2ff }
+.actions svg { width: 1.2rem; height: 1.2rem }
 .actions .primary { min-width: 8.5rem; min-height: 2.75rem; margin-right: 0.6rem; font-size: 1.05rem; font-weight: 700 }
 
 .canyons { display: flex; gap: 0.15rem }
 .canyons button { flex-direction: column; gap: 0; height: auto; padding: 0.2rem 0.65rem; line-height: 1.2; white-space: nowrap }
 button.ghost[aria-pressed="true"] { background: #3d3169 }
-.stars { color: #5b5180; font-size: 0.7rem; letter-spacing: 0.1em }
+.stars { color: #6f6399; font-size: 0.7rem; letter-spacing: 0.1em }
 .stars b { color: #ffc94d; font-weight: inherit }
 
 dialog { border: 1px solid #43376e; border-radius: 18px; background: #1f1738 }
-dialog::backdrop { background: #17112a30; backdrop-filter: none }
+dialog::backdrop { background: #17112a80; backdrop-filter: none }
+dialog button:not(.primary) { border-color: transparent; background: #3d3169 }
+dialog button:not(.primary):hover { background: #4d3f83 }
+dialog p, dialog kbd { color: #cfc8e6 }
 
 .result { width: min(24rem, 100vw - 2rem); margin-bottom: max(6rem, 14vh); text-align: center }
+.result::backdrop { background: none }
 .result h2 { margin: 0; font-size: 1.6rem }
 .result p { margin: 0; color: #cfc8e6 }
 .result .best { font-size: 0.85rem }
@@ -125,6 +141,7 @@ dialog::backdrop { background: #17112a30; backdrop-filter: none }
   .tally dt { font-size: 0.75rem }
   .tally dd { font-size: 1.1rem }
   .advice { font-size: 0.85rem }
+  .par { max-width: 5.6rem; margin-left: 0.4rem; font-size: 0.72rem }
   .controls { grid-template-columns: repeat(3, minmax(0, 1fr)); gap: 0.4rem 0.9rem; padding: 0.6rem 0.75rem }
   .setting { font-size: 0.8rem }
   .actions { grid-column: 1 / -1; gap: 0 }

@@ -33,7 +33,7 @@ fn next_step(game: Game) -> Str {
   robots = game.world.crew.robots
   if game.was_bridged { return "The route broke! Close the gap again." }
   if not robots.any(robot => robot.holds(:rock(near_rock))) {
-    return "The bridge needs an end on this side. Drop a gentle volley on the near lip."
+    return "The bridge needs an end on this side. Drag to aim a volley at the near lip."
   }
 
   "Land robots on top of the bridge, and they'll roll to its end."

@@ -22,6 +22,9 @@ view Page() {
         {advice.for_game(session.game)}
       }
     </p>
+    <p class="par">
+      "{session.game.volleys.with_noun("volley", "volleys")} used · par {session.game.site.par}"
+    </p>
     <Controls/>
     <tooltips.Tooltips/>
     if session.phase == :over { <Result/> }

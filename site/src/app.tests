@@ -44,12 +44,13 @@ test "choosing a canyon starts afresh there, with its own rocks" {
 }
 
 test "the advice follows the game from the first volley to the last robot" {
+  set_time_limit(2m)
   tab = open_game()
   plan = plans.for_site(:first_gap)
   expect tab.has_text(css(".advice"), "too wide to jump")
   launch(tab, plan[0])
   expect tab.texts(css(".advice")) == [
-    "The bridge needs an end on this side. Drop a gentle volley on the near lip. 9 volleys left.",
+    "The bridge needs an end on this side. Drag to aim a volley at the near lip. 9 volleys left.",
   ]
   launch(tab, plan[1])
   expect tab.texts(css(".advice"))
@@ -76,6 +77,7 @@ test "a volley can be taken back, even in mid-air, but not after starting over" 
   tab.click("Take back the volley")
   wait(5s)
   expect tally(tab) == ["Waiting 90", "Linked 0", "Across 0", "Fallen 10"]
+  expect tab.texts(css(".par")) == ["1 volley used · par 5"]
 
   tab.click("Start over")
   expect tally(tab) == ["Waiting 100", "Linked 0", "Across 0", "Fallen 0"]

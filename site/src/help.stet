@@ -17,6 +17,7 @@ pub view Help() {
         <b>"Once there's a route,"</b>" the rest walk over, and the bridge climbs out after them."
       </li>
     </ul>
+    <p>"A loose robot counts as waiting, whether it's in line, in the air or on its way over."</p>
     <shortcuts.Sheet commands={keys.commands}/>
     <footer>
       <button on.click={session.watch()}>"Watch this canyon solved"</button>

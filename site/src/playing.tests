@@ -35,16 +35,23 @@ pub fn point_at(tab: BrowserTab, point: Vector) {
   tab.point_at(css(".action"), pixel.x, pixel.y)
 }
 
+// Lets this much of the game go by in fast forward, which takes a third of the frames.
+pub fn skip(tab: BrowserTab, time: Duration) {
+  tab.press("f")
+  wait(time / 3)
+  tab.press("f")
+}
+
 // Launches a volley, and waits long enough for the bridge to come to rest.
 pub fn launch(tab: BrowserTab, aim: Aim) {
   set_aim(tab, aim)
   tab.click("Launch")
-  wait(12s)
+  skip(tab, 12s)
 }
 
 pub fn win(tab: BrowserTab, site: Site) {
   for aim in plans.for_site(site) { launch(tab, aim) }
-  wait(20s)
+  skip(tab, 21s)
 }
 
 pub const into_river = Aim { angle: 60, strength: 65, spread: 0 }

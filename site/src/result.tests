@@ -1,6 +1,6 @@
-import test_tabs { css, role, wait }
+import test_tabs { css, role }
 import ./aim
-import ./playing { launch, open_game, tally, win }
+import ./playing { launch, open_game, skip, tally, win }
 
 with test_tabs
 
@@ -50,7 +50,7 @@ test "watching a solution takes no input, and earns no record" {
   tab.click("Watch this canyon solved")
   expect tab.is_disabled("Launch") and tab.is_disabled("Angle")
   tab.press("up")
-  wait(60s)
+  skip(tab, 60s)
   expect tab.texts(css(".result h2, .result p"))
     == ["All hundred across!", "4 volleys · 100 across"]
 

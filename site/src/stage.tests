@@ -1,5 +1,6 @@
-import test_tabs { css, wait }
-import ./playing { open_game, pixel_of, point_at, set_aim, settings }
+import test_tabs { BrowserTab, css, wait }
+import ./game { Game }
+import ./playing { launch, open_game, pixel_of, point_at, set_aim, settings }
 
 with test_tabs
 
@@ -42,4 +43,42 @@ test "a throw that will miss everything is marked in red at the river" {
   mark = pixel_of(tab, at(-62.0 + 264.0 * 1.3, -104.0 + 300.0 * 1.3 * 1.3))
   color = tab.color_at(css(".action"), mark.x, mark.y)
   expect (color.r, color.g, color.b) == (255, 93, 85)
+}
+
+fn color_in_canyon(tab: BrowserTab, point: Vector) -> (Int, Int, Int) {
+  pixel = pixel_of(tab, point)
+  color = tab.color_at(css(".action"), pixel.x, pixel.y)
+  (color.r, color.g, color.b)
+}
+
+// Whether a robot of this color is drawn there. The visor or an arm may be over any one point.
+fn shows_robot(tab: BrowserTab, center: Vector, color: (Int, Int, Int)) -> Bool {
+  [at(0.0, 6.0), at(-4.0, 6.0), at(4.0, 6.0)].any(
+    offset => color_in_canyon(tab, center + offset) == color
+  )
+}
+
+const yellow = (255, 201, 77)
+const teal = (98, 220, 216)
+
+test "each linked robot is drawn where the game has it, and the pyramid is ten smaller" {
+  aim = Aim { angle: 45, strength: 37, spread: 15 }
+  var game = Game(:first_gap)
+  game.launch(aim)
+  while not game.is_at_rest() { game.advance() }
+
+  tab = open_game()
+  top_of_pyramid = at(-222.5, -160.0)
+  expect shows_robot(tab, top_of_pyramid, yellow)
+  launch(tab, aim)
+  expect not shows_robot(tab, top_of_pyramid, yellow)
+  expect game.world.holders().size == 10
+  for id in game.world.holders() {
+    expect shows_robot(tab, game.world.bodies[id].position, teal)
+  }
+}
+
+test "random clicks and keys never break the page" {
+  set_time_limit(2m)
+  open_game().run_random_steps(60)
 }

@@ -50,14 +50,6 @@ pub fn disc(pen: Pen, center: Vector, radius: F64, color: Str) {
   pen.fill()
 }
 
-pub fn ring(pen: Pen, center: Vector, radius: F64, width: F64, color: Str) {
-  pen.begin_path()
-  pen.arc(center.x, center.y, radius, 0, tau)
-  pen.line_width = width
-  pen.stroke_style = color
-  pen.stroke()
-}
-
 // Fills the whole width of the view, fading through the colors from `top` down to `bottom`.
 pub fn wash(pen: Pen, camera: Camera, top: F64, bottom: F64, colors: [Str]) {
   fade = pen.create_linear_gradient(0, top, 0, bottom)

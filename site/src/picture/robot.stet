@@ -91,3 +91,6 @@ pub fn paint_hand(pen: Pen, hand: Vector, load: F64) {
   pen.stroke_style = ink
   pen.stroke()
 }
+
+expect arm_color(0.0) == arm_color(-grip_limit)
+expect [0.0, 60.0, 110.0].map(load => Text(arm_color(load))) == ["#eef0ff", "#ffa53d", "#ff4040"]

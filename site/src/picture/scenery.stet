@@ -2,7 +2,7 @@
 import browser
 import random { Rng }
 import ../camera { Camera }
-import ../canyon { Canyon, Site, river_level }
+import ../canyon { Canyon, Site, far_rock, river_level }
 import ../rock { Rock }
 import ../vector { Vector, at }
 import ./light { Light }
@@ -17,8 +17,11 @@ pub fn paint(pen: Pen, camera: Camera, site: Site) {
   paint_sky(pen, camera, colors, edit rng)
   paint_distance(pen, canyon, colors, edit rng)
   draw.wash(pen, camera, 40.0, river_level, ["{colors.haze}00", "{colors.haze}b0"])
+
+  // The river runs behind the two cliffs, and in front of any rock that stands in it.
+  for rock in canyon.rocks[far_rock + 1..] { paint_rock(pen, camera, rock, colors, edit rng) }
   draw.wash(pen, camera, river_level - 14.0, river_level + 60.0, [colors.river, colors.shadow])
-  for rock in canyon.rocks { paint_rock(pen, camera, rock, colors, edit rng) }
+  for rock in canyon.rocks[..far_rock + 1] { paint_rock(pen, camera, rock, colors, edit rng) }
   paint_cactus(pen, at(-372.0, 0.0), 54.0, colors)
   paint_cactus(pen, at(-410.0, 0.0), 30.0, colors)
   paint_cactus(pen, canyon.far_lip + at(366.0, 0.0), 44.0, colors)

@@ -5,6 +5,7 @@ import ../forecast { Forecast }
 import ../vector { at }
 import ../world { World }
 import ./pen as draw { Pen }
+import ./robot { ink }
 
 pub fn paint(pen: Pen, world: World, aim: Aim, seconds: F64) {
   throws = List.filled_by(volley_size, place => forecast.of_throw(world, aim.velocity(place)))
@@ -15,8 +16,12 @@ pub fn paint(pen: Pen, world: World, aim: Aim, seconds: F64) {
 
   pen.set_line_dash([0.1, 11.0])
   pen.line_dash_offset = -seconds * 24.0
-  draw.line(pen, shortest.path, 3.5, "#fffaf0")
-  draw.line(pen, longest.path, 3.5, "#fffaf0")
+  for edge in [shortest, longest] {
+    // The dark rim keeps the dots in sight as they pass over the sun.
+    draw.line(pen, edge.path, 5.5, "{ink}70")
+    draw.line(pen, edge.path, 3.5, "#fffaf0")
+  }
+
   pen.set_line_dash([0.0; 0])
   for throw in throws { paint_mark(pen, throw) }
 }
@@ -27,6 +32,7 @@ fn paint_mark(pen: Pen, throw: Forecast) {
     draw.line(pen, [end + at(-6.0, -6.0), end + at(6.0, 6.0)], 3.5, "#ff5d55")
     draw.line(pen, [end + at(-6.0, 6.0), end + at(6.0, -6.0)], 3.5, "#ff5d55")
   } else {
-    draw.ring(pen, end, 7.0, 2.2, "#fffaf0")
+    draw.disc(pen, end, 6.0, ink)
+    draw.disc(pen, end, 4.5, "#ffc94d")
   }
 }
