@@ -11,15 +11,23 @@ const top_speed = 440.0
 // At full spread, the first and last robots' speeds differ from the middle by this share.
 const widest_spread = 0.25
 
-pub type Degrees = Int where 0 <= it <= 75
-pub type Strength = Int where 20 <= it <= 100
+pub const steepest = 75
+pub const weakest = 20
+
+// Strength and spread are percentages.
+pub type Degrees = Int where 0 <= it <= steepest
+pub type Strength = Int where weakest <= it <= 100
 pub type Spread = Int where 0 <= it <= 100
 
 pub data Aim { angle: Degrees, strength: Strength, spread: Spread }
 
 // The nearest setting that the launcher has.
 pub fn nearest_aim(angle: Int, strength: Int, spread: Int) -> Aim {
-  Aim { angle: angle.clamp(0, 75), strength: strength.clamp(20, 100), spread: spread.clamp(0, 100) }
+  Aim {
+    angle: angle.clamp(0, steepest),
+    strength: strength.clamp(weakest, 100),
+    spread: spread.clamp(0, 100),
+  }
 }
 
 pub fn Aim.heading(self) -> Vector {
@@ -46,7 +54,7 @@ pub fn flight_at(velocity: Vector, seconds: F64) -> Vector {
 // otherwise turns no further than it has to. If nothing can reach, it comes as near as it can.
 pub fn Aim.toward(self, target: Vector) -> Aim {
   offset = at(max(target.x - muzzle.x, 1.0), target.y - muzzle.y)
-  angles = List.filled_by(76, angle => angle).sorted_by(angle => (angle - @angle).abs())
+  angles = List.filled_by(steepest + 1, angle => angle).sorted_by(angle => (angle - @angle).abs())
   angle =
     angles.first_where(angle => strength_to_reach(offset, angle) <= 100.0) else best_angle(offset)
   nearest_aim(angle, strength_to_reach(offset, angle).round().to_int_clamped(0, 100), @spread)
@@ -63,5 +71,5 @@ fn strength_to_reach(offset: Vector, angle: Int) -> F64 {
 // A throw goes furthest along a slope if it's aimed halfway between the slope and straight up.
 fn best_angle(offset: Vector) -> Int {
   slope = (-offset.y).atan2(offset.x).to_degrees()
-  ((slope + 90.0) / 2.0).round().to_int_clamped(0, 75)
+  ((slope + 90.0) / 2.0).round().to_int_clamped(0, steepest)
 }

@@ -1,6 +1,6 @@
 // The sliders, the buttons and the tally.
 import icons { Icon }
-import ./aim { nearest_aim }
+import ./aim { nearest_aim, steepest, weakest }
 import ./canyon { Site }
 import ./records
 import ./session
@@ -14,14 +14,14 @@ pub view Controls() {
       label="Angle"
       unit="°"
       low={0}
-      high={75}
+      high={steepest}
       amount={@aim.angle}
       on.set={session.set_aim(nearest_aim(value, @aim.strength, @aim.spread))}
     />
     <Setting
       label="Strength"
       unit="%"
-      low={20}
+      low={weakest}
       high={100}
       amount={@aim.strength}
       on.set={session.set_aim(nearest_aim(@aim.angle, value, @aim.spread))}
@@ -38,35 +38,42 @@ pub view Controls() {
       <button class="primary" disabled={not session.can_launch} on.click={session.launch()}>
         "Launch"
       </button>
-      <Tool
-        label="Take back the volley"
-        disabled={not session.can_undo}
-        on.click={session.take_back()}
-      >
-        <Icon name={icons.undo_2}/>
-      </Tool>
-      <Tool
-        label="Start over"
-        disabled={session.game.volleys == 0 and not session.is_watching}
-        on.click={session.start_over()}
-      >
-        <Icon name={icons.rotate_ccw}/>
-      </Tool>
-      <Tool label="Fast forward" aria-pressed={session.is_fast} on.click={session.toggle_speed()}>
-        <Icon name={icons.fast_forward}/>
-      </Tool>
-      <Tool label={if sound.is_on { "Mute" } else { "Unmute" }} on.click={sound.toggle()}>
-        <Icon name={if sound.is_on { icons.volume_2 } else { icons.volume_x }}/>
-      </Tool>
-      <Tool label="How to play" on.click={session.show_help(true)}>
-        <Icon name={icons.circle_question_mark}/>
-      </Tool>
+      <Tools/>
     </div>
   </footer>
 }
 
-view Tool(label: Str, children: view(), ...button) {
-  <button class="ghost icon" aria-label={label} data-tip={label} ...>children()</button>
+view Tools() {
+  live has_begun = session.game.volleys > 0 or session.is_watching
+
+  <Tool
+    label="Take back the volley"
+    icon={icons.undo_2}
+    disabled={not session.can_undo}
+    on.click={session.take_back()}
+  />
+  <Tool
+    label="Start over"
+    icon={icons.rotate_ccw}
+    disabled={not @has_begun}
+    on.click={session.start_over()}
+  />
+  <Tool
+    label="Fast forward"
+    icon={icons.fast_forward}
+    aria-pressed={session.is_fast}
+    on.click={session.toggle_speed()}
+  />
+  <Tool
+    label={if sound.is_on { "Mute" } else { "Unmute" }}
+    icon={if sound.is_on { icons.volume_2 } else { icons.volume_x }}
+    on.click={sound.toggle()}
+  />
+  <Tool label="How to play" icon={icons.circle_question_mark} on.click={session.show_help(true)}/>
+}
+
+view Tool(label: Str, icon: icons.Drawing, ...button) {
+  <button class="ghost icon" aria-label={label} data-tip={label} ...><Icon name={icon}/></button>
 }
 
 // A slider that has the focus keeps the arrow keys for itself.

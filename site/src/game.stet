@@ -1,12 +1,12 @@
-// One attempt at a canyon, a tick at a time. The same volleys always give the same game.
+// One attempt at a canyon, a tick at a time. Nothing in it is random.
 import ./aim { Aim, muzzle, volley_size }
 import ./canyon { Site, far_rock, near_rock }
 import ./climbing
-import ./routes { Network, Routes }
 import ./flight
 import ./hands
 import ./joining
 import ./physics
+import ./routes { Network, Routes }
 import ./unpicking
 import ./world { World }
 
@@ -81,19 +81,17 @@ fn Game.update_phase(edit self, routes: Routes) {
 }
 
 fn Game.phase_given(self, routes: Routes) -> Phase {
+  if @volley is not none { return :launching }
   has_line = @world.next_in_line() is not none
   has_climbers = not @world.climbers().is_empty()
-  if @volley is not none { return :launching }
-  if has_line and (has_climbers or routes.has_way_from(:rock(near_rock))) { return :crossing }
-  if not has_line and @was_bridged {
-    if has_climbers or not unpicking.rescuable(@world, routes).is_empty() { return :unpicking }
+  has_flyers = not @world.flyers().is_empty()
+  if @was_bridged and not has_line {
+    has_volunteers = not unpicking.rescuable(@world, routes).is_empty()
+    return if has_volunteers or has_climbers or has_flyers { :unpicking } else { :settling }
   }
 
-  if not @world.flyers().is_empty() {
-    return if has_line or not @was_bridged { :launching } else { :unpicking }
-  }
-
-  if has_line { :aiming } else { :settling }
+  if has_climbers or routes.has_way_from(:rock(near_rock)) { return :crossing }
+  if has_flyers { :launching } else if has_line { :aiming } else { :settling }
 }
 
 // The line goes first, and then the bridge itself.

@@ -91,3 +91,21 @@ test "the time spent aiming makes no difference" {
   expect hasty.world.bodies.map(body => body.position)
     == patient.world.bodies.map(body => body.position)
 }
+
+test "a route that breaks puts the player back to aiming, with whoever is still in line" {
+  var game = Game { site: :first_gap, world: scenes.short_cut() }
+  for _ in 0..60 { game.advance() }
+  expect game.phase == :crossing and not game.launch(into_river)
+
+  for id in [5, 6] { game.world.bodies[id].left.load = 10.0 * crew.grip_limit }
+  while not game.is_at_rest() { game.advance() }
+  expect game.phase == :aiming and game.world.crew.tally().waiting > 70
+}
+
+test "without a route, those on the far wall keep their places" {
+  var game = Game(:first_gap)
+  play(edit game, at_far_wall)
+  for _ in 0..9 { play(edit game, Aim { ..into_river, strength: 58 }) }
+  expect game.phase == :over and not game.was_bridged
+  expect game.world.crew.tally() == Tally { waiting: 0, linked: 10, across: 0, fallen: 90 }
+}

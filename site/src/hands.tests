@@ -28,3 +28,28 @@ test "an overloaded hand opens, and all who hung from it fall" {
   run(edit world, 120)
   expect world.crew.tally().fallen == 2
 }
+
+// Counts the grips that tear in a level girder, which is two robots deep and fixed at one end.
+// It is high in the air, so that it has no ledge to come to rest on.
+fn snaps_in_girder(size: Int) -> Int {
+  var world = empty_canyon()
+  for id in 0..size {
+    position = at(-100.0 + 17.0 * F64(id), -1000.0 + 29.5 * F64(id % 2))
+    if id < 2 {
+      pin(edit world, id, position)
+    } else {
+      hang(edit world, id, position, from: id - 1)
+      grab(edit world, id, :right, Handhold {
+        hold: :robot(id - 2),
+        point: world.bodies[id - 2].position,
+      })
+    }
+  }
+
+  run(edit world, 180)
+  world.events.count(event => event.kind == :snap)
+}
+
+test "a short girder bears its own weight, and a long one tears" {
+  expect snaps_in_girder(10) == 0 and snaps_in_girder(40) > 0
+}

@@ -6,6 +6,7 @@ import ./game { Game }
 import ./plans
 import ./records
 import ./score
+import ./sound
 import ./world { Event, tick_seconds }
 
 const fast_speed = 3.0
@@ -40,6 +41,7 @@ pub fn visit(site: Site) {
 pub fn start_over() { visit(@game.site) }
 
 pub fn watch() {
+  sound.prepare()
   start_over()
   @is_watching = true
   @shows_help = false
@@ -51,6 +53,7 @@ pub fn set_aim(wanted: Aim) {
 
 pub fn launch() {
   if not @can_launch { return }
+  sound.prepare()
   @history.record(copy @game)
   @game.launch(@aim)
 }

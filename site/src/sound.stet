@@ -26,6 +26,12 @@ var audio: AudioContext? = none
 
 pub fn toggle() { @setting.set(not @is_on) }
 
+// Some browsers only start their sound from inside a click or a key press, so one of those calls
+// this.
+pub fn prepare() {
+  if @audio is none and window.supports("AudioContext") { @audio = AudioContext() }
+}
+
 // Events of one kind share a note, so that a collapse isn't deafening.
 pub fn play(events: [Event], across: Int) {
   if not @is_on { return }
@@ -37,8 +43,6 @@ pub fn play(events: [Event], across: Int) {
 }
 
 fn ring(sound: Note, pitch: F64) {
-  // A browser allows sound only after a click or a key, and no event comes before one of those.
-  if @audio is none and window.supports("AudioContext") { @audio = AudioContext() }
   context = @audio else return
   now = context.current_time
   tone = OscillatorNode(context, type: :triangle)

@@ -4,7 +4,6 @@ import ./crew { Crew }
 import ./grips { Hand, RobotId, crew_size }
 import ./vector { Vector }
 
-pub const ticks_per_second = 60
 pub const tick_seconds = 1.0 / 60.0
 pub const robot_radius = 11.0
 
