@@ -2,6 +2,7 @@
 import ./aim { volley_size }
 import ./canyon { Site, near_rock }
 import ./game { Game }
+import ./world { World }
 
 table opening(site: Site) -> Str {
   :first_gap => "It's too wide to jump. Launch anyway: the robots that fall short will grab hold."
@@ -16,7 +17,7 @@ pub fn for_game(game: Game) -> Text {
     :aiming => if game.volleys == 0 {
       opening(game.site)
     } else {
-      "{next_step(game)} {supply(game)}"
+      "{next_step(game)} {supply(game.world)}"
     }
     :launching => "Volley {game.volleys} is away."
     :crossing => "There's a route! The robots in line are crossing."
@@ -39,7 +40,8 @@ fn next_step(game: Game) -> Str {
   "Land robots on top of the bridge, and they'll roll to its end."
 }
 
-fn supply(game: Game) -> Text {
-  in_line = game.world.bodies.count(body => body.activity is :queuing)
+// After a route has broken, the last volley may be short.
+fn supply(world: World) -> Text {
+  in_line = world.bodies.count(body => body.activity is :queuing)
   "{in_line.ceil_div(volley_size).with_noun("volley", "volleys")} left."
 }

@@ -1,6 +1,6 @@
 import test_tabs { css, role }
 import ./aim
-import ./playing { launch, open_game, skip, tally, win }
+import ./playing { into_river, launch, open_game, skip, tally, win }
 
 with test_tabs
 
@@ -56,4 +56,20 @@ test "watching a solution takes no input, and earns no record" {
 
   tab.click("Your turn")
   expect tab.is_enabled("Launch") and tab.is_visible(role(:button, "The Fang, 0 stars"))
+}
+
+test "a game that loses a volley misses just the star for everyone" {
+  set_time_limit(2m)
+  tab = open_game()
+  launch(tab, into_river)
+  win(tab, :first_gap)
+  expect tab.texts(css(".result h2, .result .summary"))
+    == ["90 made it across", "4 volleys · 90 across · 10 in the river"]
+  expect tab.texts(css(".result .met"))
+    == ["Done: Make a route", "Done: Make it with 5 volleys or fewer"]
+
+  // With the result out of the way, the last volley can still be taken back.
+  tab.press("escape")
+  tab.click("Take back the volley")
+  expect tab.is_enabled("Launch") and tally(tab)[0] == "Waiting 70"
 }

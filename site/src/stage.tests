@@ -1,6 +1,6 @@
 import test_tabs { BrowserTab, css, wait }
 import ./game { Game }
-import ./playing { launch, open_game, pixel_of, point_at, set_aim, settings }
+import ./playing { launch, open_game, pixel_of, point_at, set_aim, settings, win }
 
 with test_tabs
 
@@ -59,9 +59,10 @@ fn shows_robot(tab: BrowserTab, center: Vector, color: (Int, Int, Int)) -> Bool 
 }
 
 const yellow = (255, 201, 77)
+const green = (182, 240, 120)
 const teal = (98, 220, 216)
 
-test "each linked robot is drawn where the game has it, and the pyramid is ten smaller" {
+test "each linked robot and arm is drawn where the game has it, and the pyramid shrinks" {
   aim = Aim { angle: 45, strength: 37, spread: 15 }
   var game = Game(:first_gap)
   game.launch(aim)
@@ -75,7 +76,31 @@ test "each linked robot is drawn where the game has it, and the pyramid is ten s
   expect game.world.holders().size == 10
   for id in game.world.holders() {
     expect shows_robot(tab, game.world.bodies[id].position, teal)
+    if game.world.crew.robots[id].left is :robot(other) {
+      middle = (game.world.bodies[id].position + game.world.bodies[other].position) / 2.0
+      expect color_in_canyon(tab, middle) != (0, 0, 0)
+    }
   }
+}
+
+test "the sights mark both ends of a spread volley" {
+  tab = open_game()
+  set_aim(tab, Aim { angle: 0, strength: 60, spread: 40 })
+  wait(500ms)
+
+  // The throws run from 54% to 66% of 440, and all reach the river after 1.3 seconds.
+  for speed in [237.6, 290.4] {
+    expect color_in_canyon(tab, at(-62.0 + speed * 1.3, 403.0)) == (255, 93, 85)
+  }
+}
+
+test "those who are across stand on the far ledge, in green" {
+  set_time_limit(2m)
+  tab = open_game()
+  top_of_pyramid = at(602.5, -161.0)
+  expect not shows_robot(tab, top_of_pyramid, green)
+  win(tab, :first_gap)
+  expect shows_robot(tab, top_of_pyramid, green)
 }
 
 test "random clicks and keys never break the page" {
