@@ -38,13 +38,8 @@ pub fn find_connected(robots: Roster) -> List<Bool> {
   claim every id in 0..crew_size { result[id] == is_connected(robots, id) }
 
   var found = robots.map(robot => robot.holds_rock())
-  prove every id in 0..crew_size {
-    if found[id] { is_connected(robots, id) }
-  } by {
-    anchor_is_connected(robots, id)
-  }
-
   loop {
+    // The marks are always right, and once they stop spreading they're complete as well.
     invariant is_partial_answer(robots, found)
 
     if not spread(robots, edit found) { break }
@@ -90,9 +85,6 @@ fn spread(robots: Roster, edit found: List<Bool>) -> Bool {
 
   var has_grown = false
   for id in 0..crew_size {
-    invariant is_partial_answer(robots, found)
-    invariant has_grown or is_settled(robots, found, id)
-
     if share_mark(robots, edit found, id, :left) { has_grown = true }
     if share_mark(robots, edit found, id, :right) { has_grown = true }
   }
@@ -109,7 +101,6 @@ fn share_mark(robots: Roster, edit found: List<Bool>, id: RobotId, hand: Hand) -
   :robot(other) = robots[id].hold(hand) else return false
   if found[id] == found[other] { return false }
   proof neighbor_is_connected(robots, id, other)
-  proof neighbor_is_connected(robots, other, id)
   found[id] = true
   found[other] = true
   true

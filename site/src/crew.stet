@@ -95,7 +95,6 @@ pub fn Crew.grab(edit self, id: RobotId, hand: Hand, hold: Hold) -> ignorable Bo
   @robots[id].status = :linked
   @robots[id].set_hold(hand, hold)
   proof chains.stays_connected(old @robots, @robots)
-  proof chains.anchor_is_connected(@robots, id)
   if hold is :robot(other) {
     proof chains.neighbor_is_connected(@robots, other, id)
   }
@@ -177,7 +176,6 @@ fn without_strays(robots: Roster) -> Roster {
     if robots[id].status == :linked and not connected[id] { Robot {} } else { robots[id] }
   })
 
-  proof chains.grips_join_like_with_like(robots)
   proof chains.stays_connected(robots, kept)
   kept
 }

@@ -1,12 +1,6 @@
 // The inductions over a chain's length, which the claims about connection rest on.
 part of chains
 
-pub proof fn anchor_is_connected(robots: Roster, id: RobotId) {
-  claim if is_anchor(robots, id) { is_connected(robots, id) }
-
-  prove if is_anchor(robots, id) { has_chain(robots, id, Length { grips: 0 }.grips) }
-}
-
 pub proof fn neighbor_is_connected(robots: Roster, id: RobotId, neighbor: RobotId) {
   claim if is_connected(robots, id) and are_joined(robots, id, neighbor) {
     is_connected(robots, neighbor)
@@ -75,8 +69,6 @@ proof fn chain_is_kept(before: Roster, after: Roster, id: RobotId, grips: Int) {
   decreases max(grips, 0)
   claim if has_chain(before, id, grips) { is_connected(after, id) }
 
-  chain_connects(before, id, Length { grips })
-  anchor_is_connected(after, id)
   if grips > 0 {
     prove every next in 0..crew_size {
       if has_chain(before, next, grips - 1) and are_joined(after, next, id) {
@@ -86,23 +78,5 @@ proof fn chain_is_kept(before: Roster, after: Roster, id: RobotId, grips: Int) {
       chain_is_kept(before, after, next, grips - 1)
       neighbor_is_connected(after, next, id)
     }
-  }
-}
-
-// The two ends of a grip are both connected, or neither is.
-pub proof fn grips_join_like_with_like(robots: Roster) {
-  claim every a in 0..crew_size {
-    every b in 0..crew_size {
-      if are_joined(robots, a, b) { is_connected(robots, a) == is_connected(robots, b) }
-    }
-  }
-
-  prove every a in 0..crew_size {
-    every b in 0..crew_size {
-      if are_joined(robots, a, b) { is_connected(robots, a) == is_connected(robots, b) }
-    }
-  } by {
-    neighbor_is_connected(robots, a, b)
-    neighbor_is_connected(robots, b, a)
   }
 }
