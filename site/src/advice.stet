@@ -6,7 +6,7 @@ import ./world { World }
 
 table opening(site: Site) -> Str {
   :first_gap => "It's too wide to jump. Launch anyway: the robots that fall short will grab hold."
-  :needle    => "The far wall is out of range, but that pillar isn't. Build out to it, and then beyond."
+  :needle    => "The far side is a long way off, but that pillar isn't. Build out to it, and then beyond."
   :high_road => "You can't throw that high, but robots can climb. Any hold on the far wall will do."
   :long_drop => "One long arm will tear under its own weight. Build from both sides."
   :fang      => "Throw flat to get under the fang. A bridge can hang from it too."

@@ -23,7 +23,7 @@ view Page() {
       }
     </p>
     <p class="par">
-      "{session.game.volleys.with_noun("volley", "volleys")} used · par {session.game.site.par}"
+      "{session.game.volleys.with_noun("volley", "volleys")} used, par {session.game.site.par}"
     </p>
     <Controls/>
     <tooltips.Tooltips/>

@@ -77,7 +77,7 @@ test "a volley can be taken back, even in mid-air, but not after starting over" 
   tab.click("Take back the volley")
   wait(5s)
   expect tally(tab) == ["Waiting 90", "Linked 0", "Across 0", "Fallen 10"]
-  expect tab.texts(css(".par")) == ["1 volley used · par 5"]
+  expect tab.texts(css(".par")) == ["1 volley used, par 5"]
 
   tab.click("Start over")
   expect tally(tab) == ["Waiting 100", "Linked 0", "Across 0", "Fallen 0"]

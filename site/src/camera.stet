@@ -2,8 +2,10 @@
 import ./canyon { Canyon, river_level }
 import ./vector { Vector, at }
 
-// However small the canvas is, it shows at least this much.
-const top = -290.0
+// However small the canvas is, it shows at least this much. The headroom is for the pyramid on the
+// far ledge.
+const least_sky = 290.0
+const headroom = 200.0
 const bottom = river_level + 40.0
 const least_ledge = 150.0
 
@@ -12,6 +14,7 @@ pub data Camera { size: Vector, origin: Vector, scale: F64 }
 
 pub fn Camera.new(canyon: Canyon, size: Vector) -> Camera {
   gap = canyon.far_lip.x
+  top = min(-least_sky, canyon.far_lip.y - headroom)
   scale = min(size.x / (gap + 2.0 * least_ledge), size.y / (bottom - top))
 
   // Any height that's left over goes to the sky.

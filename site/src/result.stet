@@ -23,7 +23,7 @@ fn describe(goal: Goal, site: Site) -> Text {
   match goal {
     :route => "Make a route"
     :everyone => "Get all hundred across"
-    :par => "Make it with {site.par} volleys or fewer"
+    :par => "Make a route in {site.par} volleys or fewer"
   }
 }
 

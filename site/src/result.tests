@@ -66,7 +66,7 @@ test "a game that loses a volley misses just the star for everyone" {
   expect tab.texts(css(".result h2, .result .summary"))
     == ["90 made it across", "4 volleys · 90 across · 10 in the river"]
   expect tab.texts(css(".result .met"))
-    == ["Done: Make a route", "Done: Make it with 5 volleys or fewer"]
+    == ["Done: Make a route", "Done: Make a route in 5 volleys or fewer"]
 
   // With the result out of the way, the last volley can still be taken back.
   tab.press("escape")
