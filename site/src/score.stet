@@ -31,11 +31,23 @@ pub fn Score.stars(self, site: Site) -> Int { Goal.all.count(goal => @meets(goal
 // Stars come first, then robots saved, and then volleys.
 pub fn better(best: Score?, latest: Score, site: Site) -> Score {
   claim result == latest or result == best
-  claim result.stars(site) >= latest.stars(site)
-  claim if best is some(earlier) { result.stars(site) >= earlier.stars(site) }
+  claim is_at_least_as_good(result, latest, site)
+  claim if best is some(earlier) { is_at_least_as_good(result, earlier, site) }
+
+  // A record never loses a star, and only gives up robots for one.
+  claim if best is some(earlier) {
+    result.stars(site) >= earlier.stars(site)
+      and (result.across >= earlier.across or result.stars(site) > earlier.stars(site))
+  }
 
   earlier = best else return latest
   is_better = (latest.stars(site), latest.across, earlier.volleys)
     > (earlier.stars(site), earlier.across, latest.volleys)
   if is_better { latest } else { earlier }
+}
+
+spec fn is_at_least_as_good(score: Score, other: Score, site: Site) -> Bool {
+  if score.stars(site) != other.stars(site) { return score.stars(site) > other.stars(site) }
+  if score.across != other.across { return score.across > other.across }
+  score.volleys <= other.volleys
 }

@@ -12,6 +12,7 @@ test "the better score has more stars, then more across, then fewer volleys" {
   for (good, poor) in [
     (bridged(80, 5), bridged(99, 6)),
     (bridged(99, 8), bridged(98, 7)),
+    (bridged(99, 5), bridged(40, 3)),
     (bridged(100, 3), bridged(100, 4)),
   ] {
     expect better(good, poor, :first_gap) == good and better(poor, good, :first_gap) == good
