@@ -133,6 +133,14 @@ pub fn Crew.release_overloaded(edit self, loads: [Loads]) {
     }
   }
 
+  // One that they don't is loose, and can't save itself by taking a new grip.
+  claim every id in 0..crew_size {
+    if (old @robots)[id].status == :linked
+        and not is_connected(sound_grips(old @robots, loads), id) {
+      @robots[id] == Robot {}
+    }
+  }
+
   claim every id in 0..crew_size {
     @robots[id].status == (old @robots)[id].status
       or ((old @robots)[id].status == :linked and @robots[id].status == :waiting)
@@ -182,16 +190,36 @@ fn without_strays(robots: Roster) -> Roster {
 
 // Opens one hand of a linked robot, unless that would cut someone off from rock.
 pub fn Crew.let_go(edit self, id: RobotId, hand: Hand) -> Bool {
+  spec was = (old @robots)[id]
+  spec rest = with_open_hand(old @robots, id, hand)
+  claim result
+    == (was.status == :linked and every other in 0..crew_size {
+      if rest[other].status == :linked { is_connected(rest, other) }
+    })
+
   claim if result { @robots[id].hold(hand) == :nothing } else { identical(self, old self) }
-  claim @robots[id].status == (old @robots)[id].status
+  claim every kept: Hand { kept == hand or @robots[id].hold(kept) == was.hold(kept) }
+  claim @robots[id].status == was.status
   claim others_are_unchanged(old @robots, @robots, id)
 
   if @robots[id].status != :linked { return false }
-  var remaining = copy @robots
-  remaining[id].set_hold(hand, :nothing)
+  remaining = with_open_hand(@robots, id, hand)
   if not are_all_connected(remaining) { return false }
   @robots = remaining
   true
+}
+
+fn with_open_hand(robots: Roster, id: RobotId, hand: Hand) -> Roster {
+  claim result[id] == match hand {
+    :left => Robot { ..robots[id], left: :nothing }
+    :right => Robot { ..robots[id], right: :nothing }
+  }
+
+  claim others_are_unchanged(robots, result, id)
+
+  var opened = copy robots
+  opened[id].set_hold(hand, :nothing)
+  opened
 }
 
 // Lets a robot leave the bridge if all the others would remain connected to rock.

@@ -74,3 +74,11 @@ test "a hand only opens by choice if its grip can be spared" {
   crew.grab(2, :right, :robot(0))
   expect crew.let_go(1, :left) and crew.tally().linked == 3
 }
+
+test "the other hand keeps its grip when one opens, and a loose robot has nothing to let go of" {
+  var crew = chain_of(3)
+  crew.grab(2, :right, :robot(0))
+  expect crew.let_go(2, :left)
+  expect crew.robots[2] == Robot { status: :linked, left: :nothing, right: :robot(0) }
+  expect not crew.let_go(2, :right) and not crew.let_go(50, :left)
+}
