@@ -1,6 +1,6 @@
 import random
 import ./crew { Tally }
-import ./grips { Status }
+import ./referee { Refereed }
 import ./scenes
 
 fn play(edit game: Game, aim: Aim) {
@@ -38,46 +38,35 @@ test "once a route exists, everyone in line crosses it, and the bridge follows" 
   expect game.world.crew.tally().across == 100
 }
 
-// The bodies have to tell the same story as the crew, whose own rules are proved.
-fn check_bodies(world: World) {
-  for id, body in world.bodies {
-    expect world.crew.robots[id].status == match body.activity {
-      :queuing | :flying | :climbing(_) => Status.waiting
-      :holding => Status.linked
-      :arrived(_, _) => Status.across
-      :afloat(_) => Status.fallen
-    }
-
-    expect body.position.length() < 2000.0
-    expect max(body.left.load, body.right.load) <= crew.grip_limit
-    if body.activity is :holding {
-      expect not world.canyon.rocks.any(rock => rock.contains(body.position))
-    }
-  }
-}
-
-// Plays a volley until all is still, which mustn't take more than a minute.
-fn play_checked(edit game: Game, aim: Aim) {
-  expect game.launch(aim)
-  for _ in 0..3600 {
-    game.advance()
-    check_bodies(game.world)
-    if game.is_at_rest() { break }
-  }
-
-  expect game.is_at_rest() and game.phase is :aiming | :over
-}
-
 test "whatever is launched, the bodies agree with the rules and the game comes to an end" {
   set_time_limit(3m)
   for seed in 0..10 {
-    var game = Game(Site.all[seed % Site.all.size]), rng = random.new(seed)
-    while game.phase != :over {
-      play_checked(edit game, aim.nearest_aim(rng.below(76), rng.between(20, 100), rng.below(101)))
+    var played = Refereed(Site.all[seed % Site.all.size]), rng = random.new(seed)
+    while played.game.phase != :over {
+      played.play(aim.nearest_aim(rng.below(76), rng.between(20, 100), rng.below(101)))
     }
-
-    expect game.world.crew.tally().waiting == 0
   }
+}
+
+test "a bridge that tears as it unpicks drops some, and the rest still climb out" {
+  set_time_limit(2m)
+  var played = Refereed(:long_drop)
+  for (angle, strength, spread) in [
+    (32, 100, 1),
+    (32, 34, 22),
+    (12, 58, 22),
+    (18, 97, 0),
+    (12, 87, 16),
+    (14, 61, 26),
+    (16, 88, 34),
+    (18, 64, 24),
+  ] {
+    played.play(aim.nearest_aim(angle, strength, spread))
+  }
+
+  expect played.game.phase == :over and played.game.was_bridged
+  expect played.torn_in_unpicking == 41
+  expect played.game.world.crew.tally() == Tally { waiting: 0, linked: 0, across: 62, fallen: 38 }
 }
 
 test "the time spent aiming makes no difference" {

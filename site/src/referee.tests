@@ -1,0 +1,135 @@
+// Plays whole games, and checks every tick against the one before. It works out who can reach what
+// in its own slow way, and shares none of the game's searches.
+import ./aim { Aim }
+import ./canyon { Site, far_rock, near_rock }
+import ./crew { grip_limit }
+import ./game { Game }
+import ./grips { Hand, RobotId, Roster, Status, crew_size }
+import ./world { Happening, World }
+
+// `torn_in_unpicking` counts the robots that were torn loose after the first one had volunteered.
+pub data Refereed {
+  game: Game,
+  launches_in_sway: Int = 0,
+  volunteers: Int = 0,
+  torn_in_unpicking: Int = 0,
+}
+
+pub fn Refereed.new(site: Site) -> Refereed { Refereed { game: Game(site) } }
+
+// Launches a volley, and plays until the next can go, which mustn't take more than a minute. The
+// player then waits for the bridge to come to rest, but for no more than `patience` ticks.
+pub fn Refereed.play(edit self, aim: Aim, patience: Int = 3600) {
+  if @game.volleys > 0 and not @game.is_at_rest() { @launches_in_sway += 1 }
+  expect @game.launch(aim)
+  var waited = 0
+  for _ in 0..3600 {
+    @tick()
+    if @game.phase == :aiming { waited += 1 }
+    if @game.is_at_rest() or waited > patience { break }
+  }
+
+  expect @game.phase is :aiming | :over
+  expect @game.is_at_rest() or waited > patience
+  if @game.phase == :over { check_ending(@game) }
+}
+
+fn Refereed.tick(edit self) {
+  before = copy @game.world.crew.robots
+  was_bridged = copy @game.was_bridged
+
+  // A robot in the air can grab hold and volunteer within one tick.
+  could_volunteer = @game.world.ids_where(body => body.activity is :holding | :flying)
+  @game.advance()
+  world = @game.world
+  check_bodies(world)
+  expect @game.was_bridged or not was_bridged
+  volunteers = world.climbers().filter(id => could_volunteer.has(id))
+  expect volunteers.size <= 1 and volunteers.size == count_of(world, :volunteer)
+  if world.crew.robots == before and volunteers.is_empty() {
+    expect @game.was_bridged == was_bridged
+    return
+  }
+
+  var torn = 0
+  for id, robot in world.crew.robots {
+    if before[id].status is :across | :fallen { expect robot == before[id] }
+    if before[id].status == :linked and robot.status != :linked and not volunteers.has(id) {
+      expect world.bodies[id].activity is :flying and count_of(world, :snap) > 0
+      torn += 1
+    }
+  }
+
+  if volunteers.is_empty() {
+    expect @game.was_bridged == (was_bridged or has_route(world.crew.robots))
+  } else {
+    expect @game.was_bridged and not world.bodies.any(body => body.activity is :queuing)
+  }
+
+  // Only a tear may cost a robot of the bridge its way to the far side.
+  if count_of(world, :snap) == 0 and was_bridged {
+    had_way = reach_from(before, far_rock).robots
+    has_way = reach_from(world.crew.robots, far_rock).robots
+    for id in 0..crew_size { expect has_way[id] or not had_way[id] or volunteers.has(id) }
+  }
+
+  if @volunteers > 0 { @torn_in_unpicking += torn }
+  @volunteers += volunteers.size
+}
+
+fn count_of(world: World, kind: Happening) -> Int {
+  world.events.count(event => event.kind == kind)
+}
+
+// The bodies have to tell the same story as the crew.
+fn check_bodies(world: World) {
+  for id, body in world.bodies {
+    expect world.crew.robots[id].status == match body.activity {
+      :queuing | :flying | :climbing(_) => Status.waiting
+      :holding => Status.linked
+      :arrived(_, _) => Status.across
+      :afloat(_) => Status.fallen
+    }
+
+    expect body.position.length() < 2000.0
+    expect max(body.left.load, body.right.load) <= grip_limit
+    if body.activity is :holding {
+      expect not world.canyon.rocks.any(rock => rock.contains(body.position))
+    }
+  }
+}
+
+// Nobody is left waiting, and once there has been a route, nobody who could cross is left hanging.
+fn check_ending(game: Game) {
+  expect game.world.crew.tally().waiting == 0
+  expect not game.was_bridged or not reach_from(game.world.crew.robots, far_rock).robots.has(true)
+}
+
+fn has_route(robots: Roster) -> Bool { reach_from(robots, far_rock).rocks.has(near_rock) }
+
+data Reach { robots: List<Bool>, rocks: Set<Int> }
+
+// Spreads out from a rock along every grip, until that adds nothing.
+fn reach_from(robots: Roster, start: Int) -> Reach {
+  var reach = Reach { robots: List.filled(crew_size, false), rocks: Set.of([start]) }
+  loop {
+    size = reach.robots.count(is_reached => is_reached) + reach.rocks.size
+    for id, robot in robots {
+      for hand in Hand.all {
+        match robot.hold(hand) {
+          :nothing => continue
+          :rock(rock) => if reach.robots[id] or reach.rocks.has(rock) {
+            reach.robots[id] = true
+            reach.rocks.add(rock)
+          }
+          :robot(other) => if reach.robots[id] or reach.robots[other] {
+            reach.robots[id] = true
+            reach.robots[other] = true
+          }
+        }
+      }
+    }
+
+    if size == reach.robots.count(is_reached => is_reached) + reach.rocks.size { return reach }
+  }
+}
