@@ -1,5 +1,6 @@
-import random
+import random { Rng }
 import ./crew { Tally }
+import ./plans
 import ./referee { Refereed }
 import ./scenes
 
@@ -42,10 +43,90 @@ test "whatever is launched, the bodies agree with the rules and the game comes t
   set_time_limit(3m)
   for seed in 0..10 {
     var played = Refereed(Site.all[seed % Site.all.size]), rng = random.new(seed)
-    while played.game.phase != :over {
-      played.play(aim.nearest_aim(rng.below(76), rng.between(20, 100), rng.below(101)))
-    }
+    while played.game.phase != :over { played.play(any_aim(edit rng)) }
   }
+}
+
+fn any_aim(edit rng: Rng) -> Aim {
+  aim.nearest_aim(rng.below(76), rng.between(20, 100), rng.below(101))
+}
+
+// Half of the time, the player launches again while the bridge still sways.
+fn any_patience(edit rng: Rng) -> Int {
+  if rng.chance(0.5) { rng.below(90) } else { 3600 }
+}
+
+test "the same goes for a player who doesn't wait for the bridge to come to rest" {
+  set_time_limit(3m)
+  for seed in 0..10 {
+    var played = Refereed(Site.all[seed % Site.all.size]), rng = random.new(seed)
+    while played.game.phase != :over { played.play(any_aim(edit rng), patience: rng.below(30)) }
+    expect played.launches_in_sway > 0
+  }
+}
+
+// Volleys that are aimed anywhere seldom make a route, so these begin as the canyon's plan does,
+// and then stray a little from its last one or two.
+fn play_near_plan(site: Site, edit rng: Rng) -> Refereed {
+  var played = Refereed(site)
+  plan = plans.for_site(site)
+  exact = plan.size - rng.between(1, 2)
+  while played.game.phase != :over {
+    planned = plan[min(played.game.volleys, plan.size - 1)]
+    stray = if played.game.volleys < exact { 0 } else { 5 }
+    strayed = aim.nearest_aim(
+      planned.angle + rng.between(-stray, stray),
+      planned.strength + rng.between(-stray, stray),
+      planned.spread + rng.between(-stray, stray),
+    )
+
+    played.play(strayed, patience: any_patience(edit rng))
+  }
+
+  played
+}
+
+test "in every canyon, drawn games that make a route leave nobody hanging who could cross" {
+  set_time_limit(5m)
+  site = each(Site.all)
+  var rng = random.new(Int(site)), routes = 0
+  for _ in 0..50 {
+    if play_near_plan(site, edit rng).game.was_bridged { routes += 1 }
+    if routes == 5 { break }
+  }
+
+  expect routes == 5
+}
+
+// Plays the canyon's plan, and tears a grip now and then while the robots cross and unpick.
+fn play_with_tears(site: Site, edit rng: Rng) -> Refereed {
+  var played = Refereed(site)
+  plan = plans.for_site(site)
+  for planned in plan[..plan.size - 1] { played.play(planned) }
+  played.launch(plan[plan.size - 1])
+  for _ in 0..4 {
+    for _ in 0..rng.below(400) { played.tick() }
+    id = rng.choice(played.game.world.holders()) else break
+    if played.game.phase is not :crossing | :unpicking { continue }
+    played.game.world.bodies[id].left.load = 10.0 * crew.grip_limit
+  }
+
+  played.wait()
+  while played.game.phase != :over { played.play(any_aim(edit rng), any_patience(edit rng)) }
+  played
+}
+
+test "whichever grips tear on the way over, the rules hold and the game comes to an end" {
+  set_time_limit(5m)
+  var turns_after_a_route = 0, torn_in_unpicking = 0
+  for seed in 0..20 {
+    var rng = random.new(seed)
+    played = play_with_tears(Site.all[seed % Site.all.size], edit rng)
+    turns_after_a_route += played.turns_after_a_route
+    torn_in_unpicking += played.torn_in_unpicking
+  }
+
+  expect turns_after_a_route > 0 and torn_in_unpicking > 0
 }
 
 test "a bridge that tears as it unpicks drops some, and the rest still climb out" {

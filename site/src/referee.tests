@@ -7,23 +7,34 @@ import ./game { Game }
 import ./grips { Hand, RobotId, Roster, Status, crew_size }
 import ./world { Happening, World }
 
-// `torn_in_unpicking` counts the robots that were torn loose after the first one had volunteered.
+// The counts let a test make sure that its games got as far as it meant them to.
 pub data Refereed {
   game: Game,
   launches_in_sway: Int = 0,
+  turns_after_a_route: Int = 0,
   volunteers: Int = 0,
   torn_in_unpicking: Int = 0,
 }
 
 pub fn Refereed.new(site: Site) -> Refereed { Refereed { game: Game(site) } }
 
-// Launches a volley, and plays until the next can go, which mustn't take more than a minute. The
-// player then waits for the bridge to come to rest, but for no more than `patience` ticks.
-pub fn Refereed.play(edit self, aim: Aim, patience: Int = 3600) {
+const minute = 3600
+
+pub fn Refereed.play(edit self, aim: Aim, patience: Int = minute) {
+  @launch(aim)
+  @wait(patience)
+}
+
+pub fn Refereed.launch(edit self, aim: Aim) {
   if @game.volleys > 0 and not @game.is_at_rest() { @launches_in_sway += 1 }
   expect @game.launch(aim)
+}
+
+// Plays until the next volley can go, which mustn't take more than a minute. The player then waits
+// for the bridge to come to rest, but for no more than `patience` ticks.
+pub fn Refereed.wait(edit self, patience: Int = minute) {
   var waited = 0
-  for _ in 0..3600 {
+  for _ in 0..minute {
     @tick()
     if @game.phase == :aiming { waited += 1 }
     if @game.is_at_rest() or waited > patience { break }
@@ -32,9 +43,10 @@ pub fn Refereed.play(edit self, aim: Aim, patience: Int = 3600) {
   expect @game.phase is :aiming | :over
   expect @game.is_at_rest() or waited > patience
   if @game.phase == :over { check_ending(@game) }
+  if @game.phase == :aiming and @game.was_bridged { @turns_after_a_route += 1 }
 }
 
-fn Refereed.tick(edit self) {
+pub fn Refereed.tick(edit self) {
   before = copy @game.world.crew.robots
   was_bridged = copy @game.was_bridged
 
