@@ -1,8 +1,9 @@
 // Loose robots make their way over the bridge, one handhold at a time.
 import ./canyon { far_rock, near_rock }
 import ./grips { Hand, RobotId }
-import ./routes { Place, Routes }
+import ./routes { Routes }
 import ./vector { Vector, at, up }
+import ./ways { Place }
 import ./world { Foothold, World, robot_radius, tick_seconds }
 
 const stride = 230.0 * tick_seconds

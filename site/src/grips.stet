@@ -10,7 +10,9 @@ pub type Status = waiting | linked | across | fallen
 pub type Hand = left | right
 
 // A rock is known by its number in the canyon.
-pub type Hold = nothing | rock(Int) | robot(RobotId)
+pub type RockId = Size
+
+pub type Hold = nothing | rock(RockId) | robot(RobotId)
 
 // There are two hands, and nowhere to record a third grip.
 pub data Robot { status: Status = :waiting, left: Hold = :nothing, right: Hold = :nothing }

@@ -3,7 +3,8 @@
 import ./crew { Crew }
 import ./grips { Hand, RobotId }
 import ./hands { Handhold }
-import ./routes { Network, Place, Routes }
+import ./routes { Network, Routes }
+import ./ways { Place }
 import ./world { World }
 
 const joining_reach = 46.0

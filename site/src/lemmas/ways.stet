@@ -1,0 +1,70 @@
+// The inductions over a way's length, which the claims about routes rest on.
+part of ways
+
+pub proof fn is_within_more(robots: Roster, from: Place, goal: RockId, steps: Int, more: Int) {
+  decreases max(steps + 1, 0)
+  claim if is_within(robots, from, goal, steps) and steps <= more {
+    is_within(robots, from, goal, more)
+  }
+
+  if steps >= 0 {
+    prove every next: Place {
+      if is_within(robots, next, goal, steps - 1) and steps <= more {
+        is_within(robots, next, goal, more - 1)
+      }
+    } by {
+      is_within_more(robots, next, goal, steps - 1, more - 1)
+    }
+  }
+}
+
+pub proof fn within_has_way(robots: Roster, from: Place, goal: RockId, steps: Int) {
+  claim if is_within(robots, from, goal, steps) { has_way(robots, from, goal) }
+
+  length_has_way(robots, from, goal, Length { steps })
+}
+
+proof fn length_has_way(robots: Roster, from: Place, goal: RockId, length: Length) {
+  claim if is_within(robots, from, goal, length.steps) { has_way(robots, from, goal) }
+}
+
+// Once one more step leads nowhere new, no number of them will.
+pub spec fn is_last_step(robots: Roster, goal: RockId, last: Int) -> Bool {
+  every place: Place {
+    if is_within(robots, place, goal, last + 1) { is_within(robots, place, goal, last) }
+  }
+}
+
+pub proof fn ways_end(robots: Roster, goal: RockId, last: Int) {
+  require last >= -1 and is_last_step(robots, goal, last)
+  claim every place: Place {
+    has_way(robots, place, goal) == is_within(robots, place, goal, last)
+  }
+
+  prove every place: Place {
+    has_way(robots, place, goal) == is_within(robots, place, goal, last)
+  } by {
+    within_has_way(robots, place, goal, last)
+    prove every length: Length {
+      if is_within(robots, place, goal, length.steps) { is_within(robots, place, goal, last) }
+    } by {
+      way_ends(robots, place, goal, last, length.steps)
+    }
+  }
+}
+
+proof fn way_ends(robots: Roster, from: Place, goal: RockId, last: Int, steps: Int) {
+  require last >= -1 and is_last_step(robots, goal, last)
+  decreases max(steps + 1, 0)
+  claim if is_within(robots, from, goal, steps) { is_within(robots, from, goal, last) }
+
+  if steps >= 0 {
+    prove every next: Place {
+      if is_within(robots, next, goal, steps - 1) { is_within(robots, next, goal, last) }
+    } by {
+      way_ends(robots, next, goal, last, steps - 1)
+    }
+
+    prove if is_within(robots, from, goal, steps) { is_within(robots, from, goal, last + 1) }
+  }
+}
