@@ -1,6 +1,6 @@
 // Loose robots make their way over the bridge, one handhold at a time.
 import ./canyon { far_rock, near_rock }
-import ./grips { Hand, RobotId }
+import ./grips { RobotId, crew_size }
 import ./routes { Routes }
 import ./vector { Vector, at, up }
 import ./ways { Place }
@@ -27,7 +27,18 @@ pub fn leave_line(edit world: World, id: RobotId) {
 }
 
 pub fn advance(edit world: World, routes: Routes) {
+  proved require world.is_consistent()
+  claim world.is_consistent()
+  claim every id in 0..crew_size {
+    (old world).bodies[id].activity is :climbing(_) or world.carries_on(old world, id)
+  }
+
   for id in world.climbers() {
+    invariant world.is_consistent()
+    invariant every other in 0..crew_size {
+      (old world).bodies[other].activity is :climbing(_) or world.carries_on(old world, other)
+    }
+
     :climbing(foothold) = world.bodies[id].activity else continue
     if not routes.has_way_from(place_of(foothold)) {
       give_up(edit world, id, foothold)
@@ -53,6 +64,9 @@ fn give_up(edit world: World, id: RobotId, foothold: Foothold) {
 }
 
 fn climb_robot(edit world: World, routes: Routes, id: RobotId, carrier: RobotId) {
+  proved require world.is_consistent() and world.bodies[id].activity is :climbing(_)
+  claim world.is_consistent() and world.changes_only(old world, id)
+
   world.bodies[id].position += world.bodies[carrier].velocity * tick_seconds
   goal = world.bodies[carrier].position + up * shoulder_height
   world.bodies[id].position = world.bodies[id].position.moved_toward(goal, stride)
@@ -79,6 +93,9 @@ fn rock_foothold(world: World, rock: Int, position: Vector) -> Foothold {
 }
 
 fn climb_rock(edit world: World, routes: Routes, id: RobotId, rock: Int, along: F64) {
+  proved require world.is_consistent() and world.bodies[id].activity is :climbing(_)
+  claim world.is_consistent() and world.changes_only(old world, id)
+
   face = world.canyon.rocks[rock]
   anchor = nearest_anchor(world, routes, id, rock)
   exit = if anchor is some(other) {

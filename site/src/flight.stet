@@ -1,6 +1,6 @@
 // What becomes of a robot in the air. It grabs hold, bounces, rolls, gets across or falls.
 import ./canyon { river_level }
-import ./grips { RobotId }
+import ./grips { RobotId, crew_size }
 import ./hands { Handhold, companion_reach }
 import ./vector { Vector, up }
 import ./world { Body, World, robot_radius }
@@ -23,6 +23,12 @@ const springiness = 0.8
 data Meeting { nearest: RobotId, distance: F64, outward: Vector }
 
 pub fn advance(edit world: World) {
+  proved require world.is_consistent()
+  claim world.is_consistent()
+  claim every id in 0..crew_size {
+    (old world).bodies[id].activity is :flying or world.carries_on(old world, id)
+  }
+
   for id in world.flyers() {
     if world.bodies[id].position.y > river_level {
       world.fall(id)

@@ -3,6 +3,7 @@ import ./aim { Aim, muzzle, volley_size }
 import ./canyon { Site, far_rock, near_rock }
 import ./climbing
 import ./flight
+import ./grips { crew_size }
 import ./hands
 import ./joining
 import ./physics
@@ -33,6 +34,14 @@ pub type Game {
   next_departure: Int = 0,
   quiet_ticks: Int = 0,
 }
+  claim @world.is_consistent()
+  // A robot that's across is safe for good, and one that has fallen never comes back.
+  claim every method {
+    every id in 0..crew_size {
+      was = (old @world).crew.robots[id].status
+      if was is :across | :fallen { @world.crew.robots[id].status == was }
+    }
+  }
 
 pub fn Game.new(site: Site) -> Game { Game { site, world: World(site.canyon()) } }
 

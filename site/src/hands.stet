@@ -1,8 +1,8 @@
 // How the hands of the bridge take hold, haul in and give way.
 import ./crew { Loads, grip_limit }
-import ./grips { Hand, Hold, RobotId }
+import ./grips { Hand, Hold, RobotId, crew_size }
 import ./vector { Vector }
-import ./world { Arm, World }
+import ./world { Activity, Arm, World }
 
 // A free hand finds a companion this far away, or rock at the shorter distance.
 pub const companion_reach = 54.0
@@ -20,6 +20,10 @@ const daze_ticks = 18
 pub data Handhold { hold: Hold, point: Vector }
 
 pub fn grab(edit world: World, id: RobotId, hand: Hand, handhold: Handhold) {
+  claim if (old world).is_consistent() { world.is_consistent() }
+  claim world.changes_only(old world, id)
+  claim world.carries_on(old world, id) or world.bodies[id].activity is :holding
+
   if not world.crew.grab(id, hand, handhold.hold) { return }
   edit body = world.bodies[id]
   body.activity = :holding
@@ -28,10 +32,27 @@ pub fn grab(edit world: World, id: RobotId, hand: Hand, handhold: Handhold) {
 
 // Gives each hand of the bridge its turn.
 pub fn advance(edit world: World) {
+  proved require world.is_consistent()
+  claim world.is_consistent()
+  claim every id in 0..crew_size {
+    (old world).bodies[id].activity is :holding or world.carries_on(old world, id)
+  }
+
   release_overloaded(edit world)
   holders = world.holders()
+  spec released = world
   for id in holders {
+    invariant world.is_consistent() and world.has_same_activities(released)
+    invariant every other in 0..crew_size {
+      holders.has(other) or world.carries_on(released, other)
+    }
+
     for hand in Hand.all {
+      invariant world.is_consistent() and world.has_same_activities(released)
+      invariant every other in 0..crew_size {
+        holders.has(other) or world.carries_on(released, other)
+      }
+
       match world.crew.robots[id].hold(hand) {
         :nothing => reach_out(edit world, id, hand, holders)
         :rock(_) => haul_in(edit world, id, hand, rock_arm)
@@ -83,6 +104,12 @@ fn companion_in_reach(world: World, id: RobotId, holders: [RobotId]) -> Handhold
 }
 
 fn release_overloaded(edit world: World) {
+  proved require world.is_consistent()
+  claim world.is_consistent()
+  claim every id in 0..crew_size {
+    (old world).bodies[id].activity is :holding or world.carries_on(old world, id)
+  }
+
   torn = world.ids_where(body => max(body.left.load, body.right.load) > grip_limit)
   if torn.is_empty() { return }
   loads = world.bodies.map(body => Loads { left: body.left.load, right: body.right.load })
@@ -92,7 +119,18 @@ fn release_overloaded(edit world: World) {
     world.report(:snap, id)
   }
 
-  for id in world.holders() {
+  spec released = world
+  holders = world.holders()
+  for at, id in holders {
+    invariant world.crew == released.crew
+    invariant every other in 0..crew_size {
+      is_loose = holders[..at].has(other) and world.crew.robots[other].status != :linked
+      identical(
+        world.bodies[other].activity,
+        if is_loose { Activity.flying } else { released.bodies[other].activity },
+      )
+    }
+
     if world.crew.robots[id].status != :linked {
       world.bodies[id].activity = :flying
       world.bodies[id].dazed_until = world.tick + daze_ticks
@@ -104,6 +142,8 @@ fn release_overloaded(edit world: World) {
 
 // A hand that holds nothing bears nothing.
 pub fn relax_open_hands(edit world: World) {
+  claim world.crew == old world.crew and world.has_same_activities(old world)
+
   for id, robot in world.crew.robots {
     for hand in Hand.all {
       if robot.hold(hand) == :nothing { world.bodies[id].arm(hand) = Arm {} }

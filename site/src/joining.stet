@@ -1,7 +1,7 @@
 // Closes the last gap. When two parts of the bridge meet, everyone there may have both hands full,
 // so one of them gives up a grip that can be spared.
 import ./crew { Crew }
-import ./grips { Hand, RobotId }
+import ./grips { Hand, RobotId, crew_size }
 import ./hands { Handhold }
 import ./routes { Network, Routes }
 import ./ways { Place }
@@ -25,6 +25,9 @@ fn Parts.new(crew: Crew, rock_count: Int) -> Parts {
 fn Parts.of(self, place: Place) -> Int? { @routes.find_where(found => found.has_way_from(place)) }
 
 pub fn advance(edit world: World) {
+  proved require world.is_consistent()
+  claim world.is_consistent() and world.has_same_activities(old world)
+
   parts = Parts(world.crew, world.canyon.rocks.size)
   if parts.routes.size == 1 { return }
   holders = world.holders()

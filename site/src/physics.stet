@@ -51,6 +51,8 @@ data Particle {
 }
 
 pub fn advance(edit world: World) {
+  claim world.crew == old world.crew and world.has_same_activities(old world)
+
   moving = world.ids_where(body => body.activity is :flying | :holding)
   var links = find_links(world, moving)
   var particles = world.bodies.map(body => Particle {

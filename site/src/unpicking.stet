@@ -1,6 +1,6 @@
 // The bridge takes itself apart from behind, and each robot climbs out over those who are left.
 import ./climbing
-import ./grips { RobotId }
+import ./grips { RobotId, crew_size }
 import ./hands
 import ./routes { Routes }
 import ./world { World }
@@ -13,6 +13,12 @@ pub fn rescuable(world: World, routes: Routes) -> List<RobotId> {
 // Sends off one of the hindmost, and returns false if none of them can go yet. Nobody's shortest
 // way leads through those, and the one who bears least goes first, to disturb the rest least.
 pub fn release_one(edit world: World, routes: Routes) -> Bool {
+  proved require world.is_consistent()
+  claim world.is_consistent()
+  claim every id in 0..crew_size {
+    (old world).bodies[id].activity is :holding or world.carries_on(old world, id)
+  }
+
   candidates = rescuable(world, routes)
   most_steps = candidates.filter_map(id => routes.steps_from(:robot(id))).max() else return false
   hindmost = candidates.filter(id => routes.steps_from(:robot(id)) == most_steps)

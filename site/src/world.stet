@@ -1,7 +1,7 @@
 // The robots' bodies in a canyon. The crew says who holds what, and this adds where they are.
 import ./canyon { Canyon }
 import ./crew { Crew }
-import ./grips { Hand, RobotId, crew_size }
+import ./grips { Hand, RobotId, Status, crew_size }
 import ./vector { Vector }
 
 pub const tick_seconds = 1.0 / 60.0
@@ -46,12 +46,42 @@ pub fn Body.arm(self, hand: Hand) -> edit Arm {
 pub type Happening = launch | grab | bounce | snap | volunteer | splash | arrival
 pub data Event { kind: Happening, position: Vector }
 
+pub type Bodies = List<Body> where it.size == crew_size
+
 pub data World {
   canyon: Canyon,
   crew: Crew,
-  bodies: List<Body>,
+  bodies: Bodies,
   tick: Int = 0,
   events: List<Event> = [],  // These are the latest tick's.
+}
+
+spec fn status_of(activity: Activity) -> Status {
+  match activity {
+    :queuing | :flying | :climbing(_) => :waiting
+    :holding => :linked
+    :arrived(_, _) => :across
+    :afloat(_) => :fallen
+  }
+}
+
+// The bodies, which are what's drawn, tell the same story as the crew, which is what's counted.
+pub spec fn World.is_consistent(self) -> Bool {
+  every id in 0..crew_size { @crew.robots[id].status == status_of(@bodies[id].activity) }
+}
+
+// Whatever else has changed, this robot is doing what it was, with the same grips.
+pub spec fn World.carries_on(self, before: World, id: RobotId) -> Bool {
+  @crew.robots[id] == before.crew.robots[id]
+    and identical(@bodies[id].activity, before.bodies[id].activity)
+}
+
+pub spec fn World.changes_only(self, before: World, id: RobotId) -> Bool {
+  every other in 0..crew_size { other == id or @carries_on(before, other) }
+}
+
+pub spec fn World.has_same_activities(self, before: World) -> Bool {
+  every id in 0..crew_size { identical(@bodies[id].activity, before.bodies[id].activity) }
 }
 
 pub fn World.new(canyon: Canyon) -> World {
@@ -59,6 +89,8 @@ pub fn World.new(canyon: Canyon) -> World {
 }
 
 pub fn World.ids_where(self, is_wanted: fn(Body) -> Bool) -> List<RobotId> {
+  claim every id in 0..crew_size { result.has(id) == is_wanted(@bodies[id]) }
+
   var ids = List<RobotId>()
   for id in 0..crew_size {
     if is_wanted(@bodies[id]) { ids.push(id) }
