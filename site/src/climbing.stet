@@ -33,6 +33,10 @@ pub fn advance(edit world: World, routes: Routes) {
     (old world).bodies[id].activity is :climbing(_) or world.carries_on(old world, id)
   }
 
+  claim every id in 0..crew_size {
+    world.bodies[id].activity is not :holding or (old world).bodies[id].activity is :holding
+  }
+
   for id in world.climbers() {
     invariant world.is_consistent()
     invariant every other in 0..crew_size {

@@ -1,6 +1,6 @@
 // What becomes of a robot in the air. It grabs hold, bounces, rolls, gets across or falls.
 import ./canyon { river_level }
-import ./grips { RobotId, crew_size }
+import ./grips { Hand, RobotId, crew_size }
 import ./hands { Handhold, companion_reach }
 import ./vector { Vector, up }
 import ./world { Body, World, robot_radius }
@@ -27,6 +27,12 @@ pub fn advance(edit world: World) {
   claim world.is_consistent()
   claim every id in 0..crew_size {
     (old world).bodies[id].activity is :flying or world.carries_on(old world, id)
+  }
+
+  // No landing hides a load from the hand that bears it.
+  claim every id in 0..crew_size, hand: Hand {
+    (old world).bodies[id].activity is :flying
+      or world.is_overloaded(id, hand) == (old world).is_overloaded(id, hand)
   }
 
   for id in world.flyers() {

@@ -1,9 +1,11 @@
 // One attempt at a canyon, a tick at a time. Nothing in it is random.
 import ./aim { Aim, muzzle, volley_size }
 import ./canyon { Site, far_rock, near_rock }
+import ./chains { is_connected }
 import ./climbing
+import ./crew { Crew }
 import ./flight
-import ./grips { crew_size }
+import ./grips { Hand, crew_size }
 import ./hands
 import ./joining
 import ./physics
@@ -42,6 +44,28 @@ pub type Game {
       if was is :across | :fallen { @world.crew.robots[id].status == was }
     }
   }
+  // A robot leaves the bridge only by volunteering, or because the loads of this tick's physics
+  // leave it with no chain of sound grips to rock.
+  claim every pub method {
+    every id in 0..crew_size {
+      if (old @world).crew.robots[id].status == :linked
+          and @world.crew.robots[id].status != :linked {
+        Crew.volunteer(id: id) returned true or any physics.advance(moved) returned _ {
+          moved.crew == (old @world).crew and not is_connected(moved.sound_grips(), id)
+        }
+      }
+    }
+  }
+  // A hand that the physics overloads is open by the end of the tick.
+  claim every pub method {
+    every physics.advance(moved) returned _ {
+      every id in 0..crew_size, hand: Hand {
+        if moved.crew.robots[id].status == :linked and moved.is_overloaded(id, hand) {
+          @world.crew.robots[id].hold(hand) == :nothing
+        }
+      }
+    }
+  }
 
 pub fn Game.new(site: Site) -> Game { Game { site, world: World(site.canyon()) } }
 
@@ -71,9 +95,38 @@ pub fn Game.advance(edit self) {
 fn Game.move_everyone(edit self) {
   @throw_next()
   physics.advance(edit @world)
+  @change_grips()
+  @follow_routes()
+}
+
+fn Game.change_grips(edit self) {
+  spec moved = old @world
+  claim every id in 0..crew_size {
+    if moved.crew.robots[id].status == :linked and is_connected(moved.sound_grips(), id) {
+      @world.crew.robots[id].status == :linked
+    }
+  }
+
+  claim every id in 0..crew_size, hand: Hand {
+    if moved.crew.robots[id].status == :linked and moved.is_overloaded(id, hand) {
+      @world.crew.robots[id].hold(hand) == :nothing
+    }
+  }
+
   flight.advance(edit @world)
+  proof chains.stays_connected(moved.sound_grips(), @world.sound_grips())
   hands.advance(edit @world)
   joining.advance(edit @world)
+}
+
+fn Game.follow_routes(edit self) {
+  claim every id in 0..crew_size {
+    if (old @world).crew.robots[id].status == :linked and @world.crew.robots[id].status != :linked {
+      Crew.volunteer(id: id) returned true
+    }
+  }
+
+  claim @world.adds_no_grips(old @world)
 
   routes = Routes(Network(@world.crew, @world.canyon.rocks.size), far_rock)
   if routes.has_way_from(:rock(near_rock)) { @was_bridged = true }

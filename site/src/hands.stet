@@ -1,4 +1,5 @@
 // How the hands of the bridge take hold, haul in and give way.
+import ./chains { is_connected }
 import ./crew { Loads, grip_limit }
 import ./grips { Hand, Hold, RobotId, crew_size }
 import ./vector { Vector }
@@ -23,6 +24,9 @@ pub fn grab(edit world: World, id: RobotId, hand: Hand, handhold: Handhold) {
   claim if (old world).is_consistent() { world.is_consistent() }
   claim world.changes_only(old world, id)
   claim world.carries_on(old world, id) or world.bodies[id].activity is :holding
+  claim every other in 0..crew_size {
+    other == id or identical(world.bodies[other], (old world).bodies[other])
+  }
 
   if not world.crew.grab(id, hand, handhold.hold) { return }
   edit body = world.bodies[id]
@@ -36,6 +40,19 @@ pub fn advance(edit world: World) {
   claim world.is_consistent()
   claim every id in 0..crew_size {
     (old world).bodies[id].activity is :holding or world.carries_on(old world, id)
+  }
+
+  claim every id in 0..crew_size, hand: Hand {
+    if (old world).is_overloaded(id, hand) {
+      world.crew.robots[id].hold(hand) == :nothing and world.is_dazed(id)
+    }
+  }
+
+  claim every id in 0..crew_size {
+    if (old world).bodies[id].activity is :holding {
+      world.bodies[id].activity
+        == if is_connected((old world).sound_grips(), id) { Activity.holding } else { :flying }
+    }
   }
 
   release_overloaded(edit world)
@@ -110,7 +127,20 @@ fn release_overloaded(edit world: World) {
     (old world).bodies[id].activity is :holding or world.carries_on(old world, id)
   }
 
-  torn = world.ids_where(body => max(body.left.load, body.right.load) > grip_limit)
+  claim every id in 0..crew_size, hand: Hand {
+    if (old world).is_overloaded(id, hand) {
+      world.crew.robots[id].hold(hand) == :nothing and world.is_dazed(id)
+    }
+  }
+
+  claim every id in 0..crew_size {
+    if (old world).bodies[id].activity is :holding {
+      world.bodies[id].activity
+        == if is_connected((old world).sound_grips(), id) { Activity.holding } else { :flying }
+    }
+  }
+
+  torn = world.ids_where(body => body.left.load > grip_limit or body.right.load > grip_limit)
   if torn.is_empty() { return }
   loads = world.bodies.map(body => Loads { left: body.left.load, right: body.right.load })
   world.crew.release_overloaded(loads)

@@ -27,6 +27,9 @@ fn Parts.of(self, place: Place) -> Int? { @routes.find_where(found => found.has_
 pub fn advance(edit world: World) {
   proved require world.is_consistent()
   claim world.is_consistent() and world.has_same_activities(old world)
+  claim every id in 0..crew_size {
+    if (old world).is_dazed(id) { world.carries_on(old world, id) }
+  }
 
   parts = Parts(world.crew, world.canyon.rocks.size)
   if parts.routes.size == 1 { return }

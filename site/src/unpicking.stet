@@ -1,5 +1,6 @@
 // The bridge takes itself apart from behind, and each robot climbs out over those who are left.
 import ./climbing
+import ./crew { Crew }
 import ./grips { RobotId, crew_size }
 import ./hands
 import ./routes { Routes }
@@ -18,6 +19,14 @@ pub fn release_one(edit world: World, routes: Routes) -> Bool {
   claim every id in 0..crew_size {
     (old world).bodies[id].activity is :holding or world.carries_on(old world, id)
   }
+
+  claim every id in 0..crew_size {
+    if world.crew.robots[id].status != (old world).crew.robots[id].status {
+      Crew.volunteer(id: id) returned true
+    }
+  }
+
+  claim world.adds_no_grips(old world)
 
   candidates = rescuable(world, routes)
   most_steps = candidates.filter_map(id => routes.steps_from(:robot(id))).max() else return false

@@ -1,7 +1,7 @@
 // The robots' bodies in a canyon. The crew says who holds what, and this adds where they are.
 import ./canyon { Canyon }
-import ./crew { Crew }
-import ./grips { Hand, RobotId, Status, crew_size }
+import ./crew { Crew, grip_limit }
+import ./grips { Hand, Robot, RobotId, Roster, Status, crew_size }
 import ./vector { Vector }
 
 pub const tick_seconds = 1.0 / 60.0
@@ -82,6 +82,25 @@ pub spec fn World.changes_only(self, before: World, id: RobotId) -> Bool {
 
 pub spec fn World.has_same_activities(self, before: World) -> Bool {
   every id in 0..crew_size { identical(@bodies[id].activity, before.bodies[id].activity) }
+}
+
+pub spec fn World.adds_no_grips(self, before: World) -> Bool {
+  every id in 0..crew_size, hand: Hand {
+    if before.crew.robots[id].hold(hand) == :nothing { @crew.robots[id].hold(hand) == :nothing }
+  }
+}
+
+pub spec fn World.is_overloaded(self, id: RobotId, hand: Hand) -> Bool {
+  @bodies[id].arm(hand).load > grip_limit
+}
+
+// The grips that are left if every overloaded hand opens.
+pub spec fn World.sound_grips(self) -> Roster {
+  List.filled_by(crew_size, id => Robot {
+    status: @crew.robots[id].status,
+    left: if @is_overloaded(id, :left) { :nothing } else { @crew.robots[id].left },
+    right: if @is_overloaded(id, :right) { :nothing } else { @crew.robots[id].right },
+  })
 }
 
 pub fn World.new(canyon: Canyon) -> World {
