@@ -3,7 +3,7 @@ import ./canyon { far_rock, near_rock }
 import ./grips { RobotId, crew_size }
 import ./routes { Routes }
 import ./vector { Vector, at, up }
-import ./ways { Place }
+import ./ways { Place, have_same_grips }
 import ./world { Foothold, World, robot_radius, tick_seconds }
 
 const stride = 230.0 * tick_seconds
@@ -29,6 +29,7 @@ pub fn leave_line(edit world: World, id: RobotId) {
 pub fn advance(edit world: World, routes: Routes) {
   proved require world.is_consistent()
   claim world.is_consistent()
+  claim have_same_grips(world.crew.robots, (old world).crew.robots)
   claim every id in 0..crew_size {
     (old world).bodies[id].activity is :climbing(_) or world.carries_on(old world, id)
   }
@@ -39,6 +40,7 @@ pub fn advance(edit world: World, routes: Routes) {
 
   for id in world.climbers() {
     invariant world.is_consistent()
+    invariant have_same_grips(world.crew.robots, (old world).crew.robots)
     invariant every other in 0..crew_size {
       (old world).bodies[other].activity is :climbing(_) or world.carries_on(old world, other)
     }

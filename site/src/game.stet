@@ -11,6 +11,7 @@ import ./joining
 import ./physics
 import ./routes { Network, Routes }
 import ./unpicking
+import ./ways
 import ./world { World }
 
 const ticks_between_throws = 9
@@ -50,9 +51,10 @@ pub type Game {
     every id in 0..crew_size {
       if (old @world).crew.robots[id].status == :linked
           and @world.crew.robots[id].status != :linked {
-        Crew.volunteer(id: id) returned true or any physics.advance(moved) returned _ {
-          moved.crew == (old @world).crew and not is_connected(moved.sound_grips(), id)
-        }
+        (Crew.volunteer(id: id) returned true and @was_bridged and not @world.has_line())
+          or any physics.advance(moved) returned _ {
+            moved.crew == (old @world).crew and not is_connected(moved.sound_grips(), id)
+          }
       }
     }
   }
@@ -66,6 +68,22 @@ pub type Game {
       }
     }
   }
+  // No route is ever missed, or forgotten, and none is made up.
+  claim if @world.has_route() { @was_bridged }
+  claim every pub method {
+    @was_bridged
+      == (old @was_bridged or any change_grips(gripped) returned _ { gripped.has_route() })
+  }
+  // The game isn't over while anyone is loose, or could still be rescued.
+  claim if @phase == :over { is_finished(@world, @was_bridged) }
+
+spec fn is_finished(world: World, was_bridged: Bool) -> Bool {
+  every id in 0..crew_size {
+    status = world.crew.robots[id].status
+    status != :waiting
+      and not (status == :linked and was_bridged and world.has_way_across(:robot(id)))
+  }
+}
 
 pub fn Game.new(site: Site) -> Game { Game { site, world: World(site.canyon()) } }
 
@@ -88,54 +106,68 @@ pub fn Game.is_at_rest(self) -> Bool {
 
 pub fn Game.advance(edit self) {
   @world.events.clear()
-  if not @is_at_rest() { @move_everyone() }
+  if @phase != :over and not @is_at_rest() { @move_everyone() }
   @world.tick += 1
 }
 
 fn Game.move_everyone(edit self) {
+  proved require @phase != :over
+
   @throw_next()
   physics.advance(edit @world)
-  @change_grips()
-  @follow_routes()
+  change_grips(edit @world)
+
+  routes = Routes(Network(@world.crew, @world.canyon.rocks.size), far_rock)
+  if routes.has_way_from(:rock(near_rock)) { @was_bridged = true }
+  @follow(routes)
 }
 
-fn Game.change_grips(edit self) {
-  spec moved = old @world
+fn change_grips(edit world: World) {
+  spec moved = old world
+  proved require world.is_consistent()
+  claim world.is_consistent()
+  claim every id in 0..crew_size {
+    if moved.crew.robots[id].status is :across | :fallen { world.carries_on(moved, id) }
+  }
+
   claim every id in 0..crew_size {
     if moved.crew.robots[id].status == :linked and is_connected(moved.sound_grips(), id) {
-      @world.crew.robots[id].status == :linked
+      world.crew.robots[id].status == :linked
     }
   }
 
   claim every id in 0..crew_size, hand: Hand {
     if moved.crew.robots[id].status == :linked and moved.is_overloaded(id, hand) {
-      @world.crew.robots[id].hold(hand) == :nothing
+      world.crew.robots[id].hold(hand) == :nothing
     }
   }
 
-  flight.advance(edit @world)
-  proof chains.stays_connected(moved.sound_grips(), @world.sound_grips())
-  hands.advance(edit @world)
-  joining.advance(edit @world)
+  flight.advance(edit world)
+  proof chains.stays_connected(moved.sound_grips(), world.sound_grips())
+  hands.advance(edit world)
+  joining.advance(edit world)
 }
 
-fn Game.follow_routes(edit self) {
+fn Game.follow(edit self, routes: Routes) {
+  proved require @phase != :over and routes.fits(@world.crew)
   claim every id in 0..crew_size {
     if (old @world).crew.robots[id].status == :linked and @world.crew.robots[id].status != :linked {
-      Crew.volunteer(id: id) returned true
+      Crew.volunteer(id: id) returned true and @was_bridged and not @world.has_line()
     }
   }
 
-  claim @world.adds_no_grips(old @world)
+  claim @world.adds_no_grips(old @world) and @was_bridged == old @was_bridged
 
-  routes = Routes(Network(@world.crew, @world.canyon.rocks.size), far_rock)
-  if routes.has_way_from(:rock(near_rock)) { @was_bridged = true }
   climbing.advance(edit @world, routes)
+  proof ways.same_ways((old @world).crew.robots, @world.crew.robots, far_rock)
   @send_next(routes)
   @update_phase(routes)
 }
 
 fn Game.update_phase(edit self, routes: Routes) {
+  proved require routes.fits(@world.crew) or @world.has_climbers()
+  claim identical(@world, old @world) and @was_bridged == old @was_bridged
+
   @phase = @phase_given(routes)
   is_quiet = @phase is :aiming | :settling and @world.events.is_empty()
   @quiet_ticks = if is_quiet { @quiet_ticks + 1 } else { 0 }
@@ -143,13 +175,17 @@ fn Game.update_phase(edit self, routes: Routes) {
 }
 
 fn Game.phase_given(self, routes: Routes) -> Phase {
+  proved require routes.fits(@world.crew) or @world.has_climbers()
+  claim result != :over
+  claim if result == :settling { is_finished(@world, @was_bridged) }
+
   if @volley is not none { return :launching }
   has_line = @world.next_in_line() is not none
   has_climbers = not @world.climbers().is_empty()
   has_flyers = not @world.flyers().is_empty()
   if @was_bridged and not has_line {
-    has_volunteers = not unpicking.rescuable(@world, routes).is_empty()
-    return if has_volunteers or has_climbers or has_flyers { :unpicking } else { :settling }
+    if has_climbers or has_flyers { return :unpicking }
+    return if unpicking.rescuable(@world, routes).is_empty() { :settling } else { :unpicking }
   }
 
   if has_climbers or routes.has_way_from(:rock(near_rock)) { return :crossing }
@@ -158,6 +194,8 @@ fn Game.phase_given(self, routes: Routes) -> Phase {
 
 // The line goes first, and then the bridge itself.
 fn Game.send_next(edit self, routes: Routes) {
+  proved require @phase != :over and routes.fits(@world.crew)
+
   if @volley is not none or not @was_bridged or @world.tick < @next_departure { return }
   if @world.next_in_line() is some(id) {
     if not routes.has_way_from(:rock(near_rock)) { return }
@@ -170,6 +208,8 @@ fn Game.send_next(edit self, routes: Routes) {
 }
 
 fn Game.throw_next(edit self) {
+  proved require @phase != :over
+
   volley = @volley else return
   if @world.tick < volley.next_tick { return }
   if @world.next_in_line() is some(id) {

@@ -1,7 +1,10 @@
 // A search for the shortest ways over the bridge, which is proved to find just the ways there are.
+import ./canyon { far_rock }
 import ./crew { Crew }
 import ./grips { Hold, RobotId, RockId, Roster, crew_size }
-import ./ways { Place, are_neighbors, has_way, hold_on, is_distance, is_holding, is_within }
+import ./ways {
+  Place, are_neighbors, has_way, have_same_grips, hold_on, is_distance, is_holding, is_within,
+}
 
 // Places are numbered with the robots first, and then the rocks.
 fn number_of(place: Place) -> Int {
@@ -145,6 +148,11 @@ fn mark_edge(network: Network, edit steps: List<Int?>, edge: [Place], count: Int
   }
 
   next_edge
+}
+
+// These are the ways to the far rock, over the grips that the crew has now.
+pub spec fn Routes.fits(self, crew: Crew) -> Bool {
+  @goal == far_rock and have_same_grips(@network.robots, crew.robots)
 }
 
 // What the search found for a place, in a form that claims can use.

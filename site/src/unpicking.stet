@@ -4,17 +4,26 @@ import ./crew { Crew }
 import ./grips { RobotId, crew_size }
 import ./hands
 import ./routes { Routes }
+import ./ways
 import ./world { World }
 
 // The robots of the bridge that could still climb to the far side.
 pub fn rescuable(world: World, routes: Routes) -> List<RobotId> {
+  proved require routes.fits(world.crew)
+  claim every id in 0..crew_size {
+    result.has(id) == (world.bodies[id].activity is :holding and world.has_way_across(:robot(id)))
+  }
+
+  proof ways.same_ways(routes.network.robots, world.crew.robots, routes.goal)
   world.holders().filter(id => routes.has_way_from(:robot(id)))
 }
 
 // Sends off one of the hindmost, and returns false if none of them can go yet. Nobody's shortest
 // way leads through those, and the one who bears least goes first, to disturb the rest least.
 pub fn release_one(edit world: World, routes: Routes) -> Bool {
-  proved require world.is_consistent()
+  proved require world.is_consistent() and routes.fits(world.crew)
+  claim result or identical(world, old world)
+  claim if result { world.has_climbers() }
   claim world.is_consistent()
   claim every id in 0..crew_size {
     (old world).bodies[id].activity is :holding or world.carries_on(old world, id)

@@ -1,6 +1,6 @@
 // What it means to have a way to a rock. A climber can follow any grip in either direction, and go
 // round a rock.
-import ./grips { Hold, RobotId, RockId, Roster }
+import ./grips { Hold, RobotId, RockId, Roster, crew_size }
 
 part lemmas/ways
 
@@ -40,4 +40,8 @@ pub spec fn is_distance(robots: Roster, from: Place, goal: RockId, steps: Int) -
 
 pub spec fn has_way(robots: Roster, from: Place, goal: RockId) -> Bool {
   any length: Length { is_within(robots, from, goal, length.steps) }
+}
+
+pub spec fn have_same_grips(a: Roster, b: Roster) -> Bool {
+  every id in 0..crew_size { a[id].left == b[id].left and a[id].right == b[id].right }
 }

@@ -1,8 +1,9 @@
 // The robots' bodies in a canyon. The crew says who holds what, and this adds where they are.
-import ./canyon { Canyon }
+import ./canyon { Canyon, far_rock, near_rock }
 import ./crew { Crew, grip_limit }
 import ./grips { Hand, Robot, RobotId, Roster, Status, crew_size }
 import ./vector { Vector }
+import ./ways { Place, has_way }
 
 pub const tick_seconds = 1.0 / 60.0
 pub const robot_radius = 11.0
@@ -88,6 +89,20 @@ pub spec fn World.adds_no_grips(self, before: World) -> Bool {
   every id in 0..crew_size, hand: Hand {
     if before.crew.robots[id].hold(hand) == :nothing { @crew.robots[id].hold(hand) == :nothing }
   }
+}
+
+pub spec fn World.has_way_across(self, from: Place) -> Bool {
+  has_way(@crew.robots, from, far_rock)
+}
+
+pub spec fn World.has_route(self) -> Bool { @has_way_across(:rock(near_rock)) }
+
+pub spec fn World.has_line(self) -> Bool {
+  any id in 0..crew_size { @bodies[id].activity is :queuing }
+}
+
+pub spec fn World.has_climbers(self) -> Bool {
+  any id in 0..crew_size { @bodies[id].activity is :climbing(_) }
 }
 
 pub spec fn World.is_overloaded(self, id: RobotId, hand: Hand) -> Bool {

@@ -68,3 +68,29 @@ proof fn way_ends(robots: Roster, from: Place, goal: RockId, last: Int, steps: I
     prove if is_within(robots, from, goal, steps) { is_within(robots, from, goal, last + 1) }
   }
 }
+
+// The ways depend on nothing but the grips.
+pub proof fn same_ways(a: Roster, b: Roster, goal: RockId) {
+  require have_same_grips(a, b)
+  claim every place: Place { has_way(a, place, goal) == has_way(b, place, goal) }
+
+  prove every place: Place, length: Length {
+    is_within(a, place, goal, length.steps) == is_within(b, place, goal, length.steps)
+  } by {
+    same_way(a, b, place, goal, length.steps)
+  }
+}
+
+proof fn same_way(a: Roster, b: Roster, from: Place, goal: RockId, steps: Int) {
+  require have_same_grips(a, b)
+  decreases max(steps + 1, 0)
+  claim is_within(a, from, goal, steps) == is_within(b, from, goal, steps)
+
+  if steps >= 0 {
+    prove every next: Place {
+      is_within(a, next, goal, steps - 1) == is_within(b, next, goal, steps - 1)
+    } by {
+      same_way(a, b, next, goal, steps - 1)
+    }
+  }
+}
