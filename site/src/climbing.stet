@@ -82,6 +82,9 @@ fn climb_robot(edit world: World, routes: Routes, id: RobotId, carrier: RobotId)
 
 // Of the ways that are equally short, a climber takes the highest, which keeps it on top.
 pub fn next_foothold(world: World, routes: Routes, from: RobotId) -> Foothold {
+  claim routes.found_for(:robot(from)) is some(steps)
+    and routes.found_for(place_of(result)) == steps - 1
+
   next = routes.onward_from(:robot(from)).min_by(place => height_order(world, place))
     else panic("a robot that has a way across has a next step")
   match next {

@@ -105,6 +105,8 @@ pub fn Game.is_at_rest(self) -> Bool {
 }
 
 pub fn Game.advance(edit self) {
+  claim never uses Crew.volunteer except [unpicking.release_one]
+
   @world.events.clear()
   if @phase != :over and not @is_at_rest() { @move_everyone() }
   @world.tick += 1

@@ -1,10 +1,11 @@
 // The bridge takes itself apart from behind, and each robot climbs out over those who are left.
+import ./canyon { far_rock }
 import ./climbing
 import ./crew { Crew }
-import ./grips { RobotId, crew_size }
+import ./grips { RobotId, Roster, crew_size }
 import ./hands
 import ./routes { Routes }
-import ./ways
+import ./ways { Place, has_way }
 import ./world { World }
 
 // The robots of the bridge that could still climb to the far side.
@@ -16,6 +17,19 @@ pub fn rescuable(world: World, routes: Routes) -> List<RobotId> {
 
   proof ways.same_ways(routes.network.robots, world.crew.robots, routes.goal)
   world.holders().filter(id => routes.has_way_from(:robot(id)))
+}
+
+spec fn has_left(before: World, after: World, id: RobotId) -> Bool {
+  after.crew.robots[id].status != before.crew.robots[id].status
+}
+
+// The robot is in the bridge or climbing over it, and there's a way from there to the far rock.
+spec fn can_get_across(world: World, id: RobotId) -> Bool {
+  match world.bodies[id].activity {
+    :holding => world.has_way_across(:robot(id))
+    :climbing(foothold) => world.has_way_across(climbing.place_of(foothold))
+    else => false
+  }
 }
 
 // Sends off one of the hindmost, and returns false if none of them can go yet. Nobody's shortest
@@ -30,27 +44,97 @@ pub fn release_one(edit world: World, routes: Routes) -> Bool {
   }
 
   claim every id in 0..crew_size {
-    if world.crew.robots[id].status != (old world).crew.robots[id].status {
-      Crew.volunteer(id: id) returned true
-    }
+    if has_left(old world, world, id) { Crew.volunteer(id: id) returned true }
   }
 
   claim world.adds_no_grips(old world)
 
+  // Nobody in the bridge is further from the far rock than the one who leaves.
+  claim every id in 0..crew_size, other in 0..crew_size {
+    if has_left(old world, world, id)
+        and (old world).bodies[other].activity is :holding
+        and routes.found_for(:robot(other)) is some(steps) {
+      routes.found_for(:robot(id)) is some(most) and steps <= most
+    }
+  }
+
+  // Whoever leaves has a way across, and takes away nobody else's.
+  claim every id in 0..crew_size {
+    if can_get_across(old world, id) { can_get_across(world, id) }
+  }
+
+  claim every id in 0..crew_size {
+    if has_left(old world, world, id) { can_get_across(world, id) }
+  }
+
   candidates = rescuable(world, routes)
   most_steps = candidates.filter_map(id => routes.steps_from(:robot(id))).max() else return false
+  prove every id in candidates {
+    routes.found_for(:robot(id)) is some(steps) and steps <= most_steps
+  } by {
+    ways.same_ways(routes.network.robots, world.crew.robots, far_rock)
+  }
+
   hindmost = candidates.filter(id => routes.steps_from(:robot(id)) == most_steps)
   for id in hindmost.sorted_by(id => load_on(world, id).ordered_bits()) {
+    invariant identical(world, old world)
+
     if is_needed_by_climber(world, routes, id, most_steps) { continue }
     foothold = climbing.next_foothold(world, routes, id)
     if not world.crew.volunteer(id) { continue }
     world.bodies[id].activity = :climbing(foothold)
     hands.relax_open_hands(edit world)
     world.report(:volunteer, id)
+    proof ways.same_ways(routes.network.robots, (old world).crew.robots, far_rock)
+    proof nearer_places_keep_ways(routes, world.crew.robots, id, most_steps)
+    prove every other in 0..crew_size {
+      other == id or identical(world.bodies[other].activity, (old world).bodies[other].activity)
+    }
+
+    prove can_get_across(world, id)
+    prove every other in 0..crew_size {
+      if other != id
+          and (old world).bodies[other].activity is :holding
+          and can_get_across(old world, other) {
+        world.has_way_across(:robot(other))
+      }
+    }
+
+    prove every other in 0..crew_size {
+      if (old world).bodies[other].activity is :climbing(on) and can_get_across(old world, other) {
+        world.has_way_across(climbing.place_of(on))
+      }
+    }
+
     return true
   }
 
   false
+}
+
+proof fn nearer_places_keep_ways(routes: Routes, after: Roster, gone: RobotId, most_steps: Int) {
+  require routes.found_for(:robot(gone)) == most_steps
+  require ways.keeps_grips_except(routes.network.robots, after, :robot(gone))
+  claim every place: Place {
+    if routes.found_for(place) is some(steps) and steps <= most_steps and place != :robot(gone) {
+      has_way(after, place, routes.goal)
+    }
+  }
+
+  ways.ways_outlast(routes.network.robots, after, :robot(gone), routes.goal, most_steps)
+  prove every place: Place {
+    if routes.found_for(place) is some(steps) and steps <= most_steps {
+      ways.is_within(routes.network.robots, place, routes.goal, most_steps)
+    }
+  } by {
+    ways.is_within_more(
+      routes.network.robots,
+      place,
+      routes.goal,
+      routes.found_for(place) else 0,
+      most_steps,
+    )
+  }
 }
 
 fn load_on(world: World, id: RobotId) -> F64 {
@@ -59,6 +143,13 @@ fn load_on(world: World, id: RobotId) -> F64 {
 
 // A robot keeps its place while anyone is on it, or is still behind it.
 fn is_needed_by_climber(world: World, routes: Routes, id: RobotId, steps: Int) -> Bool {
+  claim result or every other in 0..crew_size {
+    if world.bodies[other].activity is :climbing(foothold) {
+      place = climbing.place_of(foothold)
+      place != :robot(id) and if routes.found_for(place) is some(found) { found <= steps }
+    }
+  }
+
   world.bodies.any(body => {
     if body.activity is :climbing(foothold) {
       place = climbing.place_of(foothold)

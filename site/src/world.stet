@@ -1,7 +1,7 @@
 // The robots' bodies in a canyon. The crew says who holds what, and this adds where they are.
 import ./canyon { Canyon, far_rock, near_rock }
 import ./crew { Crew, grip_limit }
-import ./grips { Hand, Robot, RobotId, Roster, Status, crew_size }
+import ./grips { Hand, Robot, RobotId, RockId, Roster, Status, crew_size }
 import ./vector { Vector }
 import ./ways { Place, has_way }
 
@@ -16,7 +16,7 @@ pub data Arm {
 }
 
 // What a climber is on, or is reaching for. On a rock, that's a place along its outline.
-pub type Foothold = robot(RobotId) | rock(Int, along: F64)
+pub type Foothold = robot(RobotId) | rock(RockId, along: F64)
 
 pub type Activity =
   | queuing

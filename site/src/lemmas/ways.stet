@@ -94,3 +94,48 @@ proof fn same_way(a: Roster, b: Roster, from: Place, goal: RockId, steps: Int) {
     }
   }
 }
+
+pub spec fn keeps_grips_except(before: Roster, after: Roster, gone: Place) -> Bool {
+  every a: Place, b: Place {
+    if are_neighbors(before, a, b) and a != gone and b != gone { are_neighbors(after, a, b) }
+  }
+}
+
+// A shortest way leads only through nearer places, so it outlasts the loss of one that's no nearer.
+pub proof fn ways_outlast(before: Roster, after: Roster, gone: Place, goal: RockId, steps: Int) {
+  require keeps_grips_except(before, after, gone) and not is_within(before, gone, goal, steps - 1)
+  claim every place: Place {
+    if is_within(before, place, goal, steps) and place != gone { has_way(after, place, goal) }
+  }
+
+  prove every place: Place {
+    if is_within(before, place, goal, steps) and place != gone { has_way(after, place, goal) }
+  } by {
+    way_outlasts(before, after, gone, place, goal, steps)
+    within_has_way(after, place, goal, steps)
+  }
+}
+
+proof fn way_outlasts(
+  before: Roster,
+  after: Roster,
+  gone: Place,
+  from: Place,
+  goal: RockId,
+  steps: Int,
+) {
+  require keeps_grips_except(before, after, gone) and not is_within(before, gone, goal, steps - 1)
+  decreases max(steps + 1, 0)
+  claim if is_within(before, from, goal, steps) and from != gone {
+    is_within(after, from, goal, steps)
+  }
+
+  if steps >= 0 {
+    is_within_more(before, gone, goal, steps - 2, steps - 1)
+    prove every next: Place {
+      if is_within(before, next, goal, steps - 1) { is_within(after, next, goal, steps - 1) }
+    } by {
+      way_outlasts(before, after, gone, next, goal, steps - 1)
+    }
+  }
+}
