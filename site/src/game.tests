@@ -72,7 +72,7 @@ fn play_near_plan(site: Site, edit rng: Rng) -> Refereed {
   plan = plans.for_site(site)
   exact = plan.size - rng.between(1, 2)
   while played.game.phase != :over {
-    planned = plan[min(played.game.volleys, plan.size - 1)]
+    planned = plan.get(played.game.volleys) else plan[plan.size - rng.between(1, 2)]
     stray = if played.game.volleys < exact { 0 } else { 5 }
     strayed = aim.nearest_aim(
       planned.angle + rng.between(-stray, stray),

@@ -1,10 +1,10 @@
 // Plays whole games, and checks every tick against the one before. It works out who can reach what
 // in its own slow way, and shares none of the game's searches.
 import ./aim { Aim }
-import ./canyon { Site, far_rock, near_rock }
+import ./canyon { Site, far_rock, near_rock, river_level }
 import ./crew { grip_limit }
 import ./game { Game }
-import ./grips { Hand, RobotId, Roster, Status, crew_size }
+import ./grips { Hand, Robot, RobotId, Roster, Status, crew_size }
 import ./world { Happening, World }
 
 // The counts let a test make sure that its games got as far as it meant them to.
@@ -52,9 +52,11 @@ pub fn Refereed.tick(edit self) {
 
   // A robot in the air can grab hold and volunteer within one tick.
   could_volunteer = @game.world.ids_where(body => body.activity is :holding | :flying)
+  flyers = @game.world.flyers()
   @game.advance()
   world = @game.world
   check_bodies(world)
+  for id in flyers { check_flyer(world, id) }
   expect @game.was_bridged or not was_bridged
   volunteers = world.climbers().filter(id => could_volunteer.has(id))
   expect volunteers.size <= 1 and volunteers.size == count_of(world, :volunteer)
@@ -65,7 +67,7 @@ pub fn Refereed.tick(edit self) {
 
   var torn = 0
   for id, robot in world.crew.robots {
-    if before[id].status is :across | :fallen { expect robot == before[id] }
+    if robot != before[id] { check_change(world, id, before[id], flyers.has(id)) }
     if before[id].status == :linked and robot.status != :linked and not volunteers.has(id) {
       expect world.bodies[id].activity is :flying and count_of(world, :snap) > 0
       torn += 1
@@ -108,6 +110,42 @@ fn check_bodies(world: World) {
     if body.activity is :holding {
       expect not world.canyon.rocks.any(rock => rock.contains(body.position))
     }
+  }
+}
+
+// A robot that's still in the air is above the river, and can't have brushed rock unless it's dazed.
+fn check_flyer(world: World, id: RobotId) {
+  body = world.bodies[id]
+  if body.activity is not :flying { return }
+  expect body.position.y <= river_level
+  if body.dazed_until < world.tick {
+    expect world.canyon.rocks.all(rock => rock.nearest(body.position).gap >= 30.0)
+  }
+}
+
+// Nobody arrives, falls or takes hold from a distance, or changes again after arriving or falling.
+fn check_change(world: World, id: RobotId, was: Robot, was_flying: Bool) {
+  robot = world.crew.robots[id]
+  position = world.bodies[id].position
+  expect was.status is :waiting | :linked
+  if robot.status == :fallen { expect position.y > river_level }
+  if robot.status == :across {
+    offset = position - world.canyon.far_lip
+
+    // A climber may still be stepping down from the shoulders of a robot that stands on the ledge.
+    height = if was_flying { 30.0 } else { 56.0 }
+    expect offset.x >= 0.0 and -height < offset.y <= 0.0
+  }
+
+  for hand in Hand.all {
+    if robot.hold(hand) == was.hold(hand) { continue }
+    match robot.hold(hand) {
+      :nothing => continue
+      :rock(rock) => expect world.canyon.rocks[rock].nearest(position).gap < 30.0
+      :robot(other) => expect world.bodies[other].position.distance_to(position) < 54.0
+    }
+
+    expect world.bodies[id].dazed_until < world.tick
   }
 }
 
