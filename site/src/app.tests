@@ -134,3 +134,12 @@ test "everything fits on a phone, either way up, and on a tablet" {
     }
   }
 }
+
+test "the next volley can go while the bridge still sways" {
+  tab = open_game()
+  set_aim(tab, Aim { angle: 15, strength: 98, spread: 0 })
+  tab.click("Launch")
+  expect becomes_true(5s, () => tab.is_enabled("Launch"))
+  tab.click("Launch")
+  expect tab.is_visible("Volley 2 is away.")
+}

@@ -41,3 +41,13 @@ test "a climber swings with the robot that it's on" {
   climb(edit world, 1)
   expect world.bodies[99].position.y.is_near(95.0, 0.01)
 }
+
+test "a climber who's already down the near wall can't get back in line when the route breaks" {
+  var world = short_cut()
+  leave_line(edit world, 99)
+  climb(edit world, 40)
+  expect world.bodies[99].activity is :climbing(:rock(0, _)) and world.bodies[99].position.y > 0.0
+  expect world.crew.let_go(10, :left)
+  climb(edit world, 1)
+  expect world.bodies[99].activity is :flying
+}

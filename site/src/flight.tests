@@ -51,3 +51,13 @@ test "a robot that lands hard on top bounces" {
   run(edit world, 18)
   expect world.bodies[50].activity is :flying and world.bodies[50].position.y < 50.0
 }
+
+test "on a long deck, a robot stops rolling and grabs hold after about two seconds" {
+  var world = empty_canyon()
+  for id in 0..30 { pin(edit world, id, at(-600.0 + 30.0 * F64(id), -500.0)) }
+  world.throw(50, at(-560.0, -540.0), Vector {})
+  run(edit world, 100)
+  expect world.bodies[50].activity is :flying
+  run(edit world, 20)
+  expect world.crew.robots[50].left is :robot(_)
+}

@@ -53,3 +53,27 @@ fn snaps_in_girder(size: Int) -> Int {
 test "a short girder bears its own weight, and a long one tears" {
   expect snaps_in_girder(10) == 0 and snaps_in_girder(40) > 0
 }
+
+test "either hand bears 120 robots' weight, and past that it opens for a third of a second" {
+  hand = each(Hand.all)
+  var world = empty_canyon()
+  pin(edit world, 0, at(200.0, 0.0))
+  pin(edit world, 1, at(240.0, 0.0))
+  world.bodies[0].arm(hand).load = 120.0
+  advance(edit world)
+  expect world.crew.robots[0].hold(hand) == :rock(0)
+
+  world.bodies[0].arm(hand).load = 120.1
+  run_hands(edit world, 18)
+  expect world.crew.robots[0].hold(hand) == :nothing and world.holders() == [0, 1]
+  run_hands(edit world, 1)
+  expect world.crew.robots[0].hold(hand) == :robot(1)
+}
+
+// Without the physics, a load stays as the test has set it.
+fn run_hands(edit world: World, ticks: Int) {
+  for _ in 0..ticks {
+    advance(edit world)
+    world.tick += 1
+  }
+}

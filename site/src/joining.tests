@@ -1,3 +1,4 @@
+import ./canyon { Site }
 import ./scenes { empty_canyon, pin }
 import ./vector { at }
 
@@ -27,4 +28,15 @@ test "a part that touches the other wall grabs it" {
   pin(edit world, 0, at(385.0, 100.0), rock: 0)
   advance(edit world)
   expect is_bridged(world)
+}
+
+test "a robot doesn't open one gap to close another, but leaves that to one who can" {
+  var world = World(Site.needle.canyon())
+  world.throw(0, at(120.0, 0.0), at(0.0, 0.0))
+  hands.grab(edit world, 0, :left, Handhold { hold: :rock(0), point: at(0.0, 0.0) })
+  hands.grab(edit world, 0, :right, Handhold { hold: :rock(2), point: at(262.0, 76.0) })
+  pin(edit world, 1, at(160.0, 0.0), rock: 1)
+  advance(edit world)
+  expect world.crew.robots[0].holds(:rock(0)) and world.crew.robots[0].holds(:rock(2))
+  expect world.crew.robots[1].holds(:robot(0)) and world.crew.robots[1].holds(:rock(1))
 }

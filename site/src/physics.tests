@@ -6,15 +6,12 @@ fn run(edit world: World, ticks: Int) {
 }
 
 // A chain that hangs straight down from a point in the middle of the gap.
-fn hanging_chain(length: Int) -> World {
+fn hanging_chain(length: Int, hand: Hand = :left) -> World {
   var world = World(Site.first_gap.canyon())
   for id in 0..length {
-    world.crew.grab(id, :left, if id == 0 { :rock(0) } else { :robot(id - 1) })
-    world.bodies[id] = Body {
-      activity: :holding,
-      position: at(200.0, 26.0 * F64(id + 1)),
-      left: Arm { length: 26.0, spot: at(200.0, 0.0) },
-    }
+    world.crew.grab(id, hand, if id == 0 { :rock(0) } else { :robot(id - 1) })
+    world.bodies[id] = Body { activity: :holding, position: at(200.0, 26.0 * F64(id + 1)) }
+    world.bodies[id].arm(hand) = Arm { length: 26.0, spot: at(200.0, 0.0) }
   }
 
   world
@@ -28,9 +25,12 @@ test "a thrown robot follows a parabola" {
 }
 
 test "each hand in a chain bears the robots below it" {
-  var world = hanging_chain(5)
+  hand = each(Hand.all)
+  var world = hanging_chain(5, hand)
   run(edit world, 240)
-  for id in 0..5 { expect world.bodies[id].left.load.is_near(F64(5 - id), 0.05) }
+  for id in 0..5 {
+    expect world.bodies[id].arm(hand).load.is_near(F64(5 - id), 0.05)
+  }
 }
 
 test "rock stops a robot, however fast it comes" {

@@ -73,3 +73,18 @@ test "a game that loses a volley misses just the star for everyone" {
   tab.click("Take back the volley")
   expect tab.is_enabled("Launch") and tally(tab)[0] == "Waiting 70"
 }
+
+test "a better game replaces its own canyon's record, and leaves the others" {
+  set_time_limit(2m)
+  tab = open_game()
+  poor = `{"across":40,"volleys":9,"was_bridged":true}`
+  tab.store(:local, "records", "\{\"by_canyon\":\{\"first_gap\":{poor},\"needle\":{poor}}}")
+  tab.reload()
+  tab.set_frame_rate(5)
+  tab.click("The Needle, 1 star")
+  win(tab, :needle)
+  expect tab.texts(css(".result .best")) == ["Your best here: 100 across in 4 volleys"]
+  tab.reload()
+  expect tab.is_visible(role(:button, "The Needle, 3 stars"))
+  expect tab.is_visible(role(:button, "First Gap, 1 star"))
+}
