@@ -39,12 +39,6 @@ pub fn advance(edit world: World, routes: Routes) {
   }
 
   for id in world.climbers() {
-    invariant world.is_consistent()
-    invariant have_same_grips(world.crew.robots, (old world).crew.robots)
-    invariant every other in 0..crew_size {
-      (old world).bodies[other].activity is :climbing(_) or world.carries_on(old world, other)
-    }
-
     :climbing(foothold) = world.bodies[id].activity else continue
     if not routes.has_way_from(place_of(foothold)) {
       give_up(edit world, id, foothold)

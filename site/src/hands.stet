@@ -60,15 +60,9 @@ pub fn advance(edit world: World) {
   spec released = world
   for id in holders {
     invariant world.is_consistent() and world.has_same_activities(released)
-    invariant every other in 0..crew_size {
-      holders.has(other) or world.carries_on(released, other)
-    }
 
     for hand in Hand.all {
       invariant world.is_consistent() and world.has_same_activities(released)
-      invariant every other in 0..crew_size {
-        holders.has(other) or world.carries_on(released, other)
-      }
 
       match world.crew.robots[id].hold(hand) {
         :nothing => reach_out(edit world, id, hand, holders)

@@ -84,8 +84,6 @@ pub fn Routes.new(take network: Network, goal: RockId) -> Routes {
   var steps: List<Int?> = List.filled(network.neighbors.size, none)
   var edge: List<Place> = [:rock(goal)], count = 0
   while not edge.is_empty() {
-    invariant count >= 0 and steps.size == network.neighbors.size
-    invariant are_distances(robots, goal, steps)
     invariant every place: Place {
       is_marked(steps, place) == is_within(robots, place, goal, count - 1)
     }
@@ -124,16 +122,8 @@ fn mark_edge(network: Network, edit steps: List<Int?>, edge: [Place], count: Int
 
   var next_edge = List<Place>()
   for at, place in edge {
-    invariant steps.size == old steps.size
     invariant every other: Place {
       is_marked(steps, other) == (is_marked(old steps, other) or edge[..at].has(other))
-    }
-
-    invariant every other: Place {
-      if is_marked(steps, other) {
-        steps[number_of(other)]
-          == if is_marked(old steps, other) { (old steps)[number_of(other)] } else { some(count) }
-      }
     }
 
     invariant every next: Place {

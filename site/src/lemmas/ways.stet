@@ -20,12 +20,6 @@ pub proof fn is_within_more(robots: Roster, from: Place, goal: RockId, steps: In
 
 pub proof fn within_has_way(robots: Roster, from: Place, goal: RockId, steps: Int) {
   claim if is_within(robots, from, goal, steps) { has_way(robots, from, goal) }
-
-  length_has_way(robots, from, goal, Length { steps })
-}
-
-proof fn length_has_way(robots: Roster, from: Place, goal: RockId, length: Length) {
-  claim if is_within(robots, from, goal, length.steps) { has_way(robots, from, goal) }
 }
 
 // Once one more step leads nowhere new, no number of them will.
@@ -44,7 +38,6 @@ pub proof fn ways_end(robots: Roster, goal: RockId, last: Int) {
   prove every place: Place {
     has_way(robots, place, goal) == is_within(robots, place, goal, last)
   } by {
-    within_has_way(robots, place, goal, last)
     prove every length: Length {
       if is_within(robots, place, goal, length.steps) { is_within(robots, place, goal, last) }
     } by {
@@ -64,8 +57,6 @@ proof fn way_ends(robots: Roster, from: Place, goal: RockId, last: Int, steps: I
     } by {
       way_ends(robots, next, goal, last, steps - 1)
     }
-
-    prove if is_within(robots, from, goal, steps) { is_within(robots, from, goal, last + 1) }
   }
 }
 
@@ -112,7 +103,6 @@ pub proof fn ways_outlast(before: Roster, after: Roster, gone: Place, goal: Rock
     if is_within(before, place, goal, steps) and place != gone { has_way(after, place, goal) }
   } by {
     way_outlasts(before, after, gone, place, goal, steps)
-    within_has_way(after, place, goal, steps)
   }
 }
 
