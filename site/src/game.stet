@@ -37,6 +37,7 @@ pub type Game {
   next_departure: Int = 0,
   quiet_ticks: Int = 0,
 }
+  // What each body is doing agrees with how the crew counts it.
   claim @world.is_consistent()
   // A robot that's across is safe for good, and one that has fallen never comes back.
   claim every method {
@@ -124,6 +125,7 @@ fn Game.move_everyone(edit self) {
   @follow(routes)
 }
 
+// Flyers land, overloaded hands open, free hands take hold, and parts that touch are joined.
 fn change_grips(edit world: World) {
   spec moved = old world
   proved require world.is_consistent()
@@ -150,6 +152,7 @@ fn change_grips(edit world: World) {
   joining.advance(edit world)
 }
 
+// Moves the climbers along the routes, and sends off the next.
 fn Game.follow(edit self, routes: Routes) {
   proved require @phase != :over and routes.fits(@world.crew)
   claim every id in 0..crew_size {
@@ -176,6 +179,7 @@ fn Game.update_phase(edit self, routes: Routes) {
   if @phase == :settling and @is_at_rest() { @phase = :over }
 }
 
+// The routes are out of date if a robot has just volunteered, but then that one is climbing.
 fn Game.phase_given(self, routes: Routes) -> Phase {
   proved require routes.fits(@world.crew) or @world.has_climbers()
   claim result != :over

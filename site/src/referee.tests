@@ -113,7 +113,8 @@ fn check_bodies(world: World) {
   }
 }
 
-// A robot that's still in the air is above the river, and can't have brushed rock unless it's dazed.
+// A robot that's still in the air is above the river, and can't have brushed rock unless it's
+// dazed.
 fn check_flyer(world: World, id: RobotId) {
   body = world.bodies[id]
   if body.activity is not :flying { return }
