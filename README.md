@@ -19,23 +19,40 @@ There are five canyons, each with three stars to earn: for making a route, for g
 
 ## The rules that it keeps
 
-**These are proved,** of the crew (site/src/crew.stet), which is the only record of who holds what:
+**These are proved of the crew** (site/src/crew.stet), which is the only record of who holds what:
 
 - The robots that are waiting, linked, across and fallen always total one hundred. A loose robot counts as waiting, whether it's in line, in the air or climbing over.
 - A robot has two hands, and each holds at most one thing, which is rock or another linked robot.
 - Every linked robot is connected to rock by a chain of grips.
-- Given the loads, every hand that bears more than 120 robots' weight lets go. Whoever the remaining grips still connect to rock stays linked. Working out the loads, and checking them at each tick, is only tested.
-- A robot may leave the bridge if, and only if, all the others would remain connected to rock. Choosing who goes next is only tested. The bridge may still tear afterward, as it swings.
-- A robot that's across or fallen stays so. Taking back a volley returns to an earlier crew.
+- A robot may leave the bridge if, and only if, all the others would remain connected to rock.
+- A linked robot may open one hand if, and only if, everyone would remain connected to rock. Its other hand keeps its grip.
 
-It's also proved that the better of two scores never has fewer stars than either. Saving it is only tested.
+**These are proved of every tick and every launch** (game.stet), whatever is aimed and whenever:
+
+- A robot that's across or fallen stays so. Taking back a volley or starting over puts another game in this one's place, which is only tested.
+- What each body is doing, such as flying or holding on, agrees with how the crew counts it.
+- A hand that the physics loads with more than the limit, which is 120 robots' weight, is open by the end of that tick. Working out the loads is only tested.
+- A robot leaves the bridge in only two ways. Either overloaded hands have cut it off from rock, or it volunteers, and nobody does that until there has been a route and the line is empty.
+- A game counts as having made a route if, and only if, grips and rocks have led from the near rock to the far one, once some tick's grabbing and tearing were done.
+- When a game is over, nobody is still waiting. If it had a route, nobody with a way to the far rock is still hanging. That a game does come to an end is only tested.
+
+**These are proved of the routes and the unpicking** (routes.stet and unpicking.stet):
+
+- The search finds a way from a place just when there is one, and counts the steps of the shortest. From any such place short of the goal, there's a next step that's nearer.
+- A robot that volunteers has a way to the far rock, and nobody in the bridge has a longer one. Its leaving takes away nobody else's, whether they're linked or climbing. That someone does volunteer is only tested.
+
+That stops short of rescuing as many as possible. The proofs are about grips and not weight, so a bridge can still tear as it swings after a robot has left. In Long Drop that sometimes drops most of the crew.
+
+**Of two scores,** it's proved that the one that's kept has more stars, or else more across, or else no more volleys. So a record gives up robots only for a star. Awarding the stars and saving the record are only tested.
+
+The proofs are about calls that return. Indexes and sums that aren't proved safe are checked at run time, as is the rule that only a waiting robot arrives or falls.
 
 **These are only tested:**
 
-- The physics, such as the load on each hand of a chain, and that the bodies on screen agree with the crew.
+- Everything to do with where a robot is: the physics, such as the load on each hand of a chain, grabbing, rolling, bouncing and climbing, and that nobody grabs, arrives or falls from a distance.
+- Joining two parts of the bridge never opens another gap.
 - No throw can reach a far ledge directly, and each canyon can be crossed by all hundred within par.
-- Finding a route, crossing it, and unpicking from behind without leaving a climber stranded.
-- Games with random volleys come to an end.
+- Games come to an end. The tests draw games that are aimed anywhere, that launch while the bridge sways, that make a route in each canyon, and that have grips torn on the way over. referee.tests checks each of their ticks against the one before, with a search of its own.
 - The controls, the figures, and the main things that the canvas draws. Nobody has listened to the sound.
 
 ## Where the brief was silent
@@ -53,12 +70,12 @@ It's all in site/src.
 
 | Part | Files |
 |-|-|
-| The proved rules | grips, chains, crew |
-| The simulation, which has no randomness | game runs physics, flight, hands, joining, climbing and unpicking on a world, using routes |
+| Who holds what, and who can reach what | grips, chains, crew, ways, routes, and lemmas/ |
+| The simulation, which has no randomness | game runs physics, flight, hands, joining, climbing and unpicking on a world |
 | The canyons and the launcher | canyon, rock, aim, forecast, plans |
 | The page | session has the state, and app, stage, controls, keys, help and result have the views and the input |
 | The drawing | camera, and picture/ |
 
-The solutions in plans.stet depend on the exact physics and rocks, so a change to either will fail their test until new ones are found.
+The solutions in plans.stet depend on the exact physics and rocks, so a change to either will fail their test until new ones are found. The tests in game.tests that start from a plan need those too, and the one in which Long Drop tears as it unpicks will need new volleys.
 
 The page uses Stet's look, icons, dialog, tooltips, shortcuts and undo. It leaves out extra/gestures, since aiming needs the place where one pointer is, and there's nothing to pan or zoom.
