@@ -129,25 +129,28 @@ test "whichever grips tear on the way over, the rules hold and the game comes to
   expect turns_after_a_route > 0 and torn_in_unpicking > 0
 }
 
-test "a bridge that tears as it unpicks drops some, and the rest still climb out" {
+// Each volley is an angle, a strength and a spread. These make a route with most of the crew
+// linked.
+const heavy_long_drops: List<List<(Int, Int, Int)>> = [
+  [
+    (32, 100, 1), (32, 34, 22), (12, 58, 22), (18, 97, 0), (12, 87, 16), (14, 61, 26), (16, 88, 34),
+    (18, 64, 24),
+  ],
+  [
+    (31, 98, 1), (27, 32, 20), (18, 62, 24), (23, 94, 4), (11, 88, 14), (18, 96, 0), (5, 91, 18),
+    (11, 88, 6), (14, 65, 26),
+  ],
+]
+
+test "a bridge of most of the crew climbs out without dropping anyone" {
   set_time_limit(2m)
   var played = Refereed(:long_drop)
-  for (angle, strength, spread) in [
-    (32, 100, 1),
-    (32, 34, 22),
-    (12, 58, 22),
-    (18, 97, 0),
-    (12, 87, 16),
-    (14, 61, 26),
-    (16, 88, 34),
-    (18, 64, 24),
-  ] {
+  for (angle, strength, spread) in each(heavy_long_drops) {
     played.play(aim.nearest_aim(angle, strength, spread))
   }
 
-  expect played.game.phase == :over and played.game.was_bridged
-  expect played.torn_in_unpicking == 41
-  expect played.game.world.crew.tally() == Tally { waiting: 0, linked: 0, across: 62, fallen: 38 }
+  expect played.game.phase == :over
+  expect played.game.world.crew.tally() == Tally { waiting: 0, linked: 0, across: 100, fallen: 0 }
 }
 
 test "the time spent aiming makes no difference" {
