@@ -65,11 +65,10 @@ test "the same goes for a player who doesn't wait for the bridge to come to rest
   }
 }
 
-// Volleys that are aimed anywhere seldom make a route, so these begin as the canyon's plan does,
+// Volleys that are aimed anywhere seldom make a route, so these begin as a plan that does,
 // and then stray a little from its last one or two.
-fn play_near_plan(site: Site, edit rng: Rng) -> Refereed {
+fn play_near(site: Site, plan: [Aim], edit rng: Rng) -> Refereed {
   var played = Refereed(site)
-  plan = plans.for_site(site)
   exact = plan.size - rng.between(1, 2)
   while played.game.phase != :over {
     planned = plan.get(played.game.volleys) else plan[plan.size - rng.between(1, 2)]
@@ -86,12 +85,14 @@ fn play_near_plan(site: Site, edit rng: Rng) -> Refereed {
   played
 }
 
-test "in every canyon, drawn games that make a route leave nobody hanging who could cross" {
+test "in every canyon, drawn games that make a route rescue the whole bridge" {
   set_time_limit(5m)
   site = each(Site.all)
   var rng = random.new(Int(site)), routes = 0
   for _ in 0..50 {
-    if play_near_plan(site, edit rng).game.was_bridged { routes += 1 }
+    played = play_near(site, plans.for_site(site), edit rng)
+    expect played.unrescued() == []
+    if played.game.was_bridged { routes += 1 }
     if routes == 5 { break }
   }
 
@@ -151,6 +152,31 @@ test "a bridge of most of the crew climbs out without dropping anyone" {
 
   expect played.game.phase == :over
   expect played.game.world.crew.tally() == Tally { waiting: 0, linked: 0, across: 100, fallen: 0 }
+}
+
+const heavy_high_road: List<(Int, Int, Int)> = [
+  (42, 21, 26), (34, 29, 32), (14, 64, 80), (72, 97, 82), (56, 28, 64), (59, 28, 54), (28, 23, 96),
+  (29, 75, 61), (16, 35, 92), (26, 85, 46),
+]
+
+test "drawn bridges of more than sixty robots are rescued whole" {
+  set_time_limit(5m)
+  (site, volleys) = each(
+    (Site.long_drop, heavy_long_drops[0]),
+    (Site.long_drop, heavy_long_drops[1]),
+    (Site.high_road, heavy_high_road),
+  )
+
+  plan = volleys.map(((angle, strength, spread)) => aim.nearest_aim(angle, strength, spread))
+  var rng = random.new(plan.size), bridges = 0
+  for _ in 0..50 {
+    played = play_near(site, plan, edit rng)
+    expect played.unrescued() == []
+    if played.in_bridge.size > 60 { bridges += 1 }
+    if bridges == 6 { break }
+  }
+
+  expect bridges == 6
 }
 
 test "the time spent aiming makes no difference" {

@@ -14,6 +14,7 @@ pub data Refereed {
   turns_after_a_route: Int = 0,
   volunteers: Int = 0,
   torn_in_unpicking: Int = 0,
+  in_bridge: List<RobotId> = [],  // These had a way across as the first of them volunteered.
 }
 
 pub fn Refereed.new(site: Site) -> Refereed { Refereed { game: Game(site) } }
@@ -87,8 +88,18 @@ pub fn Refereed.tick(edit self) {
     for id in 0..crew_size { expect has_way[id] or not had_way[id] or volunteers.has(id) }
   }
 
+  if @volunteers == 0 and not volunteers.is_empty() {
+    has_way = reach_from(world.crew.robots, far_rock).robots
+    @in_bridge = volunteers + world.holders().filter(id => has_way[id])
+  }
+
   if @volunteers > 0 { @torn_in_unpicking += torn }
   @volunteers += volunteers.size
+}
+
+// Those who were in the bridge when it began to unpick, and aren't across.
+pub fn Refereed.unrescued(self) -> List<RobotId> {
+  @in_bridge.filter(id => @game.world.crew.robots[id].status != :across)
 }
 
 fn count_of(world: World, kind: Happening) -> Int {

@@ -1,5 +1,5 @@
 // The bridge takes itself apart from behind, and each robot climbs out over those who are left.
-import ./canyon { far_rock }
+import ./canyon { far_rock, near_rock }
 import ./climbing
 import ./crew { Crew }
 import ./grips { RobotId, Roster, crew_size }
@@ -7,6 +7,11 @@ import ./hands
 import ./routes { Routes }
 import ./ways { Place, has_way }
 import ./world { World }
+
+// A swing can triple a load, so more robots than this are too many for a hand on the far wall.
+const heaviest_swing = 40
+
+fn is_heavy(world: World) -> Bool { world.crew.tally().linked > heaviest_swing }
 
 // The robots of the bridge that could still climb to the far side.
 pub fn rescuable(world: World, routes: Routes) -> List<RobotId> {
@@ -30,6 +35,10 @@ spec fn can_get_across(world: World, id: RobotId) -> Bool {
     :climbing(foothold) => world.has_way_across(climbing.place_of(foothold))
     else => false
   }
+}
+
+spec fn is_on_shortest_route(world: World, id: RobotId) -> Bool {
+  ways.is_on_shortest_way(world.crew.robots, :robot(id), near_rock, far_rock)
 }
 
 // Sends off one of the hindmost, and returns false if none of them can go yet. Nobody's shortest
@@ -65,6 +74,17 @@ pub fn release_one(edit world: World, routes: Routes) -> Bool {
 
   claim every id in 0..crew_size {
     if has_left(old world, world, id) { can_get_across(world, id) }
+  }
+
+  // A heavy bridge isn't left to swing from the far wall while anyone else could go first.
+  claim every id in 0..crew_size {
+    if is_heavy(old world)
+        and (old world).has_route()
+        and (old world).bodies[id].activity is :holding
+        and can_get_across(old world, id)
+        and not is_on_shortest_route(old world, id) {
+      world.has_route()
+    }
   }
 
   candidates = rescuable(world, routes)

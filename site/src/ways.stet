@@ -42,6 +42,15 @@ pub spec fn has_way(robots: Roster, from: Place, goal: RockId) -> Bool {
   any length: Length { is_within(robots, from, goal, length.steps) }
 }
 
+// No way from one rock to the other is shorter than one that goes through this place.
+pub spec fn is_on_shortest_way(robots: Roster, place: Place, start: RockId, goal: RockId) -> Bool {
+  any behind: Length, ahead: Length {
+    is_within(robots, place, start, behind.steps)
+      and is_within(robots, place, goal, ahead.steps)
+      and not is_within(robots, :rock(start), goal, behind.steps + ahead.steps - 1)
+  }
+}
+
 pub spec fn have_same_grips(a: Roster, b: Roster) -> Bool {
   every id in 0..crew_size { a[id].left == b[id].left and a[id].right == b[id].right }
 }
