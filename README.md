@@ -39,9 +39,11 @@ There are five canyons, each with three stars to earn: for making a route, for g
 **These are proved of the routes and the unpicking** (routes.stet and unpicking.stet):
 
 - The search finds a way from a place just when there is one, and counts the steps of the shortest. From any such place short of the goal, there's a next step that's nearer.
-- A robot that volunteers has a way to the far rock, and nobody in the bridge has a longer one. Its leaving takes away nobody else's, whether they're linked or climbing. That someone does volunteer is only tested.
+- A robot that volunteers has a way to the far rock. Its leaving takes away nobody else's, whether they're linked or climbing. That someone does volunteer is only tested.
+- Nobody in the bridge has a longer way than the volunteer, except that while more than forty are linked, those on a shortest route may stay behind.
+- While more than forty are linked, a volunteer never breaks the route, unless everyone who could go is on a shortest one.
 
-That stops short of rescuing as many as possible. The proofs are about grips and not weight, so a bridge can still tear as it swings after a robot has left. In Long Drop that sometimes drops most of the crew.
+That stops short of rescuing as many as possible. The proofs are about grips and not weight, so a bridge can still tear as it unpicks. That's rare, but it can cost most of the crew. That drawn bridges, light and heavy, are rescued whole is only tested.
 
 **Of two scores,** it's proved that the one that's kept has more stars, or else more across, or else no more volleys. So a record gives up robots only for a star. Awarding the stars and saving the record are only tested.
 
@@ -61,6 +63,7 @@ The proofs are about calls that return. Indexes and sums that aren't proved safe
 - A robot whose grip is torn open can't grab again for a third of a second. Any that this cuts off from rock let go of each other, and fall separately.
 - When two parts of the bridge touch, a robot gives up a grip that can be spared to join them.
 - Nobody leaves the bridge until a route has existed and the line is empty. If there's never a route, those on the far wall stay there. If a route breaks while some are still in line, you aim again.
+- A bridge of more than forty would tear if it swung from the far wall. So it first thins itself from behind, keeping its shortest routes, and then lets go of the near wall.
 - Only a loose robot is lost to the river. One that's holding on can be dipped in it.
 - A robot that bounces or rolls onto the far ledge is across, even without a route.
 
@@ -76,6 +79,6 @@ It's all in site/src.
 | The page | session has the state, and app, stage, controls, keys, help and result have the views and the input |
 | The drawing | camera, and picture/ |
 
-The solutions in plans.stet depend on the exact physics and rocks, so a change to either will fail their test until new ones are found. The tests in game.tests that start from a plan need those too, and the one in which Long Drop tears as it unpicks will need new volleys.
+The solutions in plans.stet depend on the exact physics and rocks, so a change to either will fail their test until new ones are found. The tests in game.tests that start from a plan need those too, and those of heavy or tearing bridges will need new volleys.
 
 The page uses Stet's look, icons, dialog, tooltips, shortcuts and undo. It leaves out extra/gestures, since aiming needs the place where one pointer is, and there's nothing to pan or zoom.

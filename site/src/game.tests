@@ -179,6 +179,22 @@ test "drawn bridges of more than sixty robots are rescued whole" {
   expect bridges == 6
 }
 
+// Keeping the route makes this rare, but the order of leaving doesn't rule it out.
+test "a bridge that tears as it unpicks drops some, and the rest still climb out" {
+  set_time_limit(2m)
+  var played = Refereed(:high_road)
+  for (angle, strength, spread) in [
+    (47, 44, 87), (32, 22, 50), (2, 80, 97), (38, 48, 97), (56, 32, 40), (22, 35, 94), (18, 50, 49),
+  ] {
+    played.play(aim.nearest_aim(angle, strength, spread))
+  }
+
+  played.play(aim.nearest_aim(62, 22, 15), patience: 13)
+  played.play(aim.nearest_aim(46, 85, 78))
+  expect played.game.phase == :over and played.unrescued().size == 5
+  expect played.game.world.crew.tally() == Tally { waiting: 0, linked: 0, across: 95, fallen: 5 }
+}
+
 test "the time spent aiming makes no difference" {
   var hasty = Game(:first_gap), patient = Game(:first_gap)
   for _ in 0..2 {

@@ -196,3 +196,29 @@ pub fn Routes.onward_from(self, place: Place) -> List<Place> {
 
   @network.neighbors[number_of(place)].filter(next => @steps_from(next) == steps - 1)
 }
+
+// Whether the place is on a shortest way to the goal from the rock that `back` leads to.
+pub fn Routes.leads_through(self, place: Place, back: Routes) -> Bool {
+  proved require back.network.robots == @network.robots
+  claim if result {
+    ways.is_on_shortest_way(@network.robots, place, back.goal, @goal)
+  }
+
+  claim if not result and @found_for(:rock(back.goal)) is some(shortest) {
+    ways.is_detour(@network.robots, place, back.goal, @goal, shortest)
+  }
+
+  behind = back.steps_from(place) else return false
+  ahead = @steps_from(place) else return false
+  shortest = @steps_from(:rock(back.goal)) else return false
+  proof ways.distance_is_least(@network.robots, place, back.goal, behind)
+  proof ways.distance_is_least(@network.robots, place, @goal, ahead)
+  proof ways.is_within_more(
+    @network.robots,
+    :rock(back.goal),
+    @goal,
+    behind + ahead - 1,
+    shortest - 1,
+  )
+  behind + ahead <= shortest
+}

@@ -13,12 +13,14 @@ const heaviest_swing = 40
 
 fn is_heavy(world: World) -> Bool { world.crew.tally().linked > heaviest_swing }
 
-// The robots of the bridge that could still climb to the far side.
+// The robot is in the bridge, and could still climb to the far side.
+spec fn is_rescuable(world: World, id: RobotId) -> Bool {
+  world.bodies[id].activity is :holding and world.has_way_across(:robot(id))
+}
+
 pub fn rescuable(world: World, routes: Routes) -> List<RobotId> {
   proved require routes.fits(world.crew)
-  claim every id in 0..crew_size {
-    result.has(id) == (world.bodies[id].activity is :holding and world.has_way_across(:robot(id)))
-  }
+  claim every id in 0..crew_size { result.has(id) == is_rescuable(world, id) }
 
   proof ways.same_ways(routes.network.robots, world.crew.robots, routes.goal)
   world.holders().filter(id => routes.has_way_from(:robot(id)))
@@ -37,12 +39,54 @@ spec fn can_get_across(world: World, id: RobotId) -> Bool {
   }
 }
 
-spec fn is_on_shortest_route(world: World, id: RobotId) -> Bool {
-  ways.is_on_shortest_way(world.crew.robots, :robot(id), near_rock, far_rock)
+spec fn is_on_shortest_route(routes: Routes, id: RobotId) -> Bool {
+  ways.is_on_shortest_way(routes.network.robots, :robot(id), near_rock, far_rock)
 }
 
-// Sends off one of the hindmost, and returns false if none of them can go yet. Nobody's shortest
-// way leads through those, and the one who bears least goes first, to disturb the rest least.
+// There's a route, and any that goes over this robot is longer than it has to be.
+spec fn is_on_detour(routes: Routes, id: RobotId) -> Bool {
+  routes.found_for(:rock(near_rock)) is some(shortest)
+    and ways.is_detour(routes.network.robots, :robot(id), near_rock, far_rock, shortest)
+}
+
+// A heavy bridge holds on to both walls while the robots that aren't on its shortest routes leave.
+fn can_be_spared(world: World, routes: Routes) -> List<RobotId> {
+  spec has_route = routes.found_for(:rock(near_rock)) is not none
+  proved require routes.fits(world.crew)
+  claim every id in result { is_rescuable(world, id) }
+  claim every id in result, other in 0..crew_size {
+    if is_rescuable(world, other) and not result.has(other) {
+      is_heavy(world) and is_on_shortest_route(routes, other) and is_on_detour(routes, id)
+    }
+  }
+
+  claim every id in result, other in 0..crew_size {
+    if is_heavy(world) and has_route and is_rescuable(world, other) {
+      is_on_shortest_route(routes, other) or is_on_detour(routes, id)
+    }
+  }
+
+  everyone = rescuable(world, routes)
+  if not is_heavy(world) { return everyone }
+  from_near = Routes(routes.network, near_rock)
+  var off_route = List<RobotId>()
+  for at, id in everyone {
+    invariant every other in off_route {
+      everyone.has(other) and if has_route { is_on_detour(routes, other) }
+    }
+
+    invariant every other in everyone[..at] {
+      off_route.has(other) or (has_route and is_on_shortest_route(routes, other))
+    }
+
+    if not routes.leads_through(:robot(id), from_near) { off_route.push(id) }
+  }
+
+  if off_route.is_empty() { everyone } else { off_route }
+}
+
+// Sends off one of the hindmost who can be spared, and returns false if none of them can go yet.
+// The one who bears least goes first, to disturb the rest least.
 pub fn release_one(edit world: World, routes: Routes) -> Bool {
   proved require world.is_consistent() and routes.fits(world.crew)
   claim result or identical(world, old world)
@@ -58,12 +102,14 @@ pub fn release_one(edit world: World, routes: Routes) -> Bool {
 
   claim world.adds_no_grips(old world)
 
-  // Nobody in the bridge is further from the far rock than the one who leaves.
+  // Nobody is further from the far rock than the one who leaves, apart from those who keep a heavy
+  // bridge's route.
   claim every id in 0..crew_size, other in 0..crew_size {
     if has_left(old world, world, id)
         and (old world).bodies[other].activity is :holding
         and routes.found_for(:robot(other)) is some(steps) {
-      routes.found_for(:robot(id)) is some(most) and steps <= most
+      (routes.found_for(:robot(id)) is some(most) and steps <= most)
+        or (is_heavy(old world) and is_on_shortest_route(routes, other))
     }
   }
 
@@ -80,14 +126,13 @@ pub fn release_one(edit world: World, routes: Routes) -> Bool {
   claim every id in 0..crew_size {
     if is_heavy(old world)
         and (old world).has_route()
-        and (old world).bodies[id].activity is :holding
-        and can_get_across(old world, id)
-        and not is_on_shortest_route(old world, id) {
+        and is_rescuable(old world, id)
+        and not is_on_shortest_route(routes, id) {
       world.has_route()
     }
   }
 
-  candidates = rescuable(world, routes)
+  candidates = can_be_spared(world, routes)
   most_steps = candidates.filter_map(id => routes.steps_from(:robot(id))).max() else return false
   prove every id in candidates {
     routes.found_for(:robot(id)) is some(steps) and steps <= most_steps
@@ -107,6 +152,7 @@ pub fn release_one(edit world: World, routes: Routes) -> Bool {
     world.report(:volunteer, id)
     proof ways.same_ways(routes.network.robots, (old world).crew.robots, far_rock)
     proof nearer_places_keep_ways(routes, world.crew.robots, id, most_steps)
+    proof shortest_routes_are_kept(routes, world.crew.robots, id)
     prove every other in 0..crew_size {
       other == id or identical(world.bodies[other].activity, (old world).bodies[other].activity)
     }
@@ -153,6 +199,27 @@ proof fn nearer_places_keep_ways(routes: Routes, after: Roster, gone: RobotId, m
       routes.goal,
       routes.found_for(place) else 0,
       most_steps,
+    )
+  }
+}
+
+proof fn shortest_routes_are_kept(routes: Routes, after: Roster, gone: RobotId) {
+  require routes.goal == far_rock
+  require ways.keeps_grips_except(routes.network.robots, after, :robot(gone))
+  claim if is_on_detour(routes, gone) {
+    has_way(after, :rock(near_rock), far_rock) and every id in 0..crew_size {
+      if is_on_shortest_route(routes, id) { has_way(after, :robot(id), far_rock) }
+    }
+  }
+
+  if is_on_detour(routes, gone) and routes.found_for(:rock(near_rock)) is some(shortest) {
+    ways.ways_outlast_detour(
+      routes.network.robots,
+      after,
+      :robot(gone),
+      near_rock,
+      far_rock,
+      shortest,
     )
   }
 }

@@ -1,6 +1,6 @@
 import ./canyon { far_rock }
 import ./routes { Network }
-import ./scenes { pin, short_cut }
+import ./scenes { empty_canyon, hang, pin, short_cut }
 import ./vector { at }
 
 fn routes_in(world: World) -> Routes { Routes(Network(world.crew, 2), far_rock) }
@@ -39,4 +39,28 @@ test "those with no way across stay where they are" {
   expect world.crew.let_go(8, :left)
   expect unpick(edit world) == [8, 9, 10, 11]
   expect world.crew.tally().linked == 8
+}
+
+// The short cut, with this many more hanging from its last robot.
+fn laden_short_cut(extra: Int) -> World {
+  var world = short_cut()
+  for id in 12..12 + extra { hang(edit world, id, at(384.0, 134.0), from: 11) }
+  world
+}
+
+test "a bridge of forty lets go of the near wall first, and a heavier one sheds robots before that" {
+  var light = laden_short_cut(28), heavy = laden_short_cut(31)
+  expect unpick(edit light)[..2] == [0, 1] and light.crew.tally().across == 40
+  expect unpick(edit heavy)[..5] == [12, 13, 14, 0, 1] and heavy.crew.tally().across == 43
+}
+
+test "a heavy bridge with nobody to spare unpicks all the same" {
+  var world = empty_canyon()
+  pin(edit world, 0, at(10.0, 100.0))
+  for id in 1..45 {
+    hang(edit world, id, at(10.0 + 8.5 * F64(id), 100.0), from: id - 1)
+  }
+
+  expect world.crew.grab(44, :right, :rock(far_rock))
+  expect unpick(edit world) == List.filled_by(45, id => id)
 }

@@ -129,3 +129,95 @@ proof fn way_outlasts(
     }
   }
 }
+
+// Every way from one rock to the other through this place takes more than this many steps.
+pub spec fn is_detour(
+  robots: Roster,
+  place: Place,
+  start: RockId,
+  goal: RockId,
+  steps: Int,
+) -> Bool {
+  every behind: Length, ahead: Length {
+    if is_within(robots, place, start, behind.steps)
+        and is_within(robots, place, goal, ahead.steps) {
+      behind.steps + ahead.steps > steps
+    }
+  }
+}
+
+// The shortest ways between two rocks outlast the loss of a place that only longer ones go through.
+pub proof fn ways_outlast_detour(
+  before: Roster,
+  after: Roster,
+  gone: Place,
+  start: RockId,
+  goal: RockId,
+  shortest: Int,
+) {
+  require keeps_grips_except(before, after, gone)
+  require is_distance(before, :rock(start), goal, shortest)
+  require is_detour(before, gone, start, goal, shortest)
+  claim has_way(after, :rock(start), goal)
+  claim every place: Place {
+    if is_on_shortest_way(before, place, start, goal) { has_way(after, place, goal) }
+  }
+
+  way_outlasts_detour(before, after, gone, :rock(start), start, goal, 0, shortest)
+  prove every place: Place, behind: Length, ahead: Length {
+    if is_within(before, place, start, behind.steps)
+        and is_within(before, place, goal, ahead.steps)
+        and not is_within(before, :rock(start), goal, behind.steps + ahead.steps - 1) {
+      has_way(after, place, goal)
+    }
+  } by {
+    is_within_more(before, :rock(start), goal, shortest, behind.steps + ahead.steps - 1)
+    if behind.steps + ahead.steps <= shortest {
+      way_outlasts_detour(before, after, gone, place, start, goal, behind.steps, ahead.steps)
+    }
+  }
+}
+
+proof fn way_outlasts_detour(
+  before: Roster,
+  after: Roster,
+  gone: Place,
+  from: Place,
+  start: RockId,
+  goal: RockId,
+  behind: Int,
+  ahead: Int,
+) {
+  require keeps_grips_except(before, after, gone)
+  require is_detour(before, gone, start, goal, behind + ahead)
+  decreases max(ahead + 1, 0)
+  claim if is_within(before, from, start, behind) and is_within(before, from, goal, ahead) {
+    from != gone and is_within(after, from, goal, ahead)
+  }
+
+  if ahead >= 0 {
+    prove every next: Place {
+      if is_within(before, from, start, behind)
+          and are_neighbors(before, from, next)
+          and is_within(before, next, goal, ahead - 1) {
+        next != gone and is_within(after, next, goal, ahead - 1)
+      }
+    } by {
+      way_outlasts_detour(before, after, gone, next, start, goal, behind + 1, ahead - 1)
+    }
+  }
+}
+
+pub proof fn distance_is_least(robots: Roster, from: Place, goal: RockId, steps: Int) {
+  require is_distance(robots, from, goal, steps)
+  claim every length: Length {
+    is_within(robots, from, goal, length.steps) == (length.steps >= steps)
+  }
+
+  prove every length: Length {
+    is_within(robots, from, goal, length.steps) == (length.steps >= steps)
+  } by {
+    is_within_more(robots, from, goal, length.steps, steps - 1)
+    is_within_more(robots, from, goal, steps, length.steps)
+  }
+}
