@@ -1,5 +1,5 @@
 // What the page's tests do, in a player's terms.
-import test_tabs { BrowserTab, css, open_tab, wait }
+import test_tabs { BrowserTab, becomes_true, css, open_tab, wait }
 import ./aim { Aim }
 import ./camera { Camera }
 import ./canyon { Site }
@@ -52,6 +52,12 @@ pub fn launch(tab: BrowserTab, aim: Aim) {
 pub fn win(tab: BrowserTab, site: Site) {
   for aim in plans.for_site(site) { launch(tab, aim) }
   skip(tab, 21s)
+}
+
+// Plays the canyon's plan, and stops as soon as the page says that nobody else will cross.
+pub fn win_without_waiting(tab: BrowserTab, site: Site) {
+  for aim in plans.for_site(site) { launch(tab, aim) }
+  expect becomes_true(30s, () => tab.is_visible("Everyone who could cross has crossed."))
 }
 
 pub const into_river = Aim { angle: 60, strength: 65, spread: 0 }

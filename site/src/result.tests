@@ -1,6 +1,6 @@
 import test_tabs { css, role }
 import ./aim
-import ./playing { into_river, launch, open_game, skip, tally, win }
+import ./playing { into_river, launch, open_game, skip, tally, win, win_without_waiting }
 
 with test_tabs
 
@@ -87,4 +87,13 @@ test "a better game replaces its own canyon's record, and leaves the others" {
   tab.reload()
   expect tab.is_visible(role(:button, "The Needle, 3 stars"))
   expect tab.is_visible(role(:button, "First Gap, 1 star"))
+}
+
+test "the stars are kept by a player who moves on as the last robot arrives" {
+  set_time_limit(2m)
+  tab = open_game()
+  win_without_waiting(tab, :first_gap)
+  expect tally(tab)[2] == "Across 100" and tab.count(css(".result")) == 0
+  tab.click("The Needle, 0 stars")
+  expect tab.is_visible(role(:button, "First Gap, 3 stars"))
 }
