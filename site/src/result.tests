@@ -89,11 +89,24 @@ test "a better game replaces its own canyon's record, and leaves the others" {
   expect tab.is_visible(role(:button, "First Gap, 1 star"))
 }
 
-test "the stars are kept by a player who moves on as the last robot arrives" {
+type Exit = another_canyon | start_over | take_back | watch | reload
+
+test "once nobody else can cross, the stars are kept, however soon and whichever way the player leaves" {
   set_time_limit(2m)
+  exit = each(Exit.all)
   tab = open_game()
   win_without_waiting(tab, :first_gap)
   expect tally(tab)[2] == "Across 100" and tab.count(css(".result")) == 0
-  tab.click("The Needle, 0 stars")
-  expect tab.is_visible(role(:button, "First Gap, 3 stars"))
+  match exit {
+    :another_canyon => tab.click("The Needle, 0 stars")
+    :start_over => tab.press("r")
+    :take_back => tab.press("z")
+    :watch => {
+      tab.click("How to play")
+      tab.click("Watch this canyon solved")
+    }
+    :reload => tab.reload()
+  }
+
+  expect tally(tab)[2] == "Across 0" and tab.is_visible(role(:button, "First Gap, 3 stars"))
 }
