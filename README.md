@@ -15,7 +15,7 @@ Drag on the picture to aim, or set the angle, strength and spread with the slide
 
 The arrow keys aim, W and S set the spread, and Z takes back a volley. Space always launches, so use Enter to press another button. `?` opens the help, which has the other keys and can play a solution for you.
 
-There are five canyons, each with three stars to earn: for making a route, for getting all hundred across, and for making a route within par. The browser keeps your best score in each, but not a game in progress.
+There are five canyons, each with three stars to earn: for making a route, for getting all hundred across, and for making a route within par. The browser keeps your best score in each, as soon as nobody is left to move. It doesn't keep a game in progress.
 
 ## The rules that it keeps
 

@@ -108,5 +108,6 @@ test "once nobody else can cross, the stars are kept, however soon and whichever
     :reload => tab.reload()
   }
 
-  expect tally(tab)[2] == "Across 0" and tab.is_visible(role(:button, "First Gap, 3 stars"))
+  expect tally(tab)[0] == if exit == :take_back { "Waiting 80" } else { "Waiting 100" }
+  expect tab.is_visible(role(:button, "First Gap, 3 stars"))
 }

@@ -76,12 +76,13 @@ pub fn pass_time(seconds: F64) -> List<Event> {
   events
 }
 
+// A score is saved as soon as nobody is left to move, since the player may not wait for the result.
 fn advance() {
-  was_over = @game.phase == :over
+  earlier_phase = copy @game.phase
   @game.advance()
   if @is_watching {
     follow_plan()
-  } else if @game.phase == :over and not was_over {
+  } else if @game.phase is :settling | :over and @game.phase != earlier_phase {
     records.add(@game.site, score.of(@game))
   }
 }
