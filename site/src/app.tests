@@ -124,9 +124,11 @@ test "muting outlasts a reload" {
   expect tab.is_visible("Mute")
 }
 
+const screens: List<(Int, Int)> = [(340, 640), (390, 800), (667, 375), (800, 1100), (1200, 700)]
+
 test "everything fits on a phone, either way up, and on a tablet" {
   tab = open_game()
-  for (width, height) in [(340, 640), (390, 800), (667, 375), (800, 1100), (1200, 700)] {
+  for (width, height) in screens {
     tab.resize(width, height)
     expect not tab.overflows_horizontally(css("html, header, .controls"))
     for box in tab.bounding_boxes(css("button, input, .tally")) {
@@ -142,4 +144,16 @@ test "the next volley can go while the bridge still sways" {
   expect becomes_true(5s, () => tab.is_enabled("Launch"))
   tab.click("Launch")
   expect tab.is_visible("Volley 2 is away.")
+}
+
+test "the help opens at its beginning, with a way to close it in view, on every screen" {
+  (width, height) = each(screens)
+  tab = open_game()
+  tab.resize(width, height)
+  tab.click("How to play")
+  wait(1s)
+  help = tab.bounding_box(css(".help"))
+  for box in tab.bounding_boxes(css(".help h2, .help .primary")) {
+    expect help.y <= box.y and box.y + box.height <= help.y + help.height
+  }
 }
