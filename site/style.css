@@ -5,6 +5,7 @@
 :root {
   --radius: 10px;
   --ink: #17112a;
+  --panel: #1f1738;
   --font-heading: ui-rounded, "Avenir Next", "Trebuchet MS", system-ui, sans-serif;
 }
 
@@ -100,7 +101,7 @@ button.ghost[aria-pressed="true"] { background: #3d3169 }
 .stars { color: #6f6399; font-size: 0.7rem; letter-spacing: 0.1em }
 .stars b { color: #ffc94d; font-weight: inherit }
 
-dialog { border: 1px solid #43376e; border-radius: 18px; background: #1f1738 }
+dialog { border: 1px solid #43376e; border-radius: 18px; background: var(--panel) }
 dialog::backdrop { background: #17112a80; backdrop-filter: none }
 dialog button:not(.primary) { border-color: transparent; background: #3d3169 }
 dialog button:not(.primary):hover { background: #4d3f83 }
@@ -121,7 +122,19 @@ dialog p, dialog kbd { color: #cfc8e6 }
 .help { width: min(36rem, 100vw - 2rem) }
 .help ul { padding-left: 1.1rem }
 .help b { color: #62dcd8 }
-.help footer { display: flex; flex-wrap: wrap; justify-content: end; gap: 0.5rem }
+
+/* The buttons stay in view, or giving Play the focus would scroll the help to its end. */
+.help footer {
+  position: sticky;
+  bottom: 0;
+  display: flex;
+  flex-wrap: wrap;
+  justify-content: end;
+  gap: 0.5rem;
+  background: var(--panel);
+  box-shadow: 0 0.5rem 0 1rem var(--panel);
+}
+
 .help .shortcuts { display: block; columns: 2; column-gap: 2rem; font-size: 0.85rem }
 
 @media (max-width: 1180px) {
