@@ -213,12 +213,5 @@ pub fn Routes.leads_through(self, place: Place, back: Routes) -> Bool {
   shortest = @steps_from(:rock(back.goal)) else return false
   proof ways.distance_is_least(@network.robots, place, back.goal, behind)
   proof ways.distance_is_least(@network.robots, place, @goal, ahead)
-  proof ways.is_within_more(
-    @network.robots,
-    :rock(back.goal),
-    @goal,
-    behind + ahead - 1,
-    shortest - 1,
-  )
   behind + ahead <= shortest
 }

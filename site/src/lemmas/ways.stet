@@ -218,6 +218,5 @@ pub proof fn distance_is_least(robots: Roster, from: Place, goal: RockId, steps:
     is_within(robots, from, goal, length.steps) == (length.steps >= steps)
   } by {
     is_within_more(robots, from, goal, length.steps, steps - 1)
-    is_within_more(robots, from, goal, steps, length.steps)
   }
 }
