@@ -11,7 +11,7 @@ pub view Help() {
     </p>
     <ul>
       <li><b>"Misses grab hold"</b>" of rock, or of a fixed robot that they brush past."</li>
-      <li><b>"Those who land on top"</b>" bounce or roll on, and grab hold at the end."</li>
+      <li><b>"Those who land on top"</b>" bounce or roll on, and reach for a hold at the end."</li>
       <li><b>"Each has two hands."</b>" An arm turns amber, then red, and then lets go."</li>
       <li>
         <b>"Once there's a route,"</b>" the rest walk over, and the bridge climbs out after them."

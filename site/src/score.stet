@@ -34,7 +34,7 @@ pub fn better(best: Score?, latest: Score, site: Site) -> Score {
   claim is_at_least_as_good(result, latest, site)
   claim if best is some(earlier) { is_at_least_as_good(result, earlier, site) }
 
-  // A record never loses a star, and only gives up robots for one.
+  // A record never ends up with fewer stars, and only gives up robots for more.
   claim if best is some(earlier) {
     result.stars(site) >= earlier.stars(site)
       and (result.across >= earlier.across or result.stars(site) > earlier.stars(site))

@@ -208,6 +208,7 @@ proof fn way_outlasts_detour(
   }
 }
 
+// A place is within a number of steps just when that's at least its distance.
 pub proof fn distance_is_least(robots: Roster, from: Place, goal: RockId, steps: Int) {
   require is_distance(robots, from, goal, steps)
   claim every length: Length {
