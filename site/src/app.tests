@@ -157,3 +157,7 @@ test "the help opens at its beginning, with a way to close it in view, on every 
     expect help.y <= box.y and box.y + box.height <= help.y + help.height
   }
 }
+
+test "stars that haven't been earned are outlines" {
+  expect open_game().texts(css(".stars")) == List.filled(5, Text("☆☆☆"))
+}
