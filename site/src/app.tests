@@ -158,6 +158,19 @@ test "the help opens at its beginning, with a way to close it in view, on every 
   }
 }
 
-test "stars that haven't been earned are outlines" {
-  expect open_game().texts(css(".stars")) == List.filled(5, Text("☆☆☆"))
+test "a canyon has a solid star for each that's been earned, and an outline for each that hasn't" {
+  tab = open_game()
+  tab.store(
+    :local,
+    "records",
+    """
+      \{"by_canyon":\{
+        "needle":\{"across":40,"volleys":9,"was_bridged":true},
+        "high_road":\{"across":100,"volleys":9,"was_bridged":true},
+        "long_drop":\{"across":100,"volleys":5,"was_bridged":true},
+        "fang":\{"across":3,"volleys":10,"was_bridged":false}
+      }}
+      """,
+  )
+  expect tab.texts(css(".stars")) == ["☆☆☆", "★☆☆", "★★☆", "★★★", "☆☆☆"]
 }
