@@ -98,7 +98,7 @@ h1 { margin: 0; font-size: 1.2rem }
 .canyons { display: flex; gap: 0.15rem }
 .canyons button { flex-direction: column; gap: 0; height: auto; padding: 0.2rem 0.65rem; line-height: 1.2; white-space: nowrap }
 button.ghost[aria-pressed="true"] { background: #3d3169 }
-.stars { color: #6f6399; font-size: 0.7rem; letter-spacing: 0.1em }
+.stars { color: #a59dc4; font-size: 0.7rem; letter-spacing: 0.1em }
 .stars b { color: #ffc94d; font-weight: inherit }
 
 dialog { border: 1px solid #43376e; border-radius: 18px; background: var(--panel) }

@@ -117,7 +117,7 @@ pub view Canyons() {
         on.click={if not is_current { session.visit(site) }}
       >
         {site.title}
-        <span class="stars"><b>{"★".repeat(stars)}</b>{"★".repeat(3 - stars)}</span>
+        <span class="stars"><b>{"★".repeat(stars)}</b>{"☆".repeat(3 - stars)}</span>
       </button>
     }
   </nav>
