@@ -1,5 +1,8 @@
 import test_tabs { BrowserTab, css, wait }
+import ./aim { volley_size }
+import ./forecast
 import ./game { Game }
+import ./plans
 import ./playing { launch, open_game, pixel_of, point_at, set_aim, settings, win }
 
 with test_tabs
@@ -91,6 +94,21 @@ test "the sights mark both ends of a spread volley" {
   // The throws run from 54% to 66% of 440, and all reach the river after 1.3 seconds.
   for speed in [237.6, 290.4] {
     expect color_in_canyon(tab, at(-62.0 + speed * 1.3, 403.0)) == (255, 93, 85)
+  }
+}
+
+test "the landing dots of a tight group are each as bright as one alone" {
+  tab = open_game()
+  var game = Game(:first_gap)
+  for aim in plans.for_site(:first_gap)[..2] {
+    launch(tab, aim)
+    game.launch(aim)
+    while not game.is_at_rest() { game.advance() }
+  }
+
+  aim = Aim { angle: 45, strength: 37, spread: 15 }
+  for place in 0..volley_size {
+    expect color_in_canyon(tab, forecast.of_throw(game.world, aim.velocity(place)).end) == yellow
   }
 }
 
