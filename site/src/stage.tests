@@ -1,5 +1,5 @@
 import test_tabs { BrowserTab, css, wait }
-import ./aim { volley_size }
+import ./aim { nearest_aim, volley_size }
 import ./forecast
 import ./game { Game }
 import ./plans
@@ -109,6 +109,25 @@ test "the landing dots of a tight group are each as bright as one alone" {
   aim = Aim { angle: 45, strength: 37, spread: 15 }
   for place in 0..volley_size {
     expect color_in_canyon(tab, forecast.of_throw(game.world, aim.velocity(place)).end) == yellow
+  }
+}
+
+test "however a volley is spread, no landing dot is darkened by another" {
+  set_time_limit(2m)
+  tab = open_game()
+  world = Game(:first_gap).world
+
+  // These land on the near lip and on the far wall.
+  for (angle, strength) in [(45, 37), (15, 95)] {
+    for spread in [0, 2, 5, 10, 20] {
+      aim = nearest_aim(angle, strength, spread)
+      set_aim(tab, aim)
+      wait(400ms)
+      for place in 0..volley_size {
+        end = forecast.of_throw(world, aim.velocity(place)).end
+        expect color_in_canyon(tab, end) == yellow
+      }
+    }
   }
 }
 
