@@ -97,6 +97,12 @@ test "the sights mark both ends of a spread volley" {
   }
 }
 
+// Where the soft edge of one dot lies over another, the canvas rounds their yellow a little.
+fn is_bright(tab: BrowserTab, point: Vector) -> Bool {
+  color = color_in_canyon(tab, point)
+  [color.0 - yellow.0, color.1 - yellow.1, color.2 - yellow.2].all(error => error.abs() <= 2)
+}
+
 test "the landing dots of a tight group are each as bright as one alone" {
   tab = open_game()
   var game = Game(:first_gap)
@@ -108,7 +114,7 @@ test "the landing dots of a tight group are each as bright as one alone" {
 
   aim = Aim { angle: 45, strength: 37, spread: 15 }
   for place in 0..volley_size {
-    expect color_in_canyon(tab, forecast.of_throw(game.world, aim.velocity(place)).end) == yellow
+    expect is_bright(tab, forecast.of_throw(game.world, aim.velocity(place)).end)
   }
 }
 
@@ -124,8 +130,8 @@ test "however a volley is spread, no landing dot is darkened by another" {
       set_aim(tab, aim)
       wait(400ms)
       for place in 0..volley_size {
-        end = forecast.of_throw(world, aim.velocity(place)).end
-        expect color_in_canyon(tab, end) == yellow
+        throw = forecast.of_throw(world, aim.velocity(place))
+        expect throw.landing == :river or is_bright(tab, throw.end)
       }
     }
   }

@@ -14,15 +14,18 @@ pub fn paint(pen: Pen, world: World, aim: Aim, seconds: F64) {
   fan = shortest.path + throws.map(throw => throw.end) + longest.path.reversed()
   draw.polygon(pen, fan, "#ffffff22")
 
+  // Dark rims keep the dots in sight as they pass over the sun. All the rims go under all the dots,
+  // or those that overlap would darken each other.
   pen.set_line_dash([0.1, 11.0])
   pen.line_dash_offset = -seconds * 24.0
-  for edge in [shortest, longest] {
-    // The dark rim keeps the dots in sight as they pass over the sun.
-    draw.line(pen, edge.path, 5.5, "{ink}70")
-    draw.line(pen, edge.path, 3.5, "#fffaf0")
-  }
+  for edge in [shortest, longest] { draw.line(pen, edge.path, 5.5, "{ink}70") }
+  for edge in [shortest, longest] { draw.line(pen, edge.path, 3.5, "#fffaf0") }
 
   pen.set_line_dash([0.0; 0])
+  for throw in throws {
+    if throw.landing != :river { draw.disc(pen, throw.end, 6.0, ink) }
+  }
+
   for throw in throws { paint_mark(pen, throw) }
 }
 
@@ -32,7 +35,6 @@ fn paint_mark(pen: Pen, throw: Forecast) {
     draw.line(pen, [end + at(-6.0, -6.0), end + at(6.0, 6.0)], 3.5, "#ff5d55")
     draw.line(pen, [end + at(-6.0, 6.0), end + at(6.0, -6.0)], 3.5, "#ff5d55")
   } else {
-    draw.disc(pen, end, 6.0, ink)
     draw.disc(pen, end, 4.5, "#ffc94d")
   }
 }
