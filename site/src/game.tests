@@ -3,6 +3,7 @@ import ./crew { Tally }
 import ./plans
 import ./referee { Refereed }
 import ./scenes
+import ./score
 
 fn play(edit game: Game, aim: Aim) {
   expect game.launch(aim)
@@ -215,6 +216,38 @@ test "a route that breaks puts the player back to aiming, with whoever is still 
   for id in [5, 6] { game.world.bodies[id].left.load = 10.0 * crew.grip_limit }
   while not game.is_at_rest() { game.advance() }
   expect game.phase == :aiming and game.world.crew.tally().waiting > 70
+}
+
+// Makes a route with First Gap's plan, and tears it from the near wall once this few are in line.
+fn break_first_route(edit game: Game, in_line: Int) {
+  for planned in plans.for_site(:first_gap) {
+    expect not game.was_bridged and game.launch(planned)
+    while not game.is_at_rest() and not game.was_bridged { game.advance() }
+  }
+
+  while game.world.bodies.count(body => body.activity is :queuing) > in_line { game.advance() }
+  for id in game.world.holders() {
+    for hand in Hand.all {
+      if game.world.crew.robots[id].hold(hand) == :rock(near_rock) {
+        game.world.bodies[id].arm(hand).load = 10.0 * crew.grip_limit
+      }
+    }
+  }
+
+  while not game.is_at_rest() { game.advance() }
+}
+
+// The first route is made by the third volley, and the game ends after the sixth.
+pub fn game_with_broken_route() -> Game {
+  var game = Game(:first_gap)
+  break_first_route(edit game, in_line: 22)
+  while game.phase != :over { play(edit game, into_river) }
+  game
+}
+
+test "volleys that come after the first route don't count against par" {
+  outcome = score.of(game_with_broken_route())
+  expect outcome.volleys == 6 and outcome.meets(:par, :first_gap)
 }
 
 test "without a route, those on the far wall keep their places" {
