@@ -5,12 +5,15 @@ import ./canyon { Site, far_rock, near_rock, river_level }
 import ./crew { grip_limit }
 import ./game { Game }
 import ./grips { Hand, Robot, RobotId, Roster, Status, crew_size }
+import ./score
 import ./world { Happening, World }
 
 // The counts let a test make sure that its games got as far as it meant them to.
 pub data Refereed {
   game: Game,
+  launches: Int = 0,
   launches_in_sway: Int = 0,
+  launches_at_first_route: Int? = none,
   turns_after_a_route: Int = 0,
   volunteers: Int = 0,
   torn_in_unpicking: Int = 0,
@@ -29,6 +32,7 @@ pub fn Refereed.play(edit self, aim: Aim, patience: Int = minute) {
 pub fn Refereed.launch(edit self, aim: Aim) {
   if @game.volleys > 0 and not @game.is_at_rest() { @launches_in_sway += 1 }
   expect @game.launch(aim)
+  @launches += 1
 }
 
 // Plays until the next volley can go, which mustn't take more than a minute. The player then waits
@@ -43,7 +47,11 @@ pub fn Refereed.wait(edit self, patience: Int = minute) {
 
   expect @game.phase is :aiming | :over
   expect @game.is_at_rest() or waited > patience
-  if @game.phase == :over { check_ending(@game) }
+  if @game.phase == :over {
+    check_ending(@game)
+    @check_score()
+  }
+
   if @game.phase == :aiming and @game.was_bridged { @turns_after_a_route += 1 }
 }
 
@@ -59,6 +67,7 @@ pub fn Refereed.tick(edit self) {
   check_bodies(world)
   for id in flyers { check_flyer(world, id) }
   expect @game.was_bridged or not was_bridged
+  if @game.was_bridged and not was_bridged { @launches_at_first_route = @launches }
   volunteers = world.climbers().filter(id => could_volunteer.has(id))
   expect volunteers.size <= 1 and volunteers.size == count_of(world, :volunteer)
   if world.crew.robots == before and volunteers.is_empty() {
@@ -100,6 +109,16 @@ pub fn Refereed.tick(edit self) {
 // Those who were in the bridge when it began to unpick, and aren't across.
 pub fn Refereed.unrescued(self) -> List<RobotId> {
   @in_bridge.filter(id => @game.world.crew.robots[id].status != :across)
+}
+
+// Each star is earned just when its words on the page are true, and every volley is counted.
+fn Refereed.check_score(self) {
+  outcome = score.of(@game)
+  site = @game.site
+  expect outcome.volleys == @launches
+  expect outcome.meets(:route, site) == (@launches_at_first_route is not none)
+  expect outcome.meets(:everyone, site) == @game.world.bodies.all(body => body.activity is :arrived(_, _))
+  expect outcome.meets(:par, site) == (@launches_at_first_route is some(count) and count <= site.par)
 }
 
 fn count_of(world: World, kind: Happening) -> Int {
