@@ -13,9 +13,8 @@ It's a web page that draws on a 2D canvas, written in Stet. Stet's pages are exp
 
 1. **Should a robot that has touched the top of the bridge ever miss it?** Today it can bounce clear, or the end can swing out of its reach as it rolls off. That's about one in twenty of those who fall. It could stretch for an end that's swinging away, but that changes how bridges grow, makes routes rarer and calls for new plans.
 2. **Is a rare tear during unpicking acceptable?** About one drawn game in 3,500 that makes a route still loses robots that way. The bridge could also try waiting for its climbers while an arm is red, which would be slower to watch.
-3. **Should par count volleys up to the first route?** Today it counts them all, so mending a broken route can cost the star for "a route in 5 volleys or fewer". The alternative adds a number to the saved score.
-4. **Should a game in progress be harder to lose?** R, another canyon, watching a solution and a reload each discard it at once, along with any star for a route that's still being crossed. The page could ask first, or let Z bring it back.
-5. **Should robots on the far wall climb out when there was never a route?** Today they stay, since the brief has the bridge unpick once a route exists.
+3. **Should a game in progress be harder to lose?** R, another canyon, watching a solution and a reload each discard it at once, along with any star for a route that's still being crossed. The page could ask first, or let Z bring it back.
+4. **Should robots on the far wall climb out when there was never a route?** Today they stay, since the brief has the bridge unpick once a route exists.
 
 ## How to play
 
@@ -23,7 +22,7 @@ Drag on the picture to aim, or set the angle, strength and spread with the slide
 
 The arrow keys aim, W and S set the spread, and Z takes back a volley. Space always launches, so use Enter to press another button. `?` opens the help, which has the other keys and can play a solution for you.
 
-There are five canyons, each with three stars to earn: for making a route, for getting all hundred across, and for making a route within par. The browser keeps your best score in each, as soon as nobody is left to move. It doesn't keep a game in progress.
+There are five canyons, each with three stars to earn: for making a route, for getting all hundred across, and for making a route within par. Par counts the volleys up to the first route, so mending a broken one doesn't cost that star. The volleys shown, and a tie between records, count them all, as does par in a record that was saved without the number of its first route. The browser keeps your best score in each, as soon as nobody is left to move. It doesn't keep a game in progress.
 
 ## The rules that it keeps
 
@@ -42,6 +41,7 @@ There are five canyons, each with three stars to earn: for making a route, for g
 - A hand that the physics loads with more than the limit, which is 120 robots' weight, is open by the end of that tick. Working out the loads is only tested.
 - A robot leaves the bridge in only two ways. Either overloaded hands have cut it off from rock, or it volunteers, and nobody does that until there has been a route and the line is empty.
 - A game counts as having made a route if, and only if, grips and rocks have led from the near rock to the far one, once some tick's grabbing and tearing were done.
+- The volleys that count against par are just those launched before the first route.
 - When a game is over, nobody is still waiting. If it had a route, nobody with a way to the far rock is still hanging. That a game does come to an end is only tested.
 
 **These are proved of the routes and the unpicking** (routes.stet and unpicking.stet):

@@ -33,6 +33,7 @@ pub type Game {
   pub readonly phase: Phase = :aiming,
   pub readonly volleys: Int = 0,
   pub readonly was_bridged: Bool = false,
+  pub readonly volleys_to_route: Int = 0,
   volley: Volley? = none,
   next_departure: Int = 0,
   quiet_ticks: Int = 0,
@@ -75,6 +76,11 @@ pub type Game {
     @was_bridged
       == (old @was_bridged or any change_grips(gripped) returned _ { gripped.has_route() })
   }
+  // Every volley counts toward the first route until there has been one, and none does afterward.
+  claim @was_bridged or @volleys_to_route == @volleys
+  claim every pub method {
+    @volleys_to_route == if old @was_bridged { old @volleys_to_route } else { @volleys }
+  }
   // The game isn't over while anyone is loose, or could still be rescued.
   claim if @phase == :over { is_finished(@world, @was_bridged) }
 
@@ -93,6 +99,7 @@ pub fn Game.launch(edit self, aim: Aim) -> ignorable Bool {
   if @phase != :aiming { return false }
   @volley = Volley { aim, next_tick: @world.tick }
   @volleys += 1
+  if not @was_bridged { @volleys_to_route += 1 }
   @phase = :launching
   @quiet_ticks = 0
   true

@@ -117,8 +117,10 @@ fn Refereed.check_score(self) {
   site = @game.site
   expect outcome.volleys == @launches
   expect outcome.meets(:route, site) == (@launches_at_first_route is not none)
-  expect outcome.meets(:everyone, site) == @game.world.bodies.all(body => body.activity is :arrived(_, _))
-  expect outcome.meets(:par, site) == (@launches_at_first_route is some(count) and count <= site.par)
+  expect outcome.meets(:everyone, site)
+    == @game.world.bodies.all(body => body.activity is :arrived(_, _))
+  expect outcome.meets(:par, site)
+    == (@launches_at_first_route is some(count) and count <= site.par)
 }
 
 fn count_of(world: World, kind: Happening) -> Int {

@@ -1,5 +1,6 @@
 import test_tabs { css, role }
 import ./aim
+import ./game { game_with_broken_route }
 import ./playing { into_river, launch, open_game, skip, tally, win, win_without_waiting }
 
 with test_tabs
@@ -87,6 +88,25 @@ test "a better game replaces its own canyon's record, and leaves the others" {
   tab.reload()
   expect tab.is_visible(role(:button, "The Needle, 3 stars"))
   expect tab.is_visible(role(:button, "First Gap, 1 star"))
+}
+
+test "the result of a game whose route broke counts every volley" {
+  game = game_with_broken_route()
+  expect summary(game.world.crew.tally(), score.of(game).volleys)
+    == "6 volleys · 86 across · 14 in the river"
+}
+
+test "a record keeps its stars, whether or not it says when its route was made" {
+  tab = open_game()
+  for (record, label) in [
+    (`{"across":100,"volleys":6,"was_bridged":true}`, "First Gap, 2 stars"),
+    (`{"across":100,"volleys":5,"was_bridged":true}`, "First Gap, 3 stars"),
+    (`{"across":100,"volleys":6,"was_bridged":true,"volleys_to_route":3}`, "First Gap, 3 stars"),
+  ] {
+    tab.store(:local, "records", "\{\"by_canyon\":\{\"first_gap\":{record}}}")
+    tab.reload()
+    expect tab.is_visible(role(:button, label))
+  }
 }
 
 type Exit = another_canyon | start_over | take_back | watch | reload

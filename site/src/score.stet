@@ -4,14 +4,20 @@ import ./canyon { Site }
 import ./game { Game }
 import ./grips { crew_size }
 
-pub data Score { across: Int, volleys: Int, was_bridged: Bool }
+// An older record has no `volleys_to_route`, and all of its volleys count against par.
+pub data Score { across: Int, volleys: Int, was_bridged: Bool, volleys_to_route: Int? = none }
 pub Score is Json
 
 pub fn of(game: Game) -> Score {
+  claim result.volleys == game.volleys
+  claim result.meets(:par, game.site)
+    == (game.was_bridged and game.volleys_to_route <= game.site.par)
+
   Score {
     across: game.world.crew.tally().across,
     volleys: game.volleys,
     was_bridged: game.was_bridged,
+    volleys_to_route: game.volleys_to_route,
   }
 }
 
@@ -22,7 +28,7 @@ pub fn Score.meets(self, goal: Goal, site: Site) -> Bool {
   match goal {
     :route => @was_bridged
     :everyone => @across == crew_size
-    :par => @was_bridged and @volleys <= site.par
+    :par => @was_bridged and (@volleys_to_route else @volleys) <= site.par
   }
 }
 

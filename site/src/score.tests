@@ -18,3 +18,14 @@ test "the better score has more stars, then more across, then fewer volleys" {
     expect better(good, poor, :first_gap) == good and better(poor, good, :first_gap) == good
   }
 }
+
+fn mended(volleys_to_route: Int, volleys: Int) -> Score {
+  Score { ..bridged(100, volleys), volleys_to_route }
+}
+
+test "par counts the volleys up to the first route, and a tie between records counts them all" {
+  expect mended(5, 9).stars(:first_gap) == 3 and mended(6, 6).stars(:first_gap) == 2
+  for (good, poor) in [(mended(5, 5), mended(3, 6)), (mended(3, 7), bridged(100, 6))] {
+    expect better(good, poor, :first_gap) == good and better(poor, good, :first_gap) == good
+  }
+}
