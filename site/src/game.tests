@@ -160,6 +160,38 @@ const heavy_high_road: List<(Int, Int, Int)> = [
   (29, 75, 61), (16, 35, 92), (26, 85, 46),
 ]
 
+// These make a route with nobody fallen, and with some hands already close to their limit.
+const strained_high_roads: List<List<(Int, Int, Int)>> = [
+  [
+    (47, 44, 87), (32, 22, 50), (2, 80, 97), (38, 48, 97), (56, 32, 40), (22, 35, 94), (15, 47, 53),
+    (65, 23, 12), (48, 81, 79),
+  ],
+  [
+    (42, 21, 26), (34, 29, 32), (14, 64, 80), (72, 97, 82), (56, 28, 64), (59, 28, 54),
+    (28, 23, 96), (32, 71, 61), (13, 39, 96), (28, 86, 46),
+  ],
+  [
+    (42, 21, 26), (34, 29, 32), (14, 64, 80), (72, 97, 82), (56, 28, 64), (59, 28, 54),
+    (28, 23, 96), (29, 75, 61), (19, 38, 90), (24, 87, 50),
+  ],
+  [
+    (42, 21, 26), (34, 29, 32), (14, 64, 80), (72, 97, 82), (56, 28, 64), (58, 25, 53),
+    (26, 20, 92), (32, 74, 57), (15, 37, 93), (22, 87, 44),
+  ],
+]
+
+// The referee fails a game that takes over a minute from its last launch.
+test "a strained bridge isn't brought down by its own rescue" {
+  set_time_limit(2m)
+  var played = Refereed(:high_road)
+  for (angle, strength, spread) in each(strained_high_roads) {
+    played.play(aim.nearest_aim(angle, strength, spread))
+  }
+
+  expect played.game.phase == :over
+  expect played.game.world.crew.tally() == Tally { waiting: 0, linked: 0, across: 100, fallen: 0 }
+}
+
 test "drawn bridges of more than sixty robots are rescued whole" {
   set_time_limit(5m)
   (site, volleys) = each(
