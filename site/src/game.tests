@@ -192,6 +192,43 @@ test "a strained bridge isn't brought down by its own rescue" {
   expect played.game.world.crew.tally() == Tally { waiting: 0, linked: 0, across: 100, fallen: 0 }
 }
 
+// Whether the route would last for ten seconds, if nobody left the bridge.
+fn would_hold(take game: Game) -> Bool {
+  game.next_departure = Int.max_value()
+  for _ in 0..600 { game.advance() }
+  Routes(Network(game.world.crew, game.world.canyon.rocks.size), far_rock)
+    .has_way_from(:rock(near_rock))
+}
+
+test "drawn bridges that are strained, but would have held, are rescued whole" {
+  set_time_limit(5m)
+  volleys = each(strained_high_roads)
+  var built = Refereed(:high_road), rng = random.new(0), bridges = 0
+  for (angle, strength, spread) in volleys[..volleys.size - 1] {
+    built.play(aim.nearest_aim(angle, strength, spread))
+  }
+
+  (angle, strength, spread) = volleys[volleys.size - 1]
+  for _ in 0..50 {
+    var played = copy built
+    played.launch(
+      aim.nearest_aim(
+        angle + rng.between(-2, 2),
+        strength + rng.between(-2, 2),
+        spread + rng.between(-2, 2),
+      )
+    )
+    while played.game.phase is :launching | :crossing { played.tick() }
+    if played.game.phase != :unpicking or not would_hold(played.game) { continue }
+    played.wait()
+    expect played.unrescued() == []
+    bridges += 1
+    if bridges == 10 { break }
+  }
+
+  expect bridges == 10
+}
+
 test "drawn bridges of more than sixty robots are rescued whole" {
   set_time_limit(5m)
   (site, volleys) = each(
