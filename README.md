@@ -71,7 +71,7 @@ The proofs are about calls that return. Indexes and sums that aren't proved safe
 - A robot whose grip is torn open can't grab again for a third of a second. Any that this cuts off from rock let go of each other, and fall separately.
 - When two parts of the bridge touch, a robot gives up a grip that can be spared to join them.
 - Nobody leaves the bridge until a route has existed and the line is empty. If there's never a route, those on the far wall stay there. If a route breaks while some are still in line, you aim again.
-- A bridge of more than forty would tear if it swung from the far wall. So it first thins itself from behind, keeping its shortest routes, and then lets go of the near wall.
+- A bridge of more than forty would tear if it swung from the far wall. So it first thins itself from behind, keeping its shortest routes, and then lets go of the near wall. While it's that heavy, it waits for its swaying to die down before each robot leaves, but for no more than a second.
 - Only a loose robot is lost to the river. One that's holding on can be dipped in it.
 - A robot that bounces or rolls onto the far ledge is across, even without a route.
 

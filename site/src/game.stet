@@ -108,8 +108,7 @@ pub fn Game.launch(edit self, aim: Aim) -> ignorable Bool {
 // Nothing moves in a game that's at rest, so it doesn't matter how long the player takes to aim.
 pub fn Game.is_at_rest(self) -> Bool {
   if @quiet_ticks < settling_ticks { return false }
-  @quiet_ticks >= longest_sway
-    or @world.holders().all(id => @world.bodies[id].velocity.length() < resting_speed)
+  @quiet_ticks >= longest_sway or @world.sways_slower_than(resting_speed)
 }
 
 pub fn Game.advance(edit self) {
@@ -213,8 +212,9 @@ fn Game.send_next(edit self, routes: Routes) {
   if @world.next_in_line() is some(id) {
     if not routes.has_way_from(:rock(near_rock)) { return }
     climbing.leave_line(edit @world, id)
-  } else if not unpicking.release_one(edit @world, routes) {
-    return
+  } else {
+    if unpicking.should_pause(@world, @world.tick - @next_departure) { return }
+    if not unpicking.release_one(edit @world, routes) { return }
   }
 
   @next_departure = @world.tick + ticks_between_climbers

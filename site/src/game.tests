@@ -209,7 +209,7 @@ test "drawn bridges that are strained, but would have held, are rescued whole" {
   }
 
   (angle, strength, spread) = volleys[volleys.size - 1]
-  for _ in 0..50 {
+  for _ in 0..150 {
     var played = copy built
     played.launch(
       aim.nearest_aim(
@@ -249,8 +249,7 @@ test "drawn bridges of more than sixty robots are rescued whole" {
   expect bridges == 6
 }
 
-// Keeping the route makes this rare, but the order of leaving doesn't rule it out.
-test "a bridge that tears as it unpicks drops some, and the rest still climb out" {
+test "a strained bridge that was launched into as it swayed is rescued whole too" {
   set_time_limit(2m)
   var played = Refereed(:high_road)
   for (angle, strength, spread) in [
@@ -261,8 +260,20 @@ test "a bridge that tears as it unpicks drops some, and the rest still climb out
 
   played.play(aim.nearest_aim(62, 22, 15), patience: 13)
   played.play(aim.nearest_aim(46, 85, 78))
-  expect played.game.phase == :over and played.unrescued().size == 5
-  expect played.game.world.crew.tally() == Tally { waiting: 0, linked: 0, across: 95, fallen: 5 }
+  expect played.game.phase == :over
+  expect played.game.world.crew.tally() == Tally { waiting: 0, linked: 0, across: 100, fallen: 0 }
+}
+
+// Keeping the route and pausing make this rare, but don't rule it out.
+test "a bridge that tears as it unpicks drops some, and the rest still climb out" {
+  set_time_limit(2m)
+  var played = Refereed(:high_road)
+  for (angle, strength, spread) in strained_high_roads[3][..8] + [(14, 39, 94), (25, 88, 45)] {
+    played.play(aim.nearest_aim(angle, strength, spread))
+  }
+
+  expect played.game.phase == :over and played.unrescued().size == 18
+  expect played.game.world.crew.tally() == Tally { waiting: 0, linked: 0, across: 82, fallen: 18 }
 }
 
 test "the time spent aiming makes no difference" {

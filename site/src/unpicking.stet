@@ -13,6 +13,16 @@ const heaviest_swing = 40
 
 fn is_heavy(world: World) -> Bool { world.crew.tally().linked > heaviest_swing }
 
+// A bridge is steady once nobody in it moves this fast. It may never be, so a pause has a limit.
+const steady_speed = 20.0
+const longest_pause = 60
+
+// Each robot that leaves sets the rest swaying. A heavy bridge lets that die down before it sends
+// the next, or the jolts would add up to a tear.
+pub fn should_pause(world: World, paused_ticks: Int) -> Bool {
+  is_heavy(world) and paused_ticks < longest_pause and not world.sways_slower_than(steady_speed)
+}
+
 // The robot is in the bridge, and could still climb to the far side.
 spec fn is_rescuable(world: World, id: RobotId) -> Bool {
   world.bodies[id].activity is :holding and world.has_way_across(:robot(id))

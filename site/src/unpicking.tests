@@ -64,3 +64,12 @@ test "a heavy bridge with nobody to spare unpicks all the same" {
   expect world.crew.grab(44, :right, :rock(far_rock))
   expect unpick(edit world) == List.filled_by(45, id => id)
 }
+
+test "only a heavy bridge pauses, only while it sways, and for no more than a second" {
+  var light = laden_short_cut(28), heavy = laden_short_cut(29)
+  expect not should_pause(heavy, 0)
+  light.bodies[5].velocity = at(0.0, 25.0)
+  heavy.bodies[5].velocity = at(0.0, 25.0)
+  expect not should_pause(light, 0)
+  expect should_pause(heavy, 0) and should_pause(heavy, 59) and not should_pause(heavy, 60)
+}

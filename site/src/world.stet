@@ -137,6 +137,10 @@ pub fn World.holders(self) -> List<RobotId> { @ids_where(body => body.activity i
 pub fn World.climbers(self) -> List<RobotId> { @ids_where(body => body.activity is :climbing(_)) }
 pub fn World.flyers(self) -> List<RobotId> { @ids_where(body => body.activity is :flying) }
 
+pub fn World.sways_slower_than(self, speed: F64) -> Bool {
+  @holders().all(id => @bodies[id].velocity.length() < speed)
+}
+
 pub fn World.is_dazed(self, id: RobotId) -> Bool { @tick < @bodies[id].dazed_until }
 
 pub fn World.throw(edit self, id: RobotId, position: Vector, velocity: Vector) {
