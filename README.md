@@ -9,20 +9,15 @@ It's a web page that draws on a 2D canvas, written in Stet. Stet's pages are exp
     stet prove
     stet release        # writes the site to site/dist
 
-## Questions for the owner
-
-1. **Should a robot that has touched the top of the bridge ever miss it?** Today it can bounce clear, or the end can swing out of its reach as it rolls off. That's about one in twenty of those who fall. It could stretch for an end that's swinging away, but that changes how bridges grow, makes routes rarer and calls for new plans.
-2. **Is a rare tear during unpicking acceptable?** About one drawn game in 3,500 that makes a route still loses robots that way. The bridge could also try waiting for its climbers while an arm is red, which would be slower to watch.
-3. **Should a game in progress be harder to lose?** R, another canyon, watching a solution and a reload each discard it at once, along with any star for a route that's still being crossed. The page could ask first, or let Z bring it back.
-4. **Should robots on the far wall climb out when there was never a route?** Today they stay, since the brief has the bridge unpick once a route exists.
-
 ## How to play
 
 Drag on the picture to aim, or set the angle, strength and spread with the sliders, and press Launch. The dots show where each of the ten will first meet something, if nothing moves, and a red cross means the river. Arms turn amber and then red before they let go.
 
 The arrow keys aim, W and S set the spread, and Z takes back a volley. Space always launches, so use Enter to press another button. `?` opens the help, which has the other keys and can play a solution for you.
 
-There are five canyons, each with three stars to earn: for making a route, for getting all hundred across, and for making a route within par. Par counts the volleys up to the first route, so mending a broken one doesn't cost that star. The volleys shown, and a tie between records, count them all, as does par in a record that was saved without the number of its first route. The browser keeps your best score in each, as soon as nobody is left to move. It doesn't keep a game in progress.
+Starting over, choosing another canyon or watching a solution sets your game aside, if it has a volley and isn't over. Until you next launch, the page says so, and Z or "Back to your game" returns to it just as you left it, and ends any watching. A watched solution is never set aside.
+
+There are five canyons, each with three stars to earn: for making a route, for getting all hundred across, and for making a route within par. Par counts the volleys up to the first route, so mending a broken one doesn't cost that star. The volleys shown, and a tie between records, count them all, as does par in a record that was saved without the number of its first route. The browser keeps your best score in each, as soon as nobody is left to move. A reload discards a game in progress, and one that's set aside.
 
 ## The rules that it keeps
 
@@ -67,7 +62,7 @@ The proofs are about calls that return. Indexes and sums that aren't proved safe
 
 ## Where the brief was silent
 
-- A robot that brushes rock or the side of a fixed companion grabs hold. One that lands on top of the bridge bounces or rolls on instead, and grabs hold at the end, or after about two seconds, if it's still within reach.
+- A robot that brushes rock or the side of a fixed companion grabs hold. One that lands on top of the bridge bounces or rolls on instead, and grabs hold at the end, or after about two seconds, if it's still within reach. So it may still miss the bridge.
 - A robot whose grip is torn open can't grab again for a third of a second. Any that this cuts off from rock let go of each other, and fall separately.
 - When two parts of the bridge touch, a robot gives up a grip that can be spared to join them.
 - Nobody leaves the bridge until a route has existed and the line is empty. If there's never a route, those on the far wall stay there. If a route breaks while some are still in line, you aim again.
