@@ -17,10 +17,10 @@ test "every canyon can be crossed by all hundred, within par" {
 // This is how many ticks each plan would take to unpick if no bridge ever paused.
 table unpaused_ticks(site: Site) -> Int {
   :first_gap => 272
-  :needle => 366
+  :needle    => 366
   :high_road => 382
   :long_drop => 371
-  :fang => 395
+  :fang      => 395
 }
 
 test "pausing makes no plan more than a quarter slower to unpick" {
