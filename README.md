@@ -48,6 +48,14 @@ There are five canyons, each with three stars to earn: for making a route, for g
 
 That stops short of rescuing as many as possible. The proofs are about grips and not weight, so a bridge can still tear as it unpicks. That's rare, but it can cost most of the crew. That drawn bridges, light and heavy, are rescued whole is only tested.
 
+**These are proved of setting a game aside** (sitting.stet):
+
+- Starting over, choosing a canyon or watching a solution sets the player's game aside just when it has a volley and isn't over. It stays as it was, with its aim and its earlier volleys, until the player returns to it or launches.
+- Taking back returns to exactly that game, and ends any watching. That it then plays on as if it had never been left is tested too.
+- A watched solution never becomes the player's game, and never gives a score to save.
+
+That the buttons and keys do these things, and what the page says of them, is only tested.
+
 **Of two scores,** it's proved that the one that's kept has more stars, or else more across, or else no more volleys. So a record gives up robots only for a star. Awarding the stars and saving the record are only tested.
 
 The proofs are about calls that return. Indexes and sums that aren't proved safe are checked at run time, as is the rule that only a waiting robot arrives or falls.
@@ -79,9 +87,9 @@ It's all in site/src.
 | Who holds what, and who can reach what | grips, chains, crew, ways, routes, and lemmas/ |
 | The simulation, which has no randomness | game runs physics, flight, hands, joining, climbing and unpicking on a world |
 | The canyons and the launcher | canyon, rock, aim, forecast, plans |
-| The page | session has the state, and app, stage, controls, keys, help and result have the views and the input |
+| The page | sitting has the rules of play, session has the state, and app, stage, controls, keys, help and result have the views and the input |
 | The drawing | camera, and picture/ |
 
 The solutions in plans.stet depend on the exact physics and rocks, so a change to either will fail their test until new ones are found. The tests in game.tests that start from a plan need those too, and those of heavy or tearing bridges will need new volleys.
 
-The page uses Stet's look, icons, dialog, tooltips, shortcuts and undo. It leaves out extra/gestures, since aiming needs the place where one pointer is, and there's nothing to pan or zoom.
+The page uses Stet's look, icons, dialog, tooltips, shortcuts and undo. It leaves out extra/gestures, since aiming needs the place where one pointer is, and there's nothing to pan or zoom. It leaves out toasts too, since the notice of a game that's set aside has to show for just as long as that's so.

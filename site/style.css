@@ -41,6 +41,9 @@ h1 { margin: 0; font-size: 1.2rem }
   pointer-events: none;
 }
 
+.set-aside { display: block; color: #ffc94d }
+.set-aside svg { display: inline; vertical-align: -0.15em }
+
 .par {
   z-index: 1;
   grid-area: 2 / 1;
@@ -92,6 +95,7 @@ h1 { margin: 0; font-size: 1.2rem }
 
 .actions { display: flex; align-items: center; gap: 0.4rem }
 .actions .icon { color: #e9e2ff }
+.actions .inviting { background: #3d3169; color: #ffc94d }
 .actions svg { width: 1.2rem; height: 1.2rem }
 .actions .primary { min-width: 8.5rem; min-height: 2.75rem; margin-right: 0.6rem; font-size: 1.05rem; font-weight: 700 }
 

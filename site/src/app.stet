@@ -1,3 +1,4 @@
+import icons { Icon }
 import widgets/tooltips
 import ./advice
 import ./controls { Canyons, Controls, Tally }
@@ -20,6 +21,13 @@ view Page() {
         "You're watching a solution. Start over to take a turn."
       } else {
         {advice.for_game(session.game)}
+      }
+      if session.site_set_aside is some(site) {
+        <span class="set-aside">
+          "Your game in {site.title} is set aside. Until you launch, "
+          <Icon name={icons.undo_2} role="img" aria-label="Back to your game"/>
+          " or Z brings it back."
+        </span>
       }
     </p>
     <p class="par">

@@ -68,7 +68,7 @@ test "the advice follows the game from the first volley to the last robot" {
   expect becomes_true(20s, () => tab.is_visible("Everyone who could cross has crossed."))
 }
 
-test "a volley can be taken back, even in mid-air, but not after starting over" {
+test "a volley can be taken back, even in mid-air" {
   tab = open_game()
   expect tab.is_disabled("Take back the volley") and tab.is_disabled("Start over")
   launch(tab, into_river)
@@ -81,7 +81,7 @@ test "a volley can be taken back, even in mid-air, but not after starting over" 
 
   tab.click("Start over")
   expect tally(tab) == ["Waiting 100", "Linked 0", "Across 0", "Fallen 0"]
-  expect tab.is_disabled("Take back the volley")
+  expect tab.is_enabled("Back to your game")
 }
 
 test "choosing the canyon that's being played doesn't throw the game away" {

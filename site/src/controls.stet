@@ -45,9 +45,11 @@ pub view Controls() {
 
 view Tools() {
   live has_begun = session.game.volleys > 0 or session.is_watching
+  live can_return = session.site_set_aside is not none
 
   <Tool
-    label="Take back the volley"
+    label={if @can_return { "Back to your game" } else { "Take back the volley" }}
+    class.inviting={@can_return}
     icon={icons.undo_2}
     disabled={not session.can_undo}
     on.click={session.take_back()}

@@ -19,6 +19,7 @@ var spare_seconds = 0.0
 pub live game = @sitting.shown.game
 pub live aim = @sitting.shown.aim
 pub live is_watching = @sitting.is_watching
+pub live site_set_aside = @sitting.set_aside?.game.site
 pub live phase = @game.phase
 pub live tally = @game.world.crew.tally()
 pub live can_launch = @sitting.can_launch()

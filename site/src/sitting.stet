@@ -17,18 +17,54 @@ pub type Sitting {
   pub readonly shown: Attempt,
   // While this is true the page plays the canyon's plan, and the player only looks on.
   pub readonly is_watching: Bool = false,
+  pub readonly set_aside: Attempt? = none,
+}
+  // The player has only one game in progress, so setting one aside never displaces another.
+  claim if @set_aside is not none { @is_watching or @shown.game.volleys == 0 }
+  // A game that's set aside stays just as it was, until the player returns to it or launches.
+  claim every pub method {
+    if old @set_aside is some(left) {
+      has_returned = identical(@shown, left)
+      has_launched = not old @is_watching and @shown.game.volleys > 0
+      identical(@set_aside, old @set_aside) or (not @is_watching and (has_returned or has_launched))
+    }
+  }
+  // A watched solution never becomes the player's game, whether on show or set aside.
+  claim every pub method {
+    if old @is_watching {
+      (@set_aside is none or identical(@set_aside, old @set_aside))
+        and (@is_watching or @shown.game.volleys == 0 or identical(some(@shown), old @set_aside))
+    }
+  }
+
+// The player's own game, wherever it is, if it has a volley and isn't over.
+spec fn Sitting.game_in_progress(self) -> Attempt? {
+  if @is_watching or @shown.game.volleys <= 0 or @shown.game.phase == :over {
+    @set_aside
+  } else {
+    @shown
+  }
 }
 
 pub fn Sitting.new() -> Sitting { Sitting { shown: Attempt(:first_gap) } }
 
 pub fn Sitting.visit(edit self, site: Site) {
-  @shown = Attempt(site)
+  claim identical(@set_aside, old @game_in_progress())
+
+  left = replace(edit @shown, Attempt(site))
+  if not @is_watching and left.game.volleys > 0 and left.game.phase != :over { @set_aside = left }
   @is_watching = false
 }
 
-pub fn Sitting.start_over(edit self) { @visit(@shown.game.site) }
+pub fn Sitting.start_over(edit self) {
+  claim identical(@set_aside, old @game_in_progress())
+
+  @visit(@shown.game.site)
+}
 
 pub fn Sitting.watch(edit self) {
+  claim identical(@set_aside, old @game_in_progress())
+
   @start_over()
   @is_watching = true
 }
@@ -40,13 +76,29 @@ pub fn Sitting.set_aim(edit self, wanted: Aim) {
 pub fn Sitting.can_launch(self) -> Bool { @shown.game.phase == :aiming and not @is_watching }
 
 pub fn Sitting.launch(edit self) {
+  claim if old @can_launch() { @set_aside is none } else { identical(self, old self) }
+
   if not @can_launch() { return }
+  @set_aside = none
   @shown.history.record(copy @shown.game)
   @shown.game.launch(@shown.aim)
 }
 
-pub fn Sitting.can_take_back(self) -> Bool { @shown.history.can_undo() }
-pub fn Sitting.take_back(edit self) { @shown.history.undo(edit @shown.game) }
+pub fn Sitting.can_take_back(self) -> Bool { @set_aside is not none or @shown.history.can_undo() }
+
+// Returns to the game that's set aside if there is one, and otherwise takes back a volley.
+pub fn Sitting.take_back(edit self) {
+  claim if old @set_aside is some(left) {
+    identical(self, Sitting { shown: left, is_watching: false, set_aside: none })
+  }
+
+  if @set_aside.take() is some(left) {
+    @shown = left
+    @is_watching = false
+  } else {
+    @shown.history.undo(edit @shown.game)
+  }
+}
 
 // Plays a tick, and returns any score to save. There's one as soon as nobody is left to move, since
 // the player may not wait for the result.
