@@ -46,7 +46,9 @@ There are five canyons, each with three stars to earn: for making a route, for g
 - Nobody in the bridge has a longer way than the volunteer, except that while more than forty are linked, those on a shortest route may stay behind.
 - While more than forty are linked, a volunteer never breaks the route, unless everyone who could go is on a shortest one.
 
-That stops short of rescuing as many as possible. The proofs are about grips and not weight, so a bridge can still tear as it unpicks. That's rare, but it can cost most of the crew. That drawn bridges, light and heavy, are rescued whole is only tested.
+That stops short of rescuing as many as possible. The proofs are about grips and not weight, so a bridge can still tear as it unpicks. That a heavy bridge pauses, and that drawn bridges, light and heavy, are rescued whole, is only tested.
+
+**The bridges that still tear** hold nearly the whole crew, and have a hand that already bears over 100 of its 120 as they begin to unpick. When those at the back leave, their share of the weight goes to others, however long the pause. Of 5,079 games with a route that were drawn near the heavy ones in game.tests, 14 lost robots that had a way across, which is about one in 360. All were in High Road. Five lost one robot, and nine lost from 30 to 95. None of 2,138 that were drawn near the five solutions lost any. Whoever still has a way across after a tear climbs out.
 
 **These are proved of setting a game aside** (sitting.stet):
 
@@ -56,7 +58,7 @@ That stops short of rescuing as many as possible. The proofs are about grips and
 
 That the buttons and keys do these things, and what the page says of them, is only tested.
 
-**Of two scores,** it's proved that the one that's kept has more stars, or else more across, or else no more volleys. So a record gives up robots only for a star. Awarding the stars and saving the record are only tested.
+**Of two scores,** it's proved that the one that's kept has more stars, or else more across, or else no more volleys. So a record gives up robots only for a star. The par star is proved to go by the volleys up to the first route. Awarding the other two and saving the record are only tested.
 
 The proofs are about calls that return. Indexes and sums that aren't proved safe are checked at run time, as is the rule that only a waiting robot arrives or falls.
 
@@ -65,6 +67,7 @@ The proofs are about calls that return. Indexes and sums that aren't proved safe
 - Everything to do with where a robot is: the physics, such as the load on each hand of a chain, grabbing, rolling, bouncing and climbing, and that nobody grabs, arrives or falls from a distance.
 - Joining two parts of the bridge never opens another gap.
 - No throw can reach a far ledge directly, and each canyon can be crossed by all hundred within par.
+- How long unpicking takes. The heavy bridges in the tests take under a minute, and most take about half that.
 - Games come to an end. The tests draw games that are aimed anywhere, that launch while the bridge sways, that make a route in each canyon, and that have grips torn on the way over. referee.tests checks each of their ticks against the one before, with a search of its own.
 - The controls, the figures, and the main things that the canvas draws. Nobody has listened to the sound.
 
