@@ -17,7 +17,7 @@ The arrow keys aim, W and S set the spread, and Z takes back a volley. Space alw
 
 Starting over, choosing another canyon or watching a solution sets your game aside, if it has a volley and isn't over. Until you next launch, the page says so, and Z or "Back to your game" returns to it just as you left it, and ends any watching. A watched solution is never set aside.
 
-There are five canyons, each with three stars to earn: for making a route, for getting all hundred across, and for making a route within par. Par counts the volleys up to the first route, so mending a broken one doesn't cost that star. The volleys shown, and a tie between records, count them all, as does par in a record that was saved without the number of its first route. The browser keeps your best score in each, as soon as nobody is left to move. A reload discards a game in progress, and one that's set aside.
+There are five canyons, each with three stars to earn: for making a route, for getting all hundred across, and for making a route within par. Par counts the volleys up to the first route, so mending a broken one doesn't cost that star. The volleys shown, and a tie between records, count them all. A record that doesn't say when its route was made has all of its volleys counted against par. The browser keeps your best score in each, as soon as nobody is left to move. A reload discards a game in progress, and one that's set aside.
 
 ## The rules that it keeps
 
@@ -48,7 +48,7 @@ There are five canyons, each with three stars to earn: for making a route, for g
 
 That stops short of rescuing as many as possible. The proofs are about grips and not weight, so a bridge can still tear as it unpicks. That a heavy bridge pauses, and that drawn bridges, light and heavy, are rescued whole, is only tested.
 
-**The bridges that still tear** hold nearly the whole crew, and have a hand that already bears over 100 of its 120 as they begin to unpick. When those at the back leave, their share of the weight goes to others, however long the pause. Of 5,079 games with a route that were drawn near the heavy ones in game.tests, 14 lost robots that had a way across, which is about one in 360. All were in High Road. Five lost one robot, and nine lost from 30 to 95. None of 2,138 that were drawn near the five solutions lost any. Whoever still has a way across after a tear climbs out.
+**The bridges that still tear** hold nearly the whole crew, and most have a hand that already bears over 100 of its 120 as they begin to unpick. When those at the back leave, their share of the load goes to others, and a pause doesn't change that. Of 5,079 games with a route that were drawn near the heavy ones in game.tests, 14 lost robots that had a way across, which is about one in 360. All were in High Road. Five lost one robot, and nine lost from 30 to 95. None of 2,138 that were drawn near the five solutions lost any. Whoever still has a way across after a tear climbs out.
 
 **These are proved of setting a game aside** (sitting.stet):
 
