@@ -13,11 +13,21 @@ It's a web page that draws on a 2D canvas, written in Stet. Stet's pages are exp
 
 Drag on the picture to aim, or set the angle, strength and spread with the sliders, and press Launch. The dots show where each of the ten will first meet something, if nothing moves, and a red cross means the river. Arms turn amber and then red before they let go.
 
-The arrow keys aim, W and S set the spread, and Z takes back a volley. Space always launches, so use Enter to press another button. `?` opens the help, which has the other keys and can play a solution for you.
+The arrow keys aim, W and S set the spread, and Z takes back a volley. Space always launches, so use Enter to press another button. `?` opens the help, which has the other keys and can play a solution for you. Keys do nothing behind a dialog.
 
 Starting over, choosing another canyon or watching a solution sets your game aside, if it has a volley and isn't over. Until you next launch, the page says so, and Z or "Back to your game" returns to it just as you left it, and ends any watching. A watched solution is never set aside.
 
-There are five canyons, each with three stars to earn: for making a route, for getting all hundred across, and for making a route within par. Par counts the volleys up to the first route, so mending a broken one doesn't cost that star. The volleys shown, and a tie between records, count them all. A record that doesn't say when its route was made has all of its volleys counted against par. The browser keeps your best score in each, as soon as nobody is left to move. A reload discards a game in progress, and one that's set aside.
+There are five canyons, each with three stars to earn: for making a route, for getting all hundred across, and for making a route within par, without hints. Par counts the volleys up to the first route, so mending a broken one doesn't cost that star. The volleys shown, and a tie between records, count them all. A record that doesn't say when its route was made has all of its volleys counted against par. The browser keeps your best score in each, as soon as nobody is left to move. A reload discards a game in progress, and one that's set aside.
+
+## Hints
+
+Whenever you could launch, Hint or H looks for a volley that suits the bridge that you've built. Once the bridge is at rest, it sets the three sliders, and never launches. It looks ahead until that volley makes a route, or else until the bridge is at rest again. It outlines the linked robots as they'll be then, in place of the forecast, and says how many more will have fallen by then. If nothing that it tries helps, it says so and leaves the aim alone. The same bridge always gets the same hint, and asking again before the game has changed answers at once.
+
+A volley helps if it makes a route, or if it narrows the gap by at least a robot's radius and isn't the last. **The gap** is the shortest straight line between the two sides, where a side is its cliff and the linked robots that have a way to it. Of the volleys that help, a hint prefers a route, and then the fewest falls. After that it prefers one that hangs nobody more from the fang, since they'd block later throws, and then the narrowest gap.
+
+Changing the aim, launching, taking back, starting over, choosing another canyon or watching a solution clears the hint, or ends the search for one. So does a bridge that sags into a route. Asking doesn't discard a game that's set aside.
+
+Once a volley has been suggested before a game's first route, that game is marked "with hints" and can't earn the par star, whether or not you use the volley. An ended search, one that finds nothing and a hint after the first route are free. The mark stays when volleys are taken back, and is set aside and brought back with its game. Start over begins an unmarked one. A marked game with no volley isn't set aside, any more than an unmarked one is.
 
 ## The rules that it keeps
 
