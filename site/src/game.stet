@@ -33,6 +33,7 @@ pub type Game {
   pub readonly phase: Phase = :aiming,
   pub readonly volleys: Int = 0,
   pub readonly was_bridged: Bool = false,
+  pub readonly is_bridged: Bool = false,  // There was a route once the latest grips had changed.
   pub readonly volleys_to_route: Int = 0,
   volley: Volley? = none,
   next_departure: Int = 0,
@@ -76,6 +77,10 @@ pub type Game {
     @was_bridged
       == (old @was_bridged or any change_grips(gripped) returned _ { gripped.has_route() })
   }
+  claim every pub method {
+    every change_grips(gripped) returned _ { @is_bridged == gripped.has_route() }
+  }
+  claim if @is_bridged { @was_bridged }
   // Every volley counts toward the first route until there has been one, and none does afterward.
   claim @was_bridged or @volleys_to_route == @volleys
   claim every pub method {
@@ -127,7 +132,8 @@ fn Game.move_everyone(edit self) {
   change_grips(edit @world)
 
   routes = Routes(Network(@world.crew, @world.canyon.rocks.size), far_rock)
-  if routes.has_way_from(:rock(near_rock)) { @was_bridged = true }
+  @is_bridged = routes.has_way_from(:rock(near_rock))
+  if @is_bridged { @was_bridged = true }
   @follow(routes)
 }
 

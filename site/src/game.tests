@@ -10,6 +10,20 @@ fn play(edit game: Game, aim: Aim) {
   while not game.is_at_rest() { game.advance() }
 }
 
+// Each volley is an angle, a strength and a spread. The game is left at rest.
+pub fn game_after(site: Site, volleys: [(Int, Int, Int)]) -> Game {
+  var game = Game(site)
+  while not game.is_at_rest() { game.advance() }
+  for (angle, strength, spread) in volleys {
+    play(edit game, aim.nearest_aim(angle, strength, spread))
+  }
+
+  game
+}
+
+// In First Gap these leave 80 waiting, 19 linked and 1 across.
+pub const two_volleys: List<(Int, Int, Int)> = [(45, 97, 10), (45, 37, 15)]
+
 const at_far_wall = Aim { angle: 15, strength: 98, spread: 0 }
 const into_river = Aim { angle: 60, strength: 65, spread: 0 }
 
@@ -299,7 +313,8 @@ test "a route that breaks puts the player back to aiming, with whoever is still 
 }
 
 // Makes a route with First Gap's plan, and tears it from the near wall once this few are in line.
-fn break_first_route(edit game: Game, in_line: Int) {
+pub fn game_with_torn_route(in_line: Int) -> Game {
+  var game = Game(:first_gap)
   for planned in plans.for_site(:first_gap) {
     expect not game.was_bridged and game.launch(planned)
     while not game.is_at_rest() and not game.was_bridged { game.advance() }
@@ -315,12 +330,12 @@ fn break_first_route(edit game: Game, in_line: Int) {
   }
 
   while not game.is_at_rest() { game.advance() }
+  game
 }
 
 // The first route is made by the third volley, and the game ends after the sixth.
 pub fn game_with_broken_route() -> Game {
-  var game = Game(:first_gap)
-  break_first_route(edit game, in_line: 22)
+  var game = game_with_torn_route(in_line: 22)
   while game.phase != :over { play(edit game, into_river) }
   game
 }

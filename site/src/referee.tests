@@ -86,6 +86,7 @@ pub fn Refereed.tick(edit self) {
 
   if volunteers.is_empty() {
     expect @game.was_bridged == (was_bridged or has_route(world.crew.robots))
+    expect @game.is_bridged == has_route(world.crew.robots)
   } else {
     expect @game.was_bridged and not world.bodies.any(body => body.activity is :queuing)
   }
