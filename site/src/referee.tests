@@ -189,7 +189,7 @@ fn check_ending(game: Game) {
   expect not game.was_bridged or not reach_from(game.world.crew.robots, far_rock).robots.has(true)
 }
 
-fn has_route(robots: Roster) -> Bool { reach_from(robots, far_rock).rocks.has(near_rock) }
+pub fn has_route(robots: Roster) -> Bool { reach_from(robots, far_rock).rocks.has(near_rock) }
 
 data Reach { robots: List<Bool>, rocks: Set<Int> }
 
