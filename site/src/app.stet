@@ -32,6 +32,7 @@ view Page() {
     </p>
     <p class="par">
       "{session.game.volleys.with_noun("volley", "volleys")} used, par {session.game.site.par}"
+      if session.with_hints { ", with hints" }
     </p>
     <Controls/>
     <tooltips.Tooltips/>

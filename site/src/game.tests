@@ -341,7 +341,7 @@ pub fn game_with_broken_route() -> Game {
 }
 
 test "volleys that come after the first route don't count against par" {
-  outcome = score.of(game_with_broken_route())
+  outcome = score.of(game_with_broken_route(), with_hints: false)
   expect outcome.volleys == 6 and outcome.meets(:par, :first_gap)
 }
 

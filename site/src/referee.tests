@@ -114,7 +114,7 @@ pub fn Refereed.unrescued(self) -> List<RobotId> {
 
 // Each star is earned just when its words on the page are true, and every volley is counted.
 fn Refereed.check_score(self) {
-  outcome = score.of(@game)
+  outcome = score.of(@game, with_hints: false)
   site = @game.site
   expect outcome.volleys == @launches
   expect outcome.meets(:route, site) == (@launches_at_first_route is not none)

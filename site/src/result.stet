@@ -12,10 +12,11 @@ fn headline(outcome: Score) -> Text {
   if outcome.was_bridged { "{outcome.across} made it across" } else { "No way across" }
 }
 
-fn summary(tally: Tally, volleys: Int) -> Text {
-  var parts: List<Text> = [volleys.with_noun("volley", "volleys"), "{tally.across} across"]
+fn summary(tally: Tally, outcome: Score) -> Text {
+  var parts: List<Text> = [outcome.volleys.with_noun("volley", "volleys"), "{tally.across} across"]
   if tally.linked > 0 { parts.push("{tally.linked} left hanging") }
   if tally.fallen > 0 { parts.push("{tally.fallen} in the river") }
+  if outcome.with_hints { parts.push("with hints") }
   parts.join(" · ")
 }
 
@@ -23,14 +24,14 @@ fn describe(goal: Goal, site: Site) -> Text {
   match goal {
     :route => "Make a route"
     :everyone => "Get all hundred across"
-    :par => "Make a route in {site.par} volleys or fewer"
+    :par => "Make a route in {site.par} volleys or fewer, without hints"
   }
 }
 
 pub view Result() {
   var is_open = true
   live site = session.game.site
-  live outcome = score.of(session.game)
+  live outcome = session.outcome
   live next = if @outcome.was_bridged and not session.is_watching {
     Site.all.get(Int(@site) + 1)
   } else {
@@ -40,7 +41,7 @@ pub view Result() {
   if @is_open {
     <dialog.Dialog class="result" aria-label="Result" on.close={@is_open = false}>
       <h2>{headline(@outcome)}</h2>
-      <p class="summary">{summary(session.tally, @outcome.volleys)}</p>
+      <p class="summary">{summary(session.tally, @outcome)}</p>
       <ul>
         for goal in Goal.all {
           is_met = @outcome.meets(goal, @site)

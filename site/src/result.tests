@@ -67,7 +67,7 @@ test "a game that loses a volley misses just the star for everyone" {
   expect tab.texts(css(".result h2, .result .summary"))
     == ["90 made it across", "4 volleys · 90 across · 10 in the river"]
   expect tab.texts(css(".result .met"))
-    == ["Done: Make a route", "Done: Make a route in 5 volleys or fewer"]
+    == ["Done: Make a route", "Done: Make a route in 5 volleys or fewer, without hints"]
 
   // With the result out of the way, the last volley can still be taken back.
   tab.press("escape")
@@ -92,16 +92,17 @@ test "a better game replaces its own canyon's record, and leaves the others" {
 
 test "the result of a game whose route broke counts every volley" {
   game = game_with_broken_route()
-  expect summary(game.world.crew.tally(), score.of(game).volleys)
+  expect summary(game.world.crew.tally(), score.of(game, with_hints: false))
     == "6 volleys · 86 across · 14 in the river"
 }
 
-test "a record keeps its stars, whether or not it says when its route was made" {
+test "a record keeps its stars, whether or not it says when its route was made, or had hints" {
   tab = open_game()
   for (record, label) in [
     (`{"across":100,"volleys":6,"was_bridged":true}`, "First Gap, 2 stars"),
     (`{"across":100,"volleys":5,"was_bridged":true}`, "First Gap, 3 stars"),
     (`{"across":100,"volleys":6,"was_bridged":true,"volleys_to_route":3}`, "First Gap, 3 stars"),
+    (`{"across":100,"volleys":3,"was_bridged":true,"with_hints":true}`, "First Gap, 2 stars"),
   ] {
     tab.store(:local, "records", "\{\"by_canyon\":\{\"first_gap\":{record}}}")
     tab.reload()

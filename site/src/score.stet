@@ -5,19 +5,27 @@ import ./game { Game }
 import ./grips { crew_size }
 
 // An older record has no `volleys_to_route`, and all of its volleys count against par.
-pub data Score { across: Int, volleys: Int, was_bridged: Bool, volleys_to_route: Int? = none }
+pub data Score {
+  across: Int,
+  volleys: Int,
+  was_bridged: Bool,
+  volleys_to_route: Int? = none,
+  with_hints: Bool = false,  // A volley was suggested before the first route.
+}
+
 pub Score is Json
 
-pub fn of(game: Game) -> Score {
-  claim result.volleys == game.volleys
+pub fn of(game: Game, with_hints: Bool) -> Score {
+  claim result.volleys == game.volleys and result.with_hints == with_hints
   claim result.meets(:par, game.site)
-    == (game.was_bridged and game.volleys_to_route <= game.site.par)
+    == (game.was_bridged and game.volleys_to_route <= game.site.par and not with_hints)
 
   Score {
     across: game.world.crew.tally().across,
     volleys: game.volleys,
     was_bridged: game.was_bridged,
     volleys_to_route: game.volleys_to_route,
+    with_hints,
   }
 }
 
@@ -28,7 +36,7 @@ pub fn Score.meets(self, goal: Goal, site: Site) -> Bool {
   match goal {
     :route => @was_bridged
     :everyone => @across == crew_size
-    :par => @was_bridged and (@volleys_to_route else @volleys) <= site.par
+    :par => @was_bridged and (@volleys_to_route else @volleys) <= site.par and not @with_hints
   }
 }
 

@@ -29,3 +29,11 @@ test "par counts the volleys up to the first route, and a tie between records co
     expect better(good, poor, :first_gap) == good and better(poor, good, :first_gap) == good
   }
 }
+
+test "hints cost the par star and no other, and records are compared as ever" {
+  hinted = Score { ..bridged(100, 3), with_hints: true }
+  expect Goal.all.filter(goal => hinted.meets(goal, :first_gap)) == [Goal.route, :everyone]
+  for (good, poor) in [(bridged(100, 5), hinted), (hinted, bridged(100, 6))] {
+    expect better(good, poor, :first_gap) == good and better(poor, good, :first_gap) == good
+  }
+}

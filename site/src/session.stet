@@ -18,6 +18,8 @@ var spare_seconds = 0.0
 
 pub live game = @sitting.shown.game
 pub live aim = @sitting.shown.aim
+pub live with_hints = @sitting.shown.with_hints
+pub live outcome = @sitting.shown.score()
 pub live is_watching = @sitting.is_watching
 pub live site_set_aside = @sitting.set_aside?.game.site
 pub live phase = @game.phase

@@ -7,7 +7,14 @@ import ./plans
 import ./score { Score }
 
 // Each step of the history is the game as it was just before a volley.
-pub data Attempt { game: Game, aim: Aim, history: undo.History<Game> }
+pub data Attempt {
+  game: Game,
+  aim: Aim,
+  history: undo.History<Game>,
+  with_hints: Bool = false,  // This is outside the history, so taking back doesn't undo it.
+}
+
+pub fn Attempt.score(self) -> Score { score.of(@game, @with_hints) }
 
 fn Attempt.new(site: Site) -> Attempt {
   Attempt { game: Game(site), aim: plans.for_site(site)[0], history: undo.History<Game>.new() }
@@ -110,7 +117,7 @@ pub fn Sitting.advance(edit self) -> Score? {
   if @is_watching {
     @shown.follow_plan()
   } else if @shown.game.phase is :settling | :over and @shown.game.phase != earlier_phase {
-    return score.of(@shown.game)
+    return @shown.score()
   }
 
   none
