@@ -116,6 +116,10 @@ pub fn Game.is_at_rest(self) -> Bool {
   @quiet_ticks >= longest_sway or @world.sways_slower_than(resting_speed)
 }
 
+pub fn Game.differs_only_in_time(self, other: Game) -> Bool {
+  other == Game { ..self, world: World { ..@world, tick: other.world.tick } }
+}
+
 pub fn Game.advance(edit self) {
   claim never uses Crew.volunteer except [unpicking.release_one]
 

@@ -1,4 +1,5 @@
 // The answer to a player who asks for a hint.
+import ./aim { Aim }
 import ./game { Game }
 import ./outlook { Outlook }
 import ./search
@@ -11,7 +12,17 @@ pub fn find(swaying: Game) -> Answer {
   var game = copy swaying
   while not (game.is_at_rest() or game.is_bridged) { game.advance() }
   if game.phase != :aiming { return Answer { asked_of: game, hint: none } }
-  ahead = outlook.of(game, search.best_aim(game))
+  Answer(game, search.best_aim(game))
+}
+
+// The search only proposes a volley. This works out what it does, and whether that helps.
+pub fn Answer.new(game: Game, proposed: Aim) -> Answer {
+  ahead = outlook.of(game, proposed)
   hint: Outlook? = if ahead.helps(game) { ahead } else { none }
   Answer { asked_of: game, hint }
+}
+
+// An answer holds for as long as its bridge stays at rest, and never for any other.
+pub fn Answer.is_for(self, game: Game) -> Bool {
+  game.is_at_rest() and @asked_of.differs_only_in_time(game)
 }

@@ -3,6 +3,8 @@ import extra/undo
 import ./aim { Aim }
 import ./canyon { Site }
 import ./game { Game }
+import ./hint { Answer }
+import ./outlook { Outlook }
 import ./plans
 import ./score { Score }
 
@@ -12,6 +14,7 @@ pub data Attempt {
   aim: Aim,
   history: undo.History<Game>,
   with_hints: Bool = false,  // This is outside the history, so taking back doesn't undo it.
+  answer: Answer? = none,    // The latest to be found, which may be for an earlier bridge.
 }
 
 pub fn Attempt.score(self) -> Score { score.of(@game, @with_hints) }
@@ -20,11 +23,15 @@ fn Attempt.new(site: Site) -> Attempt {
   Attempt { game: Game(site), aim: plans.for_site(site)[0], history: undo.History<Game>.new() }
 }
 
+// Whether the player has asked for a hint, and hasn't done anything since to drop it.
+pub type Asking = not_asked | looking | answered
+
 pub type Sitting {
   pub readonly shown: Attempt,
   // While this is true the page plays the canyon's plan, and the player only looks on.
   pub readonly is_watching: Bool = false,
   pub readonly set_aside: Attempt? = none,
+  pub readonly asking: Asking = :not_asked,
 }
   // The player has only one game in progress, so setting one aside never displaces another.
   claim if @set_aside is not none { @is_watching or @shown.game.volleys == 0 }
@@ -61,6 +68,7 @@ pub fn Sitting.visit(edit self, site: Site) {
   left = replace(edit @shown, Attempt(site))
   if not @is_watching and left.game.volleys > 0 and left.game.phase != :over { @set_aside = left }
   @is_watching = false
+  @asking = :not_asked
 }
 
 pub fn Sitting.start_over(edit self) {
@@ -77,7 +85,9 @@ pub fn Sitting.watch(edit self) {
 }
 
 pub fn Sitting.set_aim(edit self, wanted: Aim) {
-  if not @is_watching { @shown.aim = wanted }
+  if @is_watching or wanted == @shown.aim { return }
+  @shown.aim = wanted
+  @asking = :not_asked
 }
 
 pub fn Sitting.can_launch(self) -> Bool { @shown.game.phase == :aiming and not @is_watching }
@@ -87,6 +97,7 @@ pub fn Sitting.launch(edit self) {
 
   if not @can_launch() { return }
   @set_aside = none
+  @asking = :not_asked
   @shown.history.record(copy @shown.game)
   @shown.game.launch(@shown.aim)
 }
@@ -99,12 +110,44 @@ pub fn Sitting.take_back(edit self) {
     identical(self, Sitting { shown: left, is_watching: false, set_aside: none })
   }
 
+  if @can_take_back() { @asking = :not_asked }
   if @set_aside.take() is some(left) {
     @shown = left
     @is_watching = false
   } else {
     @shown.history.undo(edit @shown.game)
   }
+}
+
+// If this leaves the sitting looking, it's for the caller to find an answer and pass it to `hear`.
+pub fn Sitting.ask(edit self) {
+  if not @can_launch() or @asking != :not_asked { return }
+  @asking = :looking
+  @answer_if_ready()
+}
+
+pub fn Sitting.hear(edit self, take answer: Answer) {
+  if @asking != :looking { return }
+  @shown.answer = answer
+  @answer_if_ready()
+}
+
+// An answer may be found before the bridge has come to rest, and then it has to wait.
+fn Sitting.answer_if_ready(edit self) {
+  if @asking != :looking { return }
+  answer = @shown.answer else return
+  if not answer.is_for(@shown.game) { return }
+  @asking = :answered
+  offered = answer.hint else return
+  @shown.aim = offered.aim
+  if not @shown.game.was_bridged { @shown.with_hints = true }
+}
+
+// The hint that's on show.
+pub fn Sitting.hint(self) -> Outlook? {
+  if @asking != :answered { return none }
+  answer = try @shown.answer
+  answer.hint
 }
 
 // Plays a tick, and returns any score to save. There's one as soon as nobody is left to move, since
@@ -114,6 +157,8 @@ pub fn Sitting.advance(edit self) -> Score? {
 
   earlier_phase = copy @shown.game.phase
   @shown.game.advance()
+  if @shown.game.is_bridged { @asking = :not_asked }
+  @answer_if_ready()
   if @is_watching {
     @shown.follow_plan()
   } else if @shown.game.phase is :settling | :over and @shown.game.phase != earlier_phase {

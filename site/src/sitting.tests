@@ -1,4 +1,6 @@
 import test_tabs { BrowserTab, css, role, wait }
+import ./aim { nearest_aim }
+import ./game { game_with_torn_route }
 import ./playing { open_game, settings, skip, tally }
 
 type Detour = start_over | visit(Site) | watch | aim(Aim) | wait(ticks: u8)
@@ -64,6 +66,176 @@ test "a game with no volley, one that's over and a watched one aren't set aside"
   var sitting = each(fresh, taken_back, over, watched)
   sitting.visit(:needle)
   expect not sitting.can_take_back()
+}
+
+fn Sitting.come_to_rest(edit self) -> List<Score> {
+  var scores = List<Score>()
+  while not @shown.game.is_at_rest() { scores.extend(@run(1)) }
+  scores
+}
+
+// Plays the first volleys of a canyon's plan, each from rest.
+fn after_volleys(count: Int, site: Site = :first_gap) -> Sitting {
+  var sitting = Sitting()
+  sitting.visit(site)
+  _ = sitting.come_to_rest()
+  for planned in plans.for_site(site)[..count] {
+    sitting.set_aim(planned)
+    sitting.launch()
+    _ = sitting.come_to_rest()
+  }
+
+  sitting
+}
+
+// This stands in for the search, which is slow.
+fn Sitting.answer_with(self, proposed: Aim) -> Answer {
+  var game = copy @shown.game
+  while not game.is_at_rest() and not game.is_bridged { game.advance() }
+  Answer(game, proposed)
+}
+
+const closing_volley = Aim { angle: 15, strength: 69, spread: 25 }
+const onto_near_lip = Aim { angle: 45, strength: 37, spread: 15 }
+
+test "an answer waits for the bridge to come to rest, and only then moves the aim and marks the game" {
+  var sitting = after_volleys(0)
+  sitting.launch()
+  while not sitting.can_launch() { _ = sitting.advance() }
+  sitting.ask()
+  sitting.hear(sitting.answer_with(onto_near_lip))
+  expect not sitting.shown.game.is_at_rest()
+  while not sitting.shown.game.is_at_rest() {
+    expect sitting.asking == :looking and sitting.hint() is none
+    expect sitting.shown.aim != onto_near_lip and not sitting.shown.with_hints
+    _ = sitting.advance()
+  }
+
+  expect sitting.hint()?.aim == onto_near_lip and sitting.shown.aim == onto_near_lip
+  expect sitting.shown.with_hints and sitting.shown.game.volleys == 1
+}
+
+test "asking again answers at once, until the game has changed" {
+  var sitting = after_volleys(2)
+  sitting.ask()
+  sitting.hear(sitting.answer_with(closing_volley))
+  sitting.start_over()
+  sitting.take_back()
+  sitting.set_aim(playing.into_river)
+  _ = sitting.run(500)
+  sitting.ask()
+  expect sitting.hint()?.aim == closing_volley and sitting.shown.aim == closing_volley
+
+  sitting.take_back()
+  sitting.ask()
+  expect sitting.asking == :looking
+}
+
+test "a bridge that sags into a route ends the search, for free" {
+  var sitting = after_volleys(3, site: :needle)
+  sitting.set_aim(nearest_aim(39, 100, 21))
+  sitting.launch()
+  while not sitting.can_launch() { _ = sitting.advance() }
+  sitting.ask()
+  sitting.hear(hint.find(sitting.shown.game))
+  expect sitting.asking == :looking
+  while not sitting.shown.game.was_bridged { _ = sitting.advance() }
+  expect sitting.asking == :not_asked
+  expect sitting.come_to_rest().last()?.stars(:needle) == 3
+}
+
+test "a hint after the first route is free" {
+  set_time_limit(2m)
+  var sitting = Sitting()
+  sitting.shown.game = game_with_torn_route(in_line: 22)
+  sitting.ask()
+  sitting.hear(hint.find(sitting.shown.game))
+  expect sitting.hint() is not none and not sitting.shown.with_hints
+
+  var scores = List<Score>()
+  while sitting.can_launch() {
+    sitting.launch()
+    scores.extend(sitting.come_to_rest())
+  }
+
+  expect scores.last()?.meets(:par, :first_gap) == true
+}
+
+// `deliver` passes on the answer to the latest question, however out of date that has become.
+type Move =
+  | ask(is_helpful: Bool)
+  | deliver
+  | nudge
+  | keep_aim
+  | launch
+  | take_back
+  | start_over
+  | visit
+  | watch
+  | wait(ticks: u8)
+  | rest
+
+type Moves = List<Move> where it.size <= 16
+
+fn Sitting.make(edit self, move: Move) {
+  match move {
+    :nudge => @set_aim(nearest_aim(45, 37, (@shown.aim.spread + 1) % 20))
+    :keep_aim => @set_aim(copy @shown.aim)
+    :launch => @launch()
+    :take_back => @take_back()
+    :start_over => @start_over()
+    :visit => @visit(:high_road)
+    :watch => @watch()
+    :wait(ticks) => _ = @run(ticks)
+    :rest => _ = @run(400)
+    :ask(_) | :deliver => {}
+  }
+}
+
+test "whatever the player does, hints change no game, show only when they should and mark only their own" (
+  moves: Moves,
+) {
+  set_time_limit(5m)
+  var helped = after_volleys(1), alone = copy helped, pending: Answer? = none
+  var is_wanted = false, is_marked = false, is_aside_marked = false
+  for move in [Move.ask(is_helpful: true)] + moves + [Move.deliver, :rest] {
+    match move {
+      :ask(is_helpful) => {
+        if alone.can_launch() {
+          is_wanted = true
+          pending = helped.answer_with(if is_helpful { onto_near_lip } else { playing.into_river })
+        }
+
+        helped.ask()
+      }
+      :deliver => if pending is some(answer) { helped.hear(answer) }
+      :nudge => is_wanted = false
+      :launch => if alone.can_launch() { is_wanted = false }
+      :take_back => {
+        if alone.can_take_back() { is_wanted = false }
+        if alone.set_aside is not none { is_marked = is_aside_marked }
+      }
+      :start_over | :visit | :watch => {
+        if alone.set_aside is none { is_aside_marked = is_marked }
+        (is_wanted, is_marked) = (false, false)
+      }
+      :keep_aim | :wait(_) | :rest => {}
+    }
+
+    helped.make(move)
+    alone.make(move)
+    if helped.hint() is some(offered) {
+      expect helped.shown.game.is_at_rest() and helped.shown.aim == offered.aim
+      expect outlook.of(helped.shown.game, offered.aim).then.world.crew == offered.then.world.crew
+      is_marked = is_marked or not helped.shown.game.was_bridged
+      alone.set_aim(offered.aim)
+    }
+
+    is_wanted = is_wanted and not alone.shown.game.is_bridged
+    expect (helped.asking != :not_asked) == is_wanted and helped.shown.with_hints == is_marked
+    expect helped.shown.game == alone.shown.game and helped.shown.aim == alone.shown.aim
+    expect helped.set_aside?.game == alone.set_aside?.game
+  }
 }
 
 const after_two_volleys: List<Text> = ["Waiting 80", "Linked 19", "Across 1", "Fallen 0"]
