@@ -97,7 +97,9 @@ h1 { margin: 0; font-size: 1.2rem }
 .actions .icon { color: #e9e2ff }
 .actions .inviting { background: #3d3169; color: #ffc94d }
 .actions svg { width: 1.2rem; height: 1.2rem }
-.actions .primary { min-width: 8.5rem; min-height: 2.75rem; margin-right: 0.6rem; font-size: 1.05rem; font-weight: 700 }
+.actions .primary { min-width: 8.5rem; min-height: 2.75rem; font-size: 1.05rem; font-weight: 700 }
+.actions .hint { min-height: 2.75rem; margin-right: 0.6rem; border-color: transparent; background: #3d3169 }
+.actions .hint:hover:enabled { background: #4d3f83 }
 
 .canyons { display: flex; gap: 0.15rem }
 .canyons button { flex-direction: column; gap: 0; height: auto; padding: 0.2rem 0.65rem; line-height: 1.2; white-space: nowrap }
@@ -162,7 +164,9 @@ dialog p, dialog kbd { color: #cfc8e6 }
   .controls { grid-template-columns: repeat(3, minmax(0, 1fr)); gap: 0.4rem 0.9rem; padding: 0.6rem 0.75rem }
   .setting { font-size: 0.8rem }
   .actions { grid-column: 1 / -1; gap: 0 }
-  .actions .primary { flex: 1; min-width: 0 }
+  .actions .primary { flex: 1; min-width: 0; padding-inline: 0 }
+  .actions .hint { margin-inline: 0.3rem 0.15rem; padding-inline: 0.6rem }
+  .actions .icon { width: 2.25rem; min-width: 0 }
 }
 
 /* A phone on its side has no height to spare, so the controls go beside the picture. */
@@ -179,7 +183,8 @@ dialog p, dialog kbd { color: #cfc8e6 }
   .advice { margin-top: 0.25rem; padding-block: 0.2rem; font-size: 0.75rem }
   .controls { grid-area: 2 / 2; grid-template-columns: minmax(0, 1fr); align-content: space-evenly; gap: 0; padding: 0 0.6rem }
   .actions { flex-wrap: wrap; justify-content: space-between; gap: 0.2rem 0 }
-  .actions .primary { flex: 1 0 100%; margin: 0 }
+  .actions .primary { flex: 1 0 68%; min-width: 0 }
+  .actions .hint { flex: 0 0 29%; margin: 0 0 0 3%; padding-inline: 0 }
   .actions .icon { width: 2.4rem; min-width: 0 }
   .result { margin-bottom: auto }
 }

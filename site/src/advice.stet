@@ -30,6 +30,12 @@ pub fn for_game(game: Game) -> Text {
   }
 }
 
+pub fn for_hint(makes_route: Bool, falls: Int) -> Text {
+  gain = if makes_route { "makes a route" } else { "narrows the gap" }
+  loss = if falls == 0 { "Nobody falls" } else { falls.with_noun("falls", "fall") }
+  "This volley {gain}. {loss}."
+}
+
 fn next_step(game: Game) -> Str {
   robots = game.world.crew.robots
   if game.was_bridged { return "The route broke! Close the gap again." }

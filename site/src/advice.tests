@@ -7,3 +7,9 @@ test "a short last volley is counted among those left" {
   world.fall(89)
   expect supply(world) == "1 volley left."
 }
+
+test for_hint {
+  true, 0  => "This volley makes a route. Nobody falls."
+  true, 1  => "This volley makes a route. 1 falls."
+  false, 2 => "This volley narrows the gap. 2 fall."
+}

@@ -19,6 +19,12 @@ view Page() {
     <p class="advice" role="status">
       if session.is_watching {
         "You're watching a solution. Start over to take a turn."
+      } else if session.asking == :looking {
+        "Looking for a volley…"
+      } else if session.hint is some(hint) {
+        {advice.for_hint(hint.then.is_bridged, hint.falls)}
+      } else if session.asking == :answered {
+        "I found no volley that helps. Try taking one back."
       } else {
         {advice.for_game(session.game)}
       }

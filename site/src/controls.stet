@@ -38,13 +38,21 @@ pub view Controls() {
       <button class="primary" disabled={not session.can_launch} on.click={session.launch()}>
         "Launch"
       </button>
+      <button
+        class="hint"
+        data-tip="Suggests a volley. Before your first route, that costs the par star."
+        disabled={not session.can_launch}
+        on.click={session.ask_for_hint()}
+      >
+        "Hint"
+      </button>
       <Tools/>
     </div>
   </footer>
 }
 
 view Tools() {
-  live has_begun = session.game.volleys > 0 or session.is_watching
+  live has_begun = session.game.volleys > 0 or session.is_watching or session.with_hints
   live can_return = session.site_set_aside is not none
 
   <Tool

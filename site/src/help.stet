@@ -18,6 +18,10 @@ pub view Help() {
       </li>
     </ul>
     <p>"A loose robot counts as waiting, whether it's in line, in the air or on its way over."</p>
+    <p>
+      <b>"Stuck?"</b>
+      " Hint, or H, aims a volley for the bridge that you've built, and outlines how it will turn out. Getting one before your first route costs that game the par star, even if you don't use it."
+    </p>
     <shortcuts.Sheet commands={keys.commands}/>
     <footer>
       <button on.click={session.watch()}>"Watch this canyon solved"</button>

@@ -7,6 +7,7 @@ import ./sound
 pub type Order =
   | adjust(angle: Int, strength: Int, spread: Int)
   | launch
+  | hint
   | take_back
   | start_over
   | fast_forward
@@ -21,6 +22,7 @@ pub const commands: List<Command<Order>> = [
   Command { id: :adjust(0, 0, 5), label: "More spread", keys: "w" },
   Command { id: :adjust(0, 0, -5), label: "Less spread", keys: "s" },
   Command { id: :launch, label: "Launch", keys: "space" },
+  Command { id: :hint, label: "Hint", keys: "h" },
   Command { id: :take_back, label: "Take back", keys: "z" },
   Command { id: :start_over, label: "Start over", keys: "r" },
   Command { id: :fast_forward, label: "Fast forward", keys: "f" },
@@ -41,6 +43,7 @@ pub fn press(event: KeyEvent) {
       session.set_aim(nearest_aim(aim.angle + angle, aim.strength + strength, aim.spread + spread))
     }
     :launch => session.launch()
+    :hint => session.ask_for_hint()
     :take_back => session.take_back()
     :start_over => session.start_over()
     :fast_forward => session.toggle_speed()

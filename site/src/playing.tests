@@ -60,4 +60,11 @@ pub fn win_without_waiting(tab: BrowserTab, site: Site) {
   expect becomes_true(30s, () => tab.is_visible("Everyone who could cross has crossed."))
 }
 
+// Asks for a hint, and returns what the page says once it has stopped looking.
+pub fn ask(tab: BrowserTab) -> Text {
+  tab.press("h")
+  expect becomes_true(10s, () => not tab.has_text(css(".advice"), "Looking for a volley…"))
+  tab.texts(css(".advice")).join("")
+}
+
 pub const into_river = Aim { angle: 60, strength: 65, spread: 0 }

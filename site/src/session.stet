@@ -1,6 +1,8 @@
 // The game that's on the page, and everything that the player can do to it.
+import worker
 import ./aim { Aim }
 import ./canyon { Site }
+import ./hint as hints
 import ./records
 import ./sitting { Sitting }
 import ./sound
@@ -16,6 +18,9 @@ pub var shows_help = false
 // This is time that has passed, but is too short to have made a tick.
 var spare_seconds = 0.0
 
+// Counting the searches lets one that's ended and begun again within a frame start afresh.
+var searches = 0
+
 pub live game = @sitting.shown.game
 pub live aim = @sitting.shown.aim
 pub live with_hints = @sitting.shown.with_hints
@@ -26,6 +31,8 @@ pub live phase = @game.phase
 pub live tally = @game.world.crew.tally()
 pub live can_launch = @sitting.can_launch()
 pub live can_undo = @sitting.can_take_back()
+pub live asking = @sitting.asking
+pub live hint = @sitting.hint()
 
 pub fn visit(site: Site) { @sitting.visit(site) }
 pub fn start_over() { @sitting.start_over() }
@@ -41,6 +48,21 @@ pub fn set_aim(wanted: Aim) { @sitting.set_aim(wanted) }
 pub fn launch() {
   if @can_launch { sound.prepare() }
   @sitting.launch()
+}
+
+pub fn ask_for_hint() {
+  if @asking == :not_asked { @searches += 1 }
+  @sitting.ask()
+}
+
+// If the worker's script can't be loaded, as when the connection has gone, the page does the work.
+task look_for_hint {
+  run while @asking == :looking
+  restart on @searches
+
+  asked_of = copy @game
+  answer = await worker.run(() => hints.find(asked_of)) else hints.find(asked_of)
+  @sitting.hear(answer)
 }
 
 pub fn take_back() { @sitting.take_back() }

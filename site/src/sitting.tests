@@ -238,10 +238,10 @@ test "whatever the player does, hints change no game, show only when they should
   }
 }
 
-const after_two_volleys: List<Text> = ["Waiting 80", "Linked 19", "Across 1", "Fallen 0"]
-const at_the_start: List<Text> = ["Waiting 100", "Linked 0", "Across 0", "Fallen 0"]
+pub const after_two_volleys: List<Text> = ["Waiting 80", "Linked 19", "Across 1", "Fallen 0"]
+pub const at_the_start: List<Text> = ["Waiting 100", "Linked 0", "Across 0", "Fallen 0"]
 
-fn open_after_two_volleys() -> BrowserTab {
+pub fn open_after_two_volleys() -> BrowserTab {
   tab = open_game()
   for planned in plans.for_site(:first_gap)[..2] { playing.launch(tab, planned) }
   expect tally(tab) == after_two_volleys
