@@ -13,7 +13,7 @@ body { background: var(--ink) }
 
 .game {
   display: grid;
-  grid-template: auto minmax(16rem, 1fr) auto / minmax(0, 1fr);
+  grid-template: auto auto minmax(16rem, 1fr) auto / minmax(0, 1fr);
   height: 100dvh;
   background: var(--ink);
 }
@@ -29,7 +29,7 @@ h1 { margin: 0; font-size: 1.2rem }
 
 .advice {
   z-index: 1;
-  grid-area: 2 / 1;
+  grid-area: 3 / 1;
   place-self: start center;
   max-width: calc(100% - 1.5rem);
   margin: 0.75rem 0 0;
@@ -46,7 +46,7 @@ h1 { margin: 0; font-size: 1.2rem }
 
 .par {
   z-index: 1;
-  grid-area: 2 / 1;
+  grid-area: 3 / 1;
   place-self: end start;
   margin: 0 0 0.6rem 1.25rem;
   color: #e9e2ff;
@@ -54,7 +54,7 @@ h1 { margin: 0; font-size: 1.2rem }
   pointer-events: none;
 }
 
-.stage { position: relative; grid-area: 2 / 1; overflow: hidden }
+.stage { position: relative; grid-area: 3 / 1; overflow: hidden }
 .stage canvas { position: absolute; inset: 0; width: 100%; height: 100% }
 .stage .action { cursor: crosshair; touch-action: none }
 
@@ -81,6 +81,7 @@ h1 { margin: 0; font-size: 1.2rem }
 
 .controls {
   display: grid;
+  grid-row: 4;
   grid-template-columns: repeat(3, minmax(0, 15rem)) auto;
   align-items: center;
   justify-content: center;
@@ -147,6 +148,7 @@ dialog p, dialog kbd { color: #cfc8e6 }
   .game > header { flex-wrap: wrap; row-gap: 0.1rem }
   .canyons { order: 1; justify-content: center; width: 100% }
   .controls { column-gap: 1.25rem }
+  .actions .primary { min-width: 5.5rem }
 }
 
 /* A phone that's upright. */
@@ -171,7 +173,7 @@ dialog p, dialog kbd { color: #cfc8e6 }
 
 /* A phone on its side has no height to spare, so the controls go beside the picture. */
 @media (max-height: 500px) and (min-width: 560px) {
-  .game { grid-template: auto minmax(0, 1fr) / minmax(0, 1fr) 13.5rem }
+  .game { grid-template: auto auto minmax(0, 1fr) / minmax(0, 1fr) 13.5rem }
   .game > header { grid-column: 1 / -1; flex-wrap: nowrap; gap: 0.5rem; padding: 0.15rem 0.5rem }
   h1 { position: absolute; width: 1px; height: 1px; overflow: hidden; clip-path: inset(50%) }
   .canyons { order: 0; width: auto }
@@ -181,10 +183,15 @@ dialog p, dialog kbd { color: #cfc8e6 }
   .tally dt { font-size: 0.7rem }
   .tally dd { font-size: 1rem; text-align: center }
   .advice { margin-top: 0.25rem; padding-block: 0.2rem; font-size: 0.75rem }
-  .controls { grid-area: 2 / 2; grid-template-columns: minmax(0, 1fr); align-content: space-evenly; gap: 0; padding: 0 0.6rem }
+  .controls { grid-area: 2 / 2 / 4; grid-template-columns: minmax(0, 1fr); align-content: space-evenly; gap: 0; padding: 0 0.6rem }
   .actions { flex-wrap: wrap; justify-content: space-between; gap: 0.2rem 0 }
   .actions .primary { flex: 1 0 68%; min-width: 0 }
   .actions .hint { flex: 0 0 29%; margin: 0 0 0 3%; padding-inline: 0 }
   .actions .icon { width: 2.4rem; min-width: 0 }
   .result { margin-bottom: auto }
+}
+
+/* A hint's outlines can be anywhere in a phone's small picture, so its words get the row above. */
+@media (max-width: 720px), (max-height: 500px) {
+  .advice.beside-outlines { grid-row: 2; max-width: none; margin: 0; padding: 0.15rem 0.5rem }
 }

@@ -16,7 +16,7 @@ view Page() {
       <Tally/>
     </header>
     <Stage/>
-    <p class="advice" role="status">
+    <p class="advice" class.beside-outlines={session.hint is not none} role="status">
       if session.is_watching {
         "You're watching a solution. Start over to take a turn."
       } else if session.asking == :looking {

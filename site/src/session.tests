@@ -39,6 +39,8 @@ test "the button sets the sliders to the search's volley and launches nothing, a
   expect tab.is_visible("This volley narrows the gap. Nobody falls.")
   expect settings(tab)
     == ["{offered.aim.angle}°", "{offered.aim.strength}%", "{offered.aim.spread}%"]
+  expect tab.value("Angle") == "{offered.aim.angle}"
+    and tab.value("Spread") == "{offered.aim.spread}"
   expect tally(tab) == ["Waiting 70", "Linked 29", "Across 1", "Fallen 0"]
 
   tab.click("Launch")

@@ -5,6 +5,7 @@ import ./camera { Camera }
 import ./canyon { Site }
 import ./picture/crowd
 import ./picture/launcher
+import ./picture/outlines
 import ./picture/pen as draw { Pen }
 import ./picture/scenery
 import ./picture/sights
@@ -62,8 +63,12 @@ fn paint_action(pen: Pen, flourishes: [Spark], seconds: F64) {
   game = session.game
   sparks.paint_flag(pen, game.world.canyon.far_lip + at(46.0, 0.0), game.was_bridged, seconds)
   launcher.paint_tower(pen)
-  if game.phase == :aiming { sights.paint(pen, game.world, session.aim, seconds) }
+  if game.phase == :aiming and session.hint is none {
+    sights.paint(pen, game.world, session.aim, seconds)
+  }
+
   crowd.paint(pen, game.world, seconds)
+  if session.hint is some(hint) { outlines.paint(pen, hint.then.world) }
   for spark in flourishes { sparks.paint(pen, spark) }
   launcher.paint_barrel(pen, session.aim)
 }

@@ -1,9 +1,11 @@
 import test_tabs { BrowserTab, css, wait }
 import ./aim { nearest_aim, volley_size }
 import ./forecast
-import ./game { Game }
+import ./game { Game, game_after, two_volleys }
+import ./hint
 import ./plans
-import ./playing { launch, open_game, pixel_of, point_at, set_aim, settings, win }
+import ./sitting { open_after_two_volleys }
+import ./playing { ask, launch, open_game, pixel_of, point_at, set_aim, settings, win }
 
 with test_tabs
 
@@ -133,6 +135,54 @@ test "however a volley is spread, no landing dot is darkened by another" {
         throw = forecast.of_throw(world, aim.velocity(place))
         expect throw.landing == :river or is_bright(tab, throw.end)
       }
+    }
+  }
+}
+
+// An outline is white round its edge, though the rim of an arm may darken one side.
+fn shows_ring(tab: BrowserTab, center: Vector) -> Bool {
+  [at(11.0, 0.0), at(-11.0, 0.0), at(0.0, 11.0), at(0.0, -11.0)].count(
+    offset => color_in_canyon(tab, center + offset).2 > 200
+  ) >= 3
+}
+
+test "a hint outlines each robot that will be linked, in place of the forecast, until the aim changes" {
+  set_time_limit(3m)
+  game = game_after(:first_gap, two_volleys)
+  offered = hint.find(game).hint else panic("there's a hint")
+  foreseen = offered.then.world.holders().map(id => offered.then.world.bodies[id].position)
+  over_the_gap = foreseen.filter(center => 190.0 < center.x < 290.0)
+  dot = forecast.of_throw(game.world, offered.aim.velocity(0)).end
+  tab = open_after_two_volleys()
+  set_aim(tab, offered.aim)
+  wait(400ms)
+  expect is_bright(tab, dot) and not over_the_gap.is_empty()
+
+  _ = ask(tab)
+  wait(400ms)
+  expect foreseen.size > game.world.holders().size and not is_bright(tab, dot)
+  for center in foreseen { expect shows_ring(tab, center) }
+  for center in over_the_gap { expect color_in_canyon(tab, center) == (0, 0, 0) }
+
+  other = nearest_aim(45, 37, 15)
+  set_aim(tab, other)
+  wait(400ms)
+  expect is_bright(tab, forecast.of_throw(game.world, other.velocity(0)).end)
+  for center in over_the_gap { expect not shows_ring(tab, center) }
+}
+
+test "on a phone, either way up, a hint's words are clear of the picture and everything still fits" {
+  set_time_limit(3m)
+  tab = open_after_two_volleys()
+  tab.press("r")
+  expect ask(tab).starts_with("This volley")
+  for (width, height) in [(340, 640), (390, 800), (568, 320), (667, 375), (932, 430)] {
+    tab.resize(width, height)
+    words = tab.bounding_box(css(".advice"))
+    expect words.y + words.height <= tab.bounding_box(css(".action")).y
+    expect not tab.overflows_horizontally(css("html, .controls, .actions button"))
+    for box in tab.bounding_boxes(css(".advice, button, input")) {
+      expect box.x + box.width <= F64(width) and box.y + box.height <= F64(height)
     }
   }
 }

@@ -75,7 +75,7 @@ fn paint_bridge(pen: Pen, world: World, seconds: F64) {
 }
 
 // A hand takes a companion by the rim.
-fn grip_point(world: World, id: RobotId, hand: Hand) -> Vector? {
+pub fn grip_point(world: World, id: RobotId, hand: Hand) -> Vector? {
   end = try world.hand_position(id, hand)
   if world.crew.robots[id].hold(hand) is :rock(_) { return end }
   end.moved_toward(world.bodies[id].position, robot_radius)
