@@ -116,12 +116,22 @@ pub fn Game.is_at_rest(self) -> Bool {
   @quiet_ticks >= longest_sway or @world.sways_slower_than(resting_speed)
 }
 
+// The events of a tick are only for show.
 pub fn Game.differs_only_in_time(self, other: Game) -> Bool {
-  other == Game { ..self, world: World { ..@world, tick: other.world.tick } }
+  other == Game {
+    ..self,
+    world: World { ..@world, tick: other.world.tick, events: other.world.events },
+  }
 }
 
 pub fn Game.advance(edit self) {
   claim never uses Crew.volunteer except [unpicking.release_one]
+  claim if old @is_at_rest() {
+    identical(self, Game {
+      ..old self,
+      world: World { ..old @world, tick: @world.tick, events: @world.events },
+    }) and @is_at_rest()
+  }
 
   @world.events.clear()
   if @phase != :over and not @is_at_rest() { @move_everyone() }

@@ -8,6 +8,8 @@ import ./world { robot_radius }
 pub data Outlook { aim: Aim, then: Game, falls: Int }
 
 pub fn of(game: Game, aim: Aim) -> Outlook {
+  claim result.aim == aim
+
   var then = copy game
   then.launch(aim)
   while not (then.is_bridged or then.is_at_rest() or has_missed_last_chance(then)) {
@@ -20,7 +22,7 @@ pub fn of(game: Game, aim: Aim) -> Outlook {
 // The gap has to narrow by enough to see, and that's no use unless there's another volley to come.
 pub fn Outlook.helps(self, game: Game) -> Bool {
   @then.is_bridged
-    or (@then.phase == :aiming
+    or (@then.world.next_in_line() is not none
       and gap.of(@then.world).width() <= gap.of(game.world).width() - robot_radius)
 }
 

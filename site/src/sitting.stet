@@ -17,7 +17,11 @@ pub data Attempt {
   answer: Answer? = none,    // The latest to be found, which may be for an earlier bridge.
 }
 
-pub fn Attempt.score(self) -> Score { score.of(@game, @with_hints) }
+pub fn Attempt.score(self) -> Score {
+  claim if @with_hints { not result.meets(:par, @game.site) }
+
+  score.of(@game, @with_hints)
+}
 
 fn Attempt.new(site: Site) -> Attempt {
   Attempt { game: Game(site), aim: plans.for_site(site)[0], history: undo.History<Game>.new() }
@@ -50,6 +54,26 @@ pub type Sitting {
         and (@is_watching or @shown.game.volleys == 0 or identical(some(@shown), old @set_aside))
     }
   }
+  // The answer on show is for the bridge on show, which is at rest, and the launcher is set to its
+  // volley. One that comes before the first route has marked the game.
+  claim if @asking == :answered {
+    @shown.answer is some(answer)
+      and answer.is_for(@shown.game)
+      and if answer.hint is some(offered) {
+        @shown.aim == offered.aim and (@shown.with_hints or @shown.game.was_bridged)
+      }
+  }
+  claim if @is_watching { @asking == :not_asked }
+  // Nothing else marks a game, and the mark only leaves the page when the game does.
+  claim every pub method {
+    if @shown.with_hints != old @shown.with_hints and not identical(some(@shown), old @set_aside) {
+      if @shown.with_hints {
+        @hint() is not none and not @shown.game.was_bridged
+      } else {
+        Attempt.new returned _
+      }
+    }
+  }
 
 // The player's own game, wherever it is, if it has a volley and isn't over.
 spec fn Sitting.game_in_progress(self) -> Attempt? {
@@ -64,6 +88,7 @@ pub fn Sitting.new() -> Sitting { Sitting { shown: Attempt(:first_gap) } }
 
 pub fn Sitting.visit(edit self, site: Site) {
   claim identical(@set_aside, old @game_in_progress())
+  claim @asking == :not_asked and not @shown.with_hints
 
   left = replace(edit @shown, Attempt(site))
   if not @is_watching and left.game.volleys > 0 and left.game.phase != :over { @set_aside = left }
@@ -73,6 +98,7 @@ pub fn Sitting.visit(edit self, site: Site) {
 
 pub fn Sitting.start_over(edit self) {
   claim identical(@set_aside, old @game_in_progress())
+  claim @asking == :not_asked and not @shown.with_hints
 
   @visit(@shown.game.site)
 }
@@ -85,6 +111,8 @@ pub fn Sitting.watch(edit self) {
 }
 
 pub fn Sitting.set_aim(edit self, wanted: Aim) {
+  claim @shown.aim == old @shown.aim or @asking == :not_asked
+
   if @is_watching or wanted == @shown.aim { return }
   @shown.aim = wanted
   @asking = :not_asked
@@ -93,7 +121,11 @@ pub fn Sitting.set_aim(edit self, wanted: Aim) {
 pub fn Sitting.can_launch(self) -> Bool { @shown.game.phase == :aiming and not @is_watching }
 
 pub fn Sitting.launch(edit self) {
-  claim if old @can_launch() { @set_aside is none } else { identical(self, old self) }
+  claim if old @can_launch() {
+    @set_aside is none and @asking == :not_asked
+  } else {
+    identical(self, old self)
+  }
 
   if not @can_launch() { return }
   @set_aside = none
@@ -110,6 +142,8 @@ pub fn Sitting.take_back(edit self) {
     identical(self, Sitting { shown: left, is_watching: false, set_aside: none })
   }
 
+  claim if old @can_take_back() { @asking == :not_asked }
+
   if @can_take_back() { @asking = :not_asked }
   if @set_aside.take() is some(left) {
     @shown = left
@@ -119,14 +153,26 @@ pub fn Sitting.take_back(edit self) {
   }
 }
 
+spec fn Sitting.has_same_games(self, other: Sitting) -> Bool {
+  identical(@shown.game, other.shown.game)
+    and identical(@shown.history, other.shown.history)
+    and identical(@set_aside, other.set_aside)
+}
+
 // If this leaves the sitting looking, it's for the caller to find an answer and pass it to `hear`.
 pub fn Sitting.ask(edit self) {
+  claim @has_same_games(old self)
+  claim if old @can_launch() { @asking != :not_asked } else { identical(self, old self) }
+
   if not @can_launch() or @asking != :not_asked { return }
   @asking = :looking
   @answer_if_ready()
 }
 
 pub fn Sitting.hear(edit self, take answer: Answer) {
+  claim @has_same_games(old self)
+  claim if old @asking != :looking { identical(self, old self) }
+
   if @asking != :looking { return }
   @shown.answer = answer
   @answer_if_ready()
@@ -145,6 +191,12 @@ fn Sitting.answer_if_ready(edit self) {
 
 // The hint that's on show.
 pub fn Sitting.hint(self) -> Outlook? {
+  claim if result is some(offered) {
+    @shown.game.is_at_rest()
+      and @shown.aim == offered.aim
+      and (@shown.with_hints or @shown.game.was_bridged)
+  }
+
   if @asking != :answered { return none }
   answer = try @shown.answer
   answer.hint
@@ -154,6 +206,11 @@ pub fn Sitting.hint(self) -> Outlook? {
 // the player may not wait for the result.
 pub fn Sitting.advance(edit self) -> Score? {
   claim if result is not none { not @is_watching }
+  claim if result is some(earned) and @shown.with_hints { not earned.meets(:par, @shown.game.site) }
+  claim if old @asking == :not_asked or @shown.game.is_bridged { @asking == :not_asked }
+
+  // The game takes the same tick whether or not a hint has been asked for.
+  claim @is_watching or identical(@shown.game, after_tick(old @shown.game))
 
   earlier_phase = copy @shown.game.phase
   @shown.game.advance()
@@ -166,6 +223,12 @@ pub fn Sitting.advance(edit self) -> Score? {
   }
 
   none
+}
+
+// This is for a claim, which can't edit a game.
+fn after_tick(take game: Game) -> Game {
+  game.advance()
+  game
 }
 
 // The next aim is on show for as long as the bridge takes to come to rest.

@@ -163,7 +163,11 @@ pub fn World.fall(edit self, id: RobotId) {
   @report(:splash, id)
 }
 
-pub fn World.next_in_line(self) -> RobotId? { @ids_where(body => body.activity is :queuing).last() }
+pub fn World.next_in_line(self) -> RobotId? {
+  claim if result is some(id) { @bodies[id].activity is :queuing }
+
+  @ids_where(body => body.activity is :queuing).last()
+}
 
 // The far end of an arm, unless its hand is empty.
 pub fn World.hand_position(self, id: RobotId, hand: Hand) -> Vector? {
