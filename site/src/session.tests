@@ -49,6 +49,20 @@ test "the button sets the sliders to the search's volley and launches nothing, a
   expect tally(tab)[1] == "Linked {offered.then.world.holders().size}"
 }
 
+test "following hints from the start wins every star but par" {
+  set_time_limit(5m)
+  tab = open_game()
+  for _ in 0..5 {
+    words = ask(tab)
+    tab.press("space")
+    skip(tab, 12s)
+    if words.starts_with("This volley makes a route.") { break }
+  }
+
+  skip(tab, 30s)
+  expect tab.texts(css(".result .met")) == ["Done: Make a route", "Done: Get all hundred across"]
+}
+
 test "a hint costs its own game the par star even if it isn't used, and costs no other game" {
   set_time_limit(5m)
   tab = open_after_two_volleys()
