@@ -25,6 +25,16 @@ Whenever you could launch, Hint or H looks for a volley that suits the bridge th
 
 A volley helps if it makes a route, or if it narrows the gap by at least a robot's radius and isn't the last. **The gap** is the shortest straight line between the two sides, where a side is its cliff and the linked robots that have a way to it. Of the volleys that help, a hint prefers a route, and then the fewest falls. After that it prefers one that hangs nobody more from the fang, since they'd block later throws, and then the narrowest gap.
 
+It tries up to 120 volleys, in a worker, and stops early at a route where nobody falls. In Chromium on a desktop that took under three seconds for 30 linked robots, and eight for 90. If the worker's script can't be loaded, the page does the search itself, and stands still meanwhile.
+
+Hints don't always win. Of 200 games in each canyon that began with one to three volleys aimed anywhere, following them made a route in this many:
+
+| First Gap | The Needle | High Road | Long Drop | The Fang | Overall |
+|-|-|-|-|-|-|
+| 198 | 200 | 194 | 199 | 174 | 96.5% |
+
+`stet build slow/hint_rates.stet && tmp/hint_rates` measures that again, in about eight minutes.
+
 Changing the aim, launching, taking back, starting over, choosing another canyon or watching a solution clears the hint, or ends the search for one. So does a bridge that sags into a route. Asking doesn't discard a game that's set aside.
 
 Once a volley has been suggested before a game's first route, that game is marked "with hints" and can't earn the par star, whether or not you use the volley. An ended search, one that finds nothing and a hint after the first route are free. The mark stays when volleys are taken back, and is set aside and brought back with its game. Start over begins an unmarked one. A marked game with no volley isn't set aside, any more than an unmarked one is.
@@ -68,7 +78,17 @@ That stops short of rescuing as many as possible. The proofs are about grips and
 
 That the buttons and keys do these things, and what the page says of them, is only tested.
 
-**Of two scores,** it's proved that the one that's kept has more stars, or else more across, or else no more volleys. So a record gives up robots only for a star. The par star is proved to go by the volleys up to the first route. Awarding the other two and saving the record are only tested.
+**These are proved of hints** (hint.stet and sitting.stet):
+
+- A hint is on show only while the bridge is at rest and the launcher is set to its volley. It's the outcome of looking ahead with that volley, in a game that differs from this one only in the time. That the look ahead stops at the right tick and counts the falls, and that waiting makes no difference, is only tested.
+- A hint never spends the last of the line without making a route.
+- Asking, and getting an answer, change no game, its earlier volleys or one that's set aside. A tick does the same to the game whether or not a hint has been asked for.
+- Changing the aim, launching, taking back, starting over, choosing a canyon, watching or a route ends the hint or the search. An answer that comes while nobody is looking for one is ignored.
+- A game is marked when a volley is suggested before its first route, and at no other time. It stays marked until it's left for another, and its score never has the par star.
+
+That hints are found, how good they are and how the gap is measured are only tested, as are the outlines and the words.
+
+**Of two scores,** it's proved that the one that's kept has more stars, or else more across, or else no more volleys. So a record gives up robots only for a star. The par star is proved to go by the volleys up to the first route, and the mark for hints. Awarding the other two and saving the record are only tested.
 
 The proofs are about calls that return. Indexes and sums that aren't proved safe are checked at run time, as is the rule that only a waiting robot arrives or falls.
 
@@ -100,9 +120,10 @@ It's all in site/src.
 | Who holds what, and who can reach what | grips, chains, crew, ways, routes, and lemmas/ |
 | The simulation, which has no randomness | game runs physics, flight, hands, joining, climbing and unpicking on a world |
 | The canyons and the launcher | canyon, rock, aim, forecast, plans |
+| Hints | search proposes a volley, outlook plays it ahead, gap measures it, and hint has the answer |
 | The page | sitting has the rules of play, session has the state, and app, stage, controls, keys, help and result have the views and the input |
 | The drawing | camera, and picture/ |
 
-The solutions in plans.stet depend on the exact physics and rocks, so a change to either will fail their test until new ones are found. The tests in game.tests that start from a plan need those too, and those of heavy or tearing bridges will need new volleys.
+The solutions in plans.stet depend on the exact physics and rocks, so a change to either will fail their test until new ones are found. The tests in game.tests that start from a plan need those too, and those of heavy or tearing bridges will need new volleys. Measure the hints' rates again after such a change, or one to search.stet.
 
 The page uses Stet's look, icons, dialog, tooltips, shortcuts and undo. It leaves out extra/gestures, since aiming needs the place where one pointer is, and there's nothing to pan or zoom. It leaves out toasts too, since the notice of a game that's set aside has to show for just as long as that's so.
