@@ -13,15 +13,25 @@ It's a web page that draws on a 2D canvas, written in Stet. Stet's pages are exp
 
 Drag on the picture to aim, or set the angle, strength and spread with the sliders, and press Launch. The dots show where each of the ten will first meet something, if nothing moves, and a red cross means the river. Arms turn amber and then red before they let go.
 
-The arrow keys aim, W and S set the spread, and Z takes back a volley. Space always launches, so use Enter to press another button. `?` opens the help, which has the other keys and can play a solution for you. Keys do nothing behind a dialog.
+The arrow keys aim, W and S set the spread, and Z takes back the latest volley or call. Space always launches, so use Enter to press another button. `?` opens the help, which has the other keys and can play a solution for you. Keys do nothing behind a dialog.
 
 Starting over, choosing another canyon or watching a solution sets your game aside, if it has a volley and isn't over. Until you next launch, the page says so, and Z or "Back to your game" returns to it just as you left it, and ends any watching. A watched solution is never set aside.
 
 There are five canyons, each with three stars to earn: for making a route, for getting all hundred across, and for making a route within par, without hints. Par counts the volleys up to the first route, so mending a broken one doesn't cost that star. The volleys shown, and a tie between records, count them all. A record that doesn't say when its route was made has all of its volleys counted against par. The browser keeps your best score in each, as soon as nobody is left to move. A reload discards a game in progress, and one that's set aside.
 
+## Calling a robot back
+
+Whenever you could launch and somebody is linked, "Call back" or C lets you choose a robot. The next click or tap on the picture doesn't aim. It chooses the linked robot whose middle is nearest, within 24 pixels, and ends the choosing. So does the button or C again, Escape, or anything that ends the search for a hint.
+
+The robot lets go and is back in line at once, from anywhere in the canyon. It's launched like any other, so the last volley may be short. The bridge then settles, which can tear it, and the aim stays as it was. Calls are unlimited, aren't volleys and cost no star. Z takes them back one at a time, each to exactly the game before it.
+
+A call is refused if there's no linked robot there, if others would be cut off from rock without that one, or if the bridge has torn since the choosing began and robots are still in the air. That changes nothing, and the page says why until you do something else. It never takes another robot in place of the nearest.
+
+Choosing ends a search for a hint, so that the aim can't move meanwhile, and asking for a hint ends the choosing. A hint that's already on show stays until a call is carried out.
+
 ## Hints
 
-Whenever you could launch, Hint or H looks for a volley that suits the bridge that you've built. Once the bridge is at rest, it sets the three sliders, and never launches. It looks ahead until that volley makes a route, or else until the bridge is at rest again. It outlines the linked robots as they'll be then, in place of the forecast, and says how many more will have fallen by then. If nothing that it tries helps, it says so and leaves the aim alone. The same bridge always gets the same hint, and asking again before the game has changed answers at once.
+Whenever you could launch, Hint or H looks for a volley that suits the bridge that you've built. Once the bridge is at rest, it sets the three sliders, and never launches. It looks ahead until that volley makes a route, or else until the bridge is at rest again. It outlines the linked robots as they'll be then, in place of the forecast, and says how many more will have fallen by then, so any who fall after the route aren't counted. If nothing that it tries helps, it says so and leaves the aim alone. The same bridge always gets the same hint, and asking again before the game has changed answers at once.
 
 A volley helps if it makes a route, or if it narrows the gap by at least a robot's radius and isn't the last. **The gap** is the shortest straight line between the two sides, where a side is its cliff and the linked robots that have a way to it. Of the volleys that help, a hint prefers a route, and then the fewest falls. After that it prefers one that hangs nobody more from the fang, since they'd block later throws, and then the narrowest gap.
 
@@ -35,9 +45,9 @@ Hints don't always win. Of 200 games in each canyon that began with one to three
 
 `stet build slow/hint_rates.stet && tmp/hint_rates` measures that again, in about eight minutes.
 
-Changing the aim, launching, taking back, starting over, choosing another canyon or watching a solution clears the hint, or ends the search for one. So does a bridge that sags into a route. Asking doesn't discard a game that's set aside.
+Changing the aim, launching, calling a robot back, taking back, starting over, choosing another canyon or watching a solution clears the hint, or ends the search for one. So does a bridge that sags into a route. Asking doesn't discard a game that's set aside.
 
-Once a volley has been suggested before a game's first route, that game is marked "with hints" and can't earn the par star, whether or not you use the volley. An ended search, one that finds nothing and a hint after the first route are free. The mark stays when volleys are taken back, and is set aside and brought back with its game. Start over begins an unmarked one. A marked game with no volley isn't set aside, any more than an unmarked one is.
+Once a volley has been suggested before a game's first route, that game is marked "with hints" and can't earn the par star, whether or not you use the volley. An ended search, one that finds nothing and a hint after the first route are free. The mark stays when volleys are taken back, and is set aside and brought back with its game. Start over begins an unmarked one, so you may note a hint, start over and use it unmarked. A marked game with no volley isn't set aside, any more than an unmarked one is.
 
 ## The rules that it keeps
 
@@ -106,7 +116,7 @@ The proofs are about calls that return. Indexes and sums that aren't proved safe
 - A robot that brushes rock or the side of a fixed companion grabs hold. One that lands on top of the bridge bounces or rolls on instead, and grabs hold at the end, or after about two seconds, if it's still within reach. So it may still miss the bridge.
 - A robot whose grip is torn open can't grab again for a third of a second. Any that this cuts off from rock let go of each other, and fall separately.
 - When two parts of the bridge touch, a robot gives up a grip that can be spared to join them.
-- Nobody leaves the bridge until a route has existed and the line is empty. If there's never a route, those on the far wall stay there. If a route breaks while some are still in line, you aim again.
+- Unless it's called back, no robot volunteers to leave the bridge until a route has existed and the line is empty. If there's never a route, those on the far wall stay there. If a route breaks while some are still in line, you aim again.
 - A bridge of more than forty would tear if it swung from the far wall. So it first thins itself from behind, keeping its shortest routes, and then lets go of the near wall. While it's that heavy, it waits for its swaying to die down before each robot leaves, but for no more than a second.
 - Only a loose robot is lost to the river. One that's holding on can be dipped in it.
 - A robot that bounces or rolls onto the far ledge is across, even without a route.
