@@ -352,3 +352,20 @@ test "without a route, those on the far wall keep their places" {
   expect game.phase == :over and not game.was_bridged
   expect game.world.crew.tally() == Tally { waiting: 0, linked: 10, across: 0, fallen: 90 }
 }
+
+// Sums up a drawn game by its length, its figures and where everyone ended up.
+fn summary_of_drawn_game(site: Site) -> (Int, Int, Int, Int) {
+  var rng = random.new(Int(site))
+  world = play_near(site, plans.for_site(site), edit rng).game.world
+  places = world.bodies.sum(body => body.position.length().to_int() else panic("it's finite"))
+  (world.tick, world.crew.tally().across, world.crew.tally().fallen, places)
+}
+
+// These were recorded before there were calls, which mustn't change a game that has none.
+test summary_of_drawn_game {
+  :first_gap => (4552, 95, 5, 42951)
+  :needle    => (3124, 100, 0, 59400)
+  :high_road => (2942, 1, 0, 30841)
+  :long_drop => (3909, 98, 2, 54408)
+  :fang      => (2311, 0, 0, 27476)
+}
