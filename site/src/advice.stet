@@ -46,7 +46,7 @@ fn next_step(game: Game) -> Str {
   "Land robots on top of the bridge, and they'll roll to its end."
 }
 
-// After a route has broken, the last volley may be short.
+// After a call, or a route that has broken, the last volley may be short.
 fn supply(world: World) -> Text {
   in_line = world.bodies.count(body => body.activity is :queuing)
   "{in_line.ceil_div(volley_size).with_noun("volley", "volleys")} left."

@@ -1,11 +1,12 @@
 // One attempt at a canyon, a tick at a time. Nothing in it is random.
 import ./aim { Aim, muzzle, volley_size }
+import ./calls
 import ./canyon { Site, far_rock, near_rock }
 import ./chains { is_connected }
 import ./climbing
 import ./crew { Crew }
 import ./flight
-import ./grips { Hand, crew_size }
+import ./grips { Hand, RobotId, crew_size }
 import ./hands
 import ./joining
 import ./physics
@@ -106,6 +107,13 @@ pub fn Game.launch(edit self, aim: Aim) -> ignorable Bool {
   @volleys += 1
   if not @was_bridged { @volleys_to_route += 1 }
   @phase = :launching
+  @quiet_ticks = 0
+  true
+}
+
+// Puts a linked robot back in line, unless this isn't the time for that or others hang by it.
+pub fn Game.call_back(edit self, id: RobotId) -> Bool {
+  if @phase != :aiming or not calls.send_to_line(edit @world, id) { return false }
   @quiet_ticks = 0
   true
 }

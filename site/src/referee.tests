@@ -35,6 +35,36 @@ pub fn Refereed.launch(edit self, aim: Aim) {
   @launches += 1
 }
 
+// A call is carried out just when the rest can do without the robot, and moves nobody else.
+pub fn Refereed.call_back(edit self, id: RobotId) -> Bool {
+  before = copy @game
+  var rest = copy before.world.crew.robots
+  rest[id] = Robot {}
+  for edit robot in rest {
+    for hand in Hand.all {
+      if robot.hold(hand) == :robot(id) { robot.set_hold(hand, :nothing) }
+    }
+  }
+
+  reaches = List.filled_by(before.world.canyon.rocks.size, rock => reach_from(rest, rock))
+  can_go = before.world.holders()
+    .all(other => { other == id or reaches.any(reach => reach.robots[other]) })
+
+  expect @game.call_back(id) == can_go
+  if not can_go {
+    expect @game == before
+    return false
+  }
+
+  check_bodies(@game.world)
+  expect @game.world.crew.robots == rest and @game.world.bodies[id].activity is :queuing
+  for other, body in @game.world.bodies {
+    expect other == id or body.position == before.world.bodies[other].position
+  }
+
+  true
+}
+
 // Plays until the next volley can go, which mustn't take more than a minute. The player then waits
 // for the bridge to come to rest, but for no more than `patience` ticks.
 pub fn Refereed.wait(edit self, patience: Int = minute) {
