@@ -1,14 +1,16 @@
 // One sitting at the page, in which the player plays, takes volleys back, moves on and watches.
 import extra/undo
 import ./aim { Aim }
+import ./calls
 import ./canyon { Site }
 import ./game { Game }
 import ./hint { Answer }
 import ./outlook { Outlook }
 import ./plans
 import ./score { Score }
+import ./vector { Vector }
 
-// Each step of the history is the game as it was just before a volley.
+// Each step of the history is the game as it was just before a volley or a call.
 pub data Attempt {
   game: Game,
   aim: Aim,
@@ -24,11 +26,17 @@ pub fn Attempt.score(self) -> Score {
 }
 
 fn Attempt.new(site: Site) -> Attempt {
-  Attempt { game: Game(site), aim: plans.for_site(site)[0], history: undo.History<Game>.new() }
+  // Calls are unlimited, so there's no telling how many steps there will be to take back.
+  history = undo.History<Game>.new(max_steps: Size.largest())
+  Attempt { game: Game(site), aim: plans.for_site(site)[0], history }
 }
 
 // Whether the player has asked for a hint, and hasn't done anything since to drop it.
 pub type Asking = not_asked | looking | answered
+
+// Whether the player is choosing a robot to call back, or has just been refused one.
+pub type Calling = not_calling | choosing | refused(Refusal)
+pub type Refusal = nobody_there | holds_others_up | robots_in_the_air
 
 pub type Sitting {
   pub readonly shown: Attempt,
@@ -36,6 +44,7 @@ pub type Sitting {
   pub readonly is_watching: Bool = false,
   pub readonly set_aside: Attempt? = none,
   pub readonly asking: Asking = :not_asked,
+  pub readonly calling: Calling = :not_calling,
 }
   // The player has only one game in progress, so setting one aside never displaces another.
   claim if @set_aside is not none { @is_watching or @shown.game.volleys == 0 }
@@ -94,6 +103,7 @@ pub fn Sitting.visit(edit self, site: Site) {
   if not @is_watching and left.game.volleys > 0 and left.game.phase != :over { @set_aside = left }
   @is_watching = false
   @asking = :not_asked
+  @calling = :not_calling
 }
 
 pub fn Sitting.start_over(edit self) {
@@ -116,6 +126,7 @@ pub fn Sitting.set_aim(edit self, wanted: Aim) {
   if @is_watching or wanted == @shown.aim { return }
   @shown.aim = wanted
   @asking = :not_asked
+  @calling = :not_calling
 }
 
 pub fn Sitting.can_launch(self) -> Bool { @shown.game.phase == :aiming and not @is_watching }
@@ -130,13 +141,48 @@ pub fn Sitting.launch(edit self) {
   if not @can_launch() { return }
   @set_aside = none
   @asking = :not_asked
+  @calling = :not_calling
   @shown.history.record(copy @shown.game)
   @shown.game.launch(@shown.aim)
 }
 
+pub fn Sitting.can_call_back(self) -> Bool {
+  @can_launch() and not @shown.game.world.holders().is_empty()
+}
+
+// This ends a search, or its answer could move the aim while the player chooses.
+pub fn Sitting.start_choosing(edit self) {
+  if not @can_call_back() { return }
+  @calling = :choosing
+  if @asking == :looking { @asking = :not_asked }
+}
+
+pub fn Sitting.stop_choosing(edit self) { @calling = :not_calling }
+
+// Calls back the nearest linked robot within reach. Returns where it was, if that was carried out.
+pub fn Sitting.choose(edit self, point: Vector, reach: F64) -> Vector? {
+  if @calling != :choosing { return none }
+  before = copy @shown.game
+  id = calls.nearest_linked(before.world, point, reach) else {
+    @calling = :refused(:nobody_there)
+    return none
+  }
+
+  if not @shown.game.call_back(id) {
+    @calling = :refused(if before.phase == :aiming { :holds_others_up } else { :robots_in_the_air })
+    return none
+  }
+
+  @asking = :not_asked
+  @calling = :not_calling
+  @shown.history.record(before)
+  before.world.bodies[id].position
+}
+
 pub fn Sitting.can_take_back(self) -> Bool { @set_aside is not none or @shown.history.can_undo() }
 
-// Returns to the game that's set aside if there is one, and otherwise takes back a volley.
+// Returns to the game that's set aside if there is one, and otherwise takes back a volley or a
+// call.
 pub fn Sitting.take_back(edit self) {
   claim if old @set_aside is some(left) {
     identical(self, Sitting { shown: left, is_watching: false, set_aside: none })
@@ -144,7 +190,9 @@ pub fn Sitting.take_back(edit self) {
 
   claim if old @can_take_back() { @asking == :not_asked }
 
-  if @can_take_back() { @asking = :not_asked }
+  if not @can_take_back() { return }
+  @asking = :not_asked
+  @calling = :not_calling
   if @set_aside.take() is some(left) {
     @shown = left
     @is_watching = false
@@ -164,7 +212,9 @@ pub fn Sitting.ask(edit self) {
   claim @has_same_games(old self)
   claim if old @can_launch() { @asking != :not_asked } else { identical(self, old self) }
 
-  if not @can_launch() or @asking != :not_asked { return }
+  if not @can_launch() { return }
+  @calling = :not_calling
+  if @asking != :not_asked { return }
   @asking = :looking
   @answer_if_ready()
 }
@@ -214,7 +264,11 @@ pub fn Sitting.advance(edit self) -> Score? {
 
   earlier_phase = copy @shown.game.phase
   @shown.game.advance()
-  if @shown.game.is_bridged { @asking = :not_asked }
+  if @shown.game.is_bridged {
+    @asking = :not_asked
+    @calling = :not_calling
+  }
+
   @answer_if_ready()
   if @is_watching {
     @shown.follow_plan()

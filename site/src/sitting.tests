@@ -1,6 +1,8 @@
 import test_tabs { BrowserTab, css, role, wait }
 import ./aim { nearest_aim }
-import ./game { game_with_torn_route }
+import ./calls { down, furthest, right }
+import ./game { game_after, game_with_torn_route }
+import ./grips { RobotId }
 import ./playing { open_game, settings, skip, tally }
 
 type Detour = start_over | visit(Site) | watch | aim(Aim) | wait(ticks: u8)
@@ -161,6 +163,127 @@ test "a hint after the first route is free" {
   expect scores.last()?.meets(:par, :first_gap) == true
 }
 
+fn Sitting.click_on(edit self, id: RobotId) -> Bool {
+  @choose(copy @shown.game.world.bodies[id].position, reach: 1.0) is not none
+}
+
+fn Sitting.call(edit self, id: RobotId) -> Bool {
+  @start_choosing()
+  @click_on(id)
+}
+
+test "taking back a call gives exactly the game before it, whether that was at rest or swaying" {
+  var sitting = after_volleys(1)
+  sitting.set_aim(onto_near_lip)
+  sitting.launch()
+  while not sitting.can_launch() { _ = sitting.advance() }
+  _ = sitting.run(each(0, 30, 500))
+  var uncalled = copy sitting
+  expect sitting.call(furthest(sitting.shown.game.world, down))
+  expect sitting.shown.aim == onto_near_lip and sitting.calling == :not_calling
+  _ = sitting.run(each(0, 500))
+  sitting.take_back()
+  expect sitting.shown.game == uncalled.shown.game
+
+  sitting.take_back()
+  uncalled.take_back()
+  expect sitting.shown.game == uncalled.shown.game
+}
+
+test "over a thousand volleys and calls can all be taken back" {
+  set_time_limit(3m)
+  var sitting = after_volleys(0), steps = 0
+  start = copy sitting.shown.game
+  sitting.set_aim(onto_near_lip)
+  while steps <= 1100 {
+    if sitting.can_call_back() {
+      expect sitting.shown.game.world.holders().any(id => sitting.call(id))
+    } else {
+      sitting.launch()
+      while not sitting.can_launch() { _ = sitting.advance() }
+    }
+
+    steps += 1
+  }
+
+  for _ in 0..steps { sitting.take_back() }
+  expect sitting.shown.game == start and not sitting.can_take_back()
+}
+
+// In First Gap, these leave others hanging by robot 99, which is on the near lip.
+pub const hanging_by_one: List<(Int, Int, Int)> = [(43, 34, 52), (21, 37, 6)]
+
+test "a call is refused if others hang by the robot, and nobody else is taken in its place" {
+  var sitting = Sitting()
+  sitting.shown.game = game_after(:first_gap, hanging_by_one)
+  before = copy sitting.shown
+  sitting.start_choosing()
+  expect sitting.choose(before.game.world.bodies[99].position, reach: 100.0) is none
+  expect sitting.calling == :refused(:holds_others_up) and sitting.shown == before
+}
+
+test "a call can tear a strained bridge, and the next is refused while robots are in the air" {
+  var sitting = Sitting()
+  sitting.shown.game = game_after(:high_road, [
+    (47, 44, 87), (32, 22, 50), (2, 80, 97), (38, 48, 97), (56, 32, 40), (22, 35, 94), (15, 47, 53),
+    (65, 23, 12),
+  ])
+
+  whole = copy sitting.shown.game
+  expect sitting.call(89)
+  sitting.start_choosing()
+  while sitting.can_launch() and not sitting.shown.game.is_at_rest() { _ = sitting.advance() }
+  torn = copy sitting.shown
+  expect not sitting.click_on(furthest(torn.game.world, right))
+  expect sitting.calling == :refused(:robots_in_the_air) and sitting.shown == torn
+
+  _ = sitting.come_to_rest()
+  expect sitting.shown.game.world.crew.tally().fallen == 3
+  sitting.take_back()
+  expect sitting.shown.game == whole
+}
+
+test "a bridge that sags into a route ends the choosing" {
+  var sitting = after_volleys(3, site: :needle)
+  sitting.set_aim(nearest_aim(39, 100, 21))
+  sitting.launch()
+  while not sitting.can_launch() { _ = sitting.advance() }
+  sitting.start_choosing()
+  while not sitting.shown.game.was_bridged {
+    expect sitting.calling == :choosing
+    _ = sitting.advance()
+  }
+
+  expect sitting.calling == :not_calling
+}
+
+test "choosing ends a search for free, and asking ends the choosing" {
+  var sitting = after_volleys(2)
+  sitting.ask()
+  sitting.start_choosing()
+  sitting.hear(sitting.answer_with(closing_volley))
+  expect sitting.calling == :choosing and sitting.shown.aim == onto_near_lip
+  expect sitting.asking == :not_asked and not sitting.shown.with_hints
+
+  sitting.ask()
+  expect sitting.calling == :not_calling and sitting.asking == :looking
+}
+
+test "a hint outlasts a refused call, but is dropped by one that's carried out" {
+  var sitting = after_volleys(2)
+  sitting.ask()
+  sitting.hear(sitting.answer_with(closing_volley))
+  sitting.start_choosing()
+  expect sitting.choose(Vector { y: -200.0 }, reach: 24.0) is none
+  expect sitting.hint()?.aim == closing_volley
+
+  expect sitting.call(furthest(sitting.shown.game.world, down))
+  expect sitting.hint() is none and sitting.shown.aim == closing_volley and sitting.shown.with_hints
+  _ = sitting.come_to_rest()
+  sitting.ask()
+  expect sitting.asking == :looking
+}
+
 // `deliver` passes on the answer to the latest question, however out of date that has become.
 type Move =
   | ask(is_helpful: Bool)
@@ -235,6 +358,58 @@ test "whatever the player does, hints change no game, show only when they should
     expect (helped.asking != :not_asked) == is_wanted and helped.shown.with_hints == is_marked
     expect helped.shown.game == alone.shown.game and helped.shown.aim == alone.shown.aim
     expect helped.set_aside?.game == alone.set_aside?.game
+  }
+}
+
+type Turn = move(Move) | start_choosing | stop_choosing | click(place: u8) | click_on_sky
+type Turns = List<Turn> where it.size <= 24
+
+// The model keeps the earlier games in a plain list.
+test "whatever the player does, choosing ends when it should and Z goes back a step at a time" (
+  turns: Turns,
+) {
+  set_time_limit(5m)
+  var sitting = after_volleys(0), earlier = [copy sitting.shown.game].list()
+  var set_aside = List<Game>(), is_choosing = false
+  sitting.launch()
+  _ = sitting.come_to_rest()
+  for turn in [Turn.start_choosing, :click(0), :start_choosing] + turns {
+    before = copy sitting
+    linked = before.shown.game.world.holders()
+    match turn {
+      :start_choosing => {
+        sitting.start_choosing()
+        is_choosing = is_choosing or (before.can_launch() and linked.size > 0)
+      }
+      :stop_choosing => sitting.stop_choosing()
+      :click_on_sky => expect sitting.choose(Vector { y: -200.0 }, reach: 24.0) is none
+      :click(place) => if linked.size > 0 and sitting.click_on(linked[place % linked.size]) {
+        expect is_choosing and sitting.shown.aim == before.shown.aim
+        earlier.push(before.shown.game)
+        is_choosing = false
+        continue
+      }
+      :move(move) => sitting.make(move)
+    }
+
+    if turn is not :move(_) { expect sitting.shown == before.shown }
+    match turn {
+      :move(:launch) => if before.can_launch() { earlier.push(before.shown.game) }
+      :move(:start_over | :visit | :watch) => {
+        if before.set_aside is none { set_aside = earlier }
+        earlier = []
+      }
+      :move(:take_back) => if before.set_aside is not none {
+        earlier = set_aside
+      } else {
+        expect sitting.shown.game == (earlier.pop() else before.shown.game)
+      }
+      else => {}
+    }
+
+    goes_on = turn is :start_choosing | :move(:keep_aim | :wait(_) | :rest | :ask(_) | :deliver)
+    is_choosing = is_choosing and goes_on
+    expect (sitting.calling == :choosing) == is_choosing
   }
 }
 
