@@ -57,6 +57,7 @@ h1 { margin: 0; font-size: 1.2rem }
 .stage { position: relative; grid-area: 3 / 1; overflow: hidden }
 .stage canvas { position: absolute; inset: 0; width: 100%; height: 100% }
 .stage .action { cursor: crosshair; touch-action: none }
+.stage .choosing { cursor: pointer }
 
 /* The robots in picture/robot.stet have the same colors. */
 .waiting { --tone: #ffc94d }
@@ -99,8 +100,10 @@ h1 { margin: 0; font-size: 1.2rem }
 .actions .inviting { background: #3d3169; color: #ffc94d }
 .actions svg { width: 1.2rem; height: 1.2rem }
 .actions .primary { min-width: 8.5rem; min-height: 2.75rem; font-size: 1.05rem; font-weight: 700 }
-.actions .hint { min-height: 2.75rem; margin-right: 0.6rem; border-color: transparent; background: #3d3169 }
-.actions .hint:hover:enabled { background: #4d3f83 }
+.actions :is(.hint, .call) { min-height: 2.75rem; border-color: transparent; background: #3d3169 }
+.actions :is(.hint, .call):hover:enabled { background: #4d3f83 }
+.actions .call { margin-right: 0.6rem }
+.actions .call[aria-pressed="true"]:enabled { background: #62dcd8; color: var(--ink) }
 
 .canyons { display: flex; gap: 0.15rem }
 .canyons button { flex-direction: column; gap: 0; height: auto; padding: 0.2rem 0.65rem; line-height: 1.2; white-space: nowrap }
@@ -151,6 +154,13 @@ dialog p, dialog kbd { color: #cfc8e6 }
   .actions .primary { min-width: 5.5rem }
 }
 
+/* Any narrower, and the buttons would squeeze the sliders, so they get a row of their own. */
+@media (max-width: 860px) {
+  .controls { grid-template-columns: repeat(3, minmax(0, 1fr)) }
+  .actions { grid-column: 1 / -1 }
+  .actions .primary { flex: 1 }
+}
+
 /* A phone that's upright. */
 @media (max-width: 720px) {
   h1 { width: 100%; font-size: 1.05rem; text-align: center }
@@ -163,12 +173,8 @@ dialog p, dialog kbd { color: #cfc8e6 }
   .tally dd { font-size: 1.1rem }
   .advice { font-size: 0.85rem }
   .par { max-width: 5.6rem; margin-left: 0.4rem; font-size: 0.72rem }
-  .controls { grid-template-columns: repeat(3, minmax(0, 1fr)); gap: 0.4rem 0.9rem; padding: 0.6rem 0.75rem }
+  .controls { gap: 0.4rem 0.9rem; padding: 0.6rem 0.75rem }
   .setting { font-size: 0.8rem }
-  .actions { grid-column: 1 / -1; gap: 0 }
-  .actions .primary { flex: 1; min-width: 0; padding-inline: 0 }
-  .actions .hint { margin-inline: 0.3rem 0.15rem; padding-inline: 0.6rem }
-  .actions .icon { width: 2.25rem; min-width: 0 }
 }
 
 /* A phone on its side has no height to spare, so the controls go beside the picture. */
@@ -184,11 +190,17 @@ dialog p, dialog kbd { color: #cfc8e6 }
   .tally dd { font-size: 1rem; text-align: center }
   .advice { margin-top: 0.25rem; padding-block: 0.2rem; font-size: 0.75rem }
   .controls { grid-area: 2 / 2 / 4; grid-template-columns: minmax(0, 1fr); align-content: space-evenly; gap: 0; padding: 0 0.6rem }
-  .actions { flex-wrap: wrap; justify-content: space-between; gap: 0.2rem 0 }
-  .actions .primary { flex: 1 0 68%; min-width: 0 }
-  .actions .hint { flex: 0 0 29%; margin: 0 0 0 3%; padding-inline: 0 }
-  .actions .icon { width: 2.4rem; min-width: 0 }
   .result { margin-bottom: auto }
+}
+
+/* On a phone, either way up, the three buttons with words fill a row and the icons go below. */
+@media (max-width: 560px), (max-height: 500px) {
+  .actions { flex-wrap: wrap; justify-content: space-between; gap: 0.2rem 0 }
+  .actions :is(.primary, .hint, .call) { min-width: 0; margin: 0; padding-inline: 0 }
+  .actions .primary { flex: 0 0 39% }
+  .actions .hint { flex: 0 0 21% }
+  .actions .call { flex: 0 0 36% }
+  .actions .icon { width: 2.4rem; min-width: 0 }
 }
 
 /* A hint's outlines can be anywhere in a phone's small picture, so its words get the row above. */

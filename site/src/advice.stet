@@ -2,6 +2,7 @@
 import ./aim { volley_size }
 import ./canyon { Site, near_rock }
 import ./game { Game }
+import ./sitting { Refusal }
 import ./world { World }
 
 table opening(site: Site) -> Str {
@@ -34,6 +35,12 @@ pub fn for_hint(makes_route: Bool, falls: Int) -> Text {
   gain = if makes_route { "makes a route" } else { "narrows the gap" }
   loss = if falls == 0 { "Nobody falls" } else { falls.with_noun("falls", "fall") }
   "This volley {gain}. {loss}."
+}
+
+pub table for_refusal(refusal: Refusal) -> Str {
+  :nobody_there      => "There's no linked robot there."
+  :holds_others_up   => "That robot can't let go, or others would be cut off from rock."
+  :robots_in_the_air => "Nobody can be called back while robots are in the air."
 }
 
 fn next_step(game: Game) -> Str {

@@ -19,6 +19,10 @@ view Page() {
     <p class="advice" class.beside-outlines={session.hint is not none} role="status">
       if session.is_watching {
         "You're watching a solution. Start over to take a turn."
+      } else if session.is_choosing {
+        "Choose a robot to call back."
+      } else if session.calling is :refused(refusal) {
+        {advice.for_refusal(refusal)}
       } else if session.asking == :looking {
         "Looking for a volley…"
       } else if session.hint is some(hint) {

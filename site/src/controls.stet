@@ -46,6 +46,14 @@ pub view Controls() {
       >
         "Hint"
       </button>
+      <button
+        class="call"
+        aria-pressed={session.is_choosing}
+        disabled={not session.can_call_back and not session.is_choosing}
+        on.click={session.toggle_choosing()}
+      >
+        "Call back"
+      </button>
       <Tools/>
     </div>
   </footer>
@@ -54,9 +62,10 @@ pub view Controls() {
 view Tools() {
   live has_begun = session.game.volleys > 0 or session.is_watching or session.with_hints
   live can_return = session.site_set_aside is not none
+  live latest = if session.game.was_call_latest { "call" } else { "volley" }
 
   <Tool
-    label={if @can_return { "Back to your game" } else { "Take back the volley" }}
+    label={if @can_return { "Back to your game" } else { "Take back the {@latest}" }}
     class.inviting={@can_return}
     icon={icons.undo_2}
     disabled={not session.can_undo}

@@ -22,6 +22,10 @@ pub view Help() {
       <b>"Stuck?"</b>
       " Hint, or H, aims a volley for the bridge that you've built, and outlines how it will turn out. Getting one before your first route costs that game the par star, even if you don't use it."
     </p>
+    <p>
+      <b>"A stray?"</b>
+      " Press Call back, or C, and then click or tap a linked robot. It returns to the line, unless others hang by it. Calls aren't volleys and cost no star, and Z takes one back."
+    </p>
     <shortcuts.Sheet commands={keys.commands}/>
     <footer>
       <button on.click={session.watch()}>"Watch this canyon solved"</button>

@@ -8,6 +8,8 @@ pub type Order =
   | adjust(angle: Int, strength: Int, spread: Int)
   | launch
   | hint
+  | call_back
+  | stop_choosing
   | take_back
   | start_over
   | fast_forward
@@ -23,6 +25,8 @@ pub const commands: List<Command<Order>> = [
   Command { id: :adjust(0, 0, -5), label: "Less spread", keys: "s" },
   Command { id: :launch, label: "Launch", keys: "space" },
   Command { id: :hint, label: "Hint", keys: "h" },
+  Command { id: :call_back, label: "Call back", keys: "c" },
+  Command { id: :stop_choosing, label: "Stop choosing", keys: "escape" },
   Command { id: :take_back, label: "Take back", keys: "z" },
   Command { id: :start_over, label: "Start over", keys: "r" },
   Command { id: :fast_forward, label: "Fast forward", keys: "f" },
@@ -44,6 +48,8 @@ pub fn press(event: KeyEvent) {
     }
     :launch => session.launch()
     :hint => session.ask_for_hint()
+    :call_back => session.toggle_choosing()
+    :stop_choosing => session.stop_choosing()
     :take_back => session.take_back()
     :start_over => session.start_over()
     :fast_forward => session.toggle_speed()

@@ -35,6 +35,13 @@ pub fn point_at(tab: BrowserTab, point: Vector) {
   tab.point_at(css(".action"), pixel.x, pixel.y)
 }
 
+pub fn click_at(tab: BrowserTab, point: Vector, site: Site = :first_gap) {
+  pixel = pixel_of(tab, point, site)
+  tab.point_at(css(".action"), pixel.x, pixel.y)
+  tab.pointer_down()
+  tab.pointer_up()
+}
+
 // Lets this much of the game go by in fast forward, which takes a third of the frames.
 pub fn skip(tab: BrowserTab, time: Duration) {
   tab.press("f")

@@ -6,6 +6,7 @@ import ./hint as hints
 import ./records
 import ./sitting { Sitting }
 import ./sound
+import ./vector { Vector }
 import ./world { Event, tick_seconds }
 
 const fast_speed = 3.0
@@ -33,6 +34,9 @@ pub live can_launch = @sitting.can_launch()
 pub live can_undo = @sitting.can_take_back()
 pub live asking = @sitting.asking
 pub live hint = @sitting.hint()
+pub live calling = @sitting.calling
+pub live is_choosing = @calling == :choosing
+pub live can_call_back = @sitting.can_call_back()
 
 pub fn visit(site: Site) { @sitting.visit(site) }
 pub fn start_over() { @sitting.start_over() }
@@ -64,6 +68,13 @@ task look_for_hint {
   answer = await worker.run(() => hints.find(asked_of)) else hints.find(asked_of)
   @sitting.hear(answer)
 }
+
+pub fn toggle_choosing() {
+  if @is_choosing { @sitting.stop_choosing() } else { @sitting.start_choosing() }
+}
+
+pub fn stop_choosing() { @sitting.stop_choosing() }
+pub fn choose(point: Vector, reach: F64) { _ = @sitting.choose(point, reach) }
 
 pub fn take_back() { @sitting.take_back() }
 pub fn toggle_speed() { @is_fast = not @is_fast }

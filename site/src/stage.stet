@@ -17,6 +17,9 @@ import ./vector { Vector, at }
 // A hidden tab gets no frames, so a long gap between two counts as this many seconds.
 const longest_frame = 0.25
 
+// A click chooses a robot from this far away, in CSS pixels, however small the picture is.
+const choosing_reach = 24.0
+
 fn camera_for(canvas: HTMLCanvasElement) -> Camera {
   size = at(F64(max(canvas.client_width, 1)), F64(max(canvas.client_height, 1)))
   Camera(session.game.world.canyon, size)
@@ -74,23 +77,34 @@ fn paint_action(pen: Pen, flourishes: [Spark], seconds: F64) {
 }
 
 // A drag works from the aim that it began with, so wandering out of range and back undoes itself.
-data Drag { pointer: Int, start: Aim }
+// One that began by choosing a robot has no `start`, and never aims.
+data Drag { pointer: Int, start: Aim? }
+
+fn camera_at(event: PointerEvent) -> Camera {
+  Camera(session.game.world.canyon, at(event.width, event.height))
+}
 
 pub view Stage() {
   var drag: Drag? = none
 
   fn begin_drag(event: PointerEvent) {
     if event.button != 0 or @drag is not none { return }
-    @drag = Drag { pointer: event.id, start: session.aim }
-    follow(event)
+    if session.is_choosing {
+      @drag = Drag { pointer: event.id, start: none }
+      camera = camera_at(event)
+      session.choose(camera.to_world(at(event.x, event.y)), choosing_reach / camera.scale)
+    } else {
+      @drag = Drag { pointer: event.id, start: session.aim }
+      follow(event)
+    }
   }
 
   fn follow(event: PointerEvent) {
     held = @drag else return
     if held.pointer != event.id { return }
-    camera = Camera(session.game.world.canyon, at(event.width, event.height))
-    start = Aim { ..held.start, spread: session.aim.spread }
-    session.set_aim(start.toward(camera.to_world(at(event.x, event.y))))
+    began_with = held.start else return
+    start = Aim { ..began_with, spread: session.aim.spread }
+    session.set_aim(start.toward(camera_at(event).to_world(at(event.x, event.y))))
   }
 
   fn end_drag(event: PointerEvent) {
@@ -105,6 +119,7 @@ pub view Stage() {
     ></canvas>
     <canvas
       class="action"
+      class.choosing={session.is_choosing}
       role="img"
       aria-label="The canyon"
       on.mount={await animate(element)}

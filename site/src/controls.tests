@@ -1,0 +1,218 @@
+// Calling a robot back, as the player does it.
+import test_tabs { BrowserTab, css, open_blank_tab, wait }
+import ./calls { down, furthest, right }
+import ./game { Game, game_after, two_volleys }
+import ./playing { click_at, into_river, launch, open_game, pixel_of, point_at, settings, skip }
+import ./sitting { after_two_volleys, hanging_by_one, open_after_two_volleys }
+import ./vector { Vector, at }
+
+with test_tabs
+
+const choose = "Choose a robot to call back."
+const nobody_there = "There's no linked robot there."
+const first_volley: List<(Int, Int, Int)> = [(45, 97, 10)]
+
+// Waiting, linked, across and fallen.
+fn figures(tab: BrowserTab) -> Text { tab.texts(css(".tally dd")).join(" ") }
+
+fn play(tab: BrowserTab, volleys: [(Int, Int, Int)]) {
+  for (angle, strength, spread) in volleys { launch(tab, nearest_aim(angle, strength, spread)) }
+}
+
+fn place_of_furthest(game: Game, direction: Vector) -> Vector {
+  game.world.bodies[furthest(game.world, direction)].position
+}
+
+fn lowest_after(volleys: [(Int, Int, Int)]) -> Vector {
+  place_of_furthest(game_after(:first_gap, volleys), down)
+}
+
+fn call_back_at(tab: BrowserTab, point: Vector, site: Site = :first_gap) {
+  tab.press("c")
+  expect tab.is_visible(choose)
+  click_at(tab, point, site)
+}
+
+fn expect_one_called_from_first_volley(tab: BrowserTab) {
+  for _ in 0..2 {
+    expect figures(tab) == "91 8 1 0" and settings(tab) == ["45°", "97%", "10%"]
+    expect tab.has_text(css(".advice"), " 10 volleys left.")
+    expect tab.texts(css(".par")) == ["1 volley used, par 5"]
+    skip(tab, 9s)
+  }
+}
+
+test "C and a click put a robot back in line, and only the next drag aims" {
+  tab = open_game()
+  play(tab, first_volley)
+  expect figures(tab) == "90 9 1 0"
+  tab.press("c")
+  expect tab.is_visible(choose) and tab.attribute("Call back", "aria-pressed") == "true"
+  point_at(tab, lowest_after(first_volley))
+  tab.pointer_down()
+  point_at(tab, at(100.0, 100.0))
+  tab.pointer_up()
+  expect_one_called_from_first_volley(tab)
+
+  click_at(tab, at(100.0, 100.0))
+  expect settings(tab)[1] != "97%" and figures(tab) == "91 8 1 0"
+}
+
+test "a call that's taken back leaves the solution as good as ever" {
+  set_time_limit(2m)
+  world = game_after(:first_gap, two_volleys).world
+  near_arm = world.holders().map(id => world.bodies[id].position).filter(place => place.x < 250.0)
+  tab = open_after_two_volleys()
+  call_back_at(tab, near_arm.max_by(place => place.x.ordered_bits()) else panic("there's an arm"))
+  expect figures(tab) == "81 18 1 0" and tab.is_enabled("Take back the call")
+  skip(tab, 9s)
+  tab.press("z")
+  expect figures(tab) == "80 19 1 0" and tab.is_enabled("Take back the volley")
+
+  play(tab, [(15, 69, 25)])
+  skip(tab, 21s)
+  expect tab.texts(css(".result .summary")) == ["3 volleys · 100 across"]
+  expect tab.texts(css(".stars"))[0] == "★★★"
+}
+
+test "a whole volley is called back from The Fang, and Z takes back each call and then the volley" {
+  set_time_limit(3m)
+  var game = game_after(:fang, [(40, 85, 10)])
+  tab = open_game()
+  tab.click("The Fang, 0 stars")
+  play(tab, [(40, 85, 10)])
+  for _ in 0..10 {
+    call_back_at(tab, place_of_furthest(game, down), :fang)
+    skip(tab, 9s)
+    expect game.call_back(furthest(game.world, down))
+    while not game.is_at_rest() { game.advance() }
+  }
+
+  expect figures(tab) == "100 0 0 0" and tab.is_disabled("Call back")
+  expect tab.texts(css(".par")) == ["1 volley used, par 6"]
+  for linked in 1..=10 {
+    tab.press("z")
+    expect figures(tab) == "{100 - linked} {linked} 0 0"
+  }
+
+  tab.press("z")
+  expect figures(tab) == "100 0 0 0" and tab.texts(css(".par")) == ["0 volleys used, par 6"]
+}
+
+test "a click on the sun, or on the robot that's across, is refused and leaves nothing to take back" {
+  tab = open_after_two_volleys()
+  for point in [at(300.0, -62.0), at(492.0, -9.0)] {
+    call_back_at(tab, point)
+    wait(2s)
+    expect tab.is_visible(nobody_there) and figures(tab) == "80 19 1 0"
+    expect settings(tab) == ["45°", "37%", "15%"]
+  }
+
+  tab.press("z")
+  expect figures(tab) == "90 9 1 0" and not tab.is_visible(nobody_there)
+}
+
+test "the page says why a robot that others hang by has to stay" {
+  tab = open_game()
+  play(tab, hanging_by_one)
+  before = figures(tab)
+  call_back_at(tab, game_after(:first_gap, hanging_by_one).world.bodies[99].position)
+  expect tab.is_visible("That robot can't let go, or others would be cut off from rock.")
+  expect figures(tab) == before
+}
+
+test "Escape, C or the button ends the choosing, and then a click aims" {
+  set_time_limit(2m)
+  (start, end) = each(("c", "escape"), ("button", "escape"), ("c", "c"), ("button", "button"))
+  tab = open_after_two_volleys()
+  for step in [start, end] {
+    expect tab.attribute("Call back", "aria-pressed") == "{tab.is_visible(choose)}"
+    if step == "button" { tab.click("Call back") } else { tab.press(step) }
+    wait(1s)
+  }
+
+  expect not tab.is_visible(choose)
+  click_at(tab, lowest_after(two_volleys))
+  expect figures(tab) == "80 19 1 0" and settings(tab) != ["45°", "37%", "15%"]
+}
+
+test "C does nothing in a new game, while a volley is in the air or while a solution is watched" {
+  tab = open_game()
+  expect_no_choosing(tab)
+  play(tab, first_volley)
+  tab.click("Launch")
+  expect_no_choosing(tab)
+
+  tab.click("How to play")
+  expect tab.has_text(css(".help"), "Call back, or C,")
+  tab.click("Watch this canyon solved")
+  for _ in 0..8 {
+    wait(1s)
+    expect_no_choosing(tab)
+  }
+
+  expect tab.texts(css(".linked dd")) != ["0"]
+}
+
+fn expect_no_choosing(tab: BrowserTab) {
+  tab.press("c")
+  expect tab.is_disabled("Call back") and not tab.is_visible(choose)
+}
+
+test "a robot that's called back with ten in line is launched by itself, as volley 11" {
+  set_time_limit(3m)
+  volleys = List.filled(8, (60, 65, 0)) + [(45, 37, 15)]
+  tab = open_game()
+  play(tab, volleys)
+  expect figures(tab) == "10 10 0 80"
+  call_back_at(tab, place_of_furthest(game_after(:first_gap, volleys), right))
+  expect figures(tab) == "11 9 0 80" and tab.has_text(css(".advice"), " 2 volleys left.")
+  skip(tab, 9s)
+  launch(tab, into_river)
+  expect tab.texts(css(".waiting dd")) == ["1"] and tab.has_text(css(".advice"), " 1 volley left.")
+  tab.click("Launch")
+  expect tab.is_visible("Volley 11 is away.")
+  skip(tab, 12s)
+  expect tab.texts(css(".waiting dd")) == ["0"]
+}
+
+fn tap_at(tab: BrowserTab, pixel: Vector) {
+  tab.finger_down(css(".action"), pixel.x, pixel.y)
+  tab.finger_up()
+}
+
+// Nobody else is as near a point that's straight below the lowest robot.
+test "on a phone, either way up, a tap within 24 pixels calls a robot back" {
+  set_time_limit(2m)
+  (width, height) = each((390, 844), (844, 390))
+  tab = open_blank_tab()
+  tab.add_touch_screen()
+  tab.resize(width, height)
+  tab.visit("/")
+  tab.set_frame_rate(5)
+  play(tab, first_volley)
+  lowest = pixel_of(tab, lowest_after(first_volley))
+  tab.tap("Call back")
+  tap_at(tab, lowest + at(0.0, 25.5))
+  expect tab.is_visible(nobody_there)
+
+  tab.tap("Call back")
+  expect tab.is_visible(choose)
+  tap_at(tab, lowest + at(0.0, each(0.0, 22.5)))
+  expect_one_called_from_first_volley(tab)
+}
+
+test "the buttons keep their words and the sliders have room, at any width" {
+  tab = open_game()
+  for (width, height) in [
+    (320, 640), (390, 800), (561, 800), (568, 320), (740, 900), (861, 700), (932, 430),
+  ] {
+    tab.resize(width, height)
+    expect not tab.overflows_horizontally(css("html, .controls, .setting, .actions button"))
+    for box in tab.bounding_boxes(css(".controls button, .controls input")) {
+      expect box.x + box.width <= F64(width) and box.y + box.height <= F64(height)
+    }
+
+    for box in tab.bounding_boxes(css(".controls input")) { expect box.width >= 85.0 }
+  }
+}
