@@ -19,6 +19,9 @@ pub var shows_help = false
 // This is time that has passed, but is too short to have made a tick.
 var spare_seconds = 0.0
 
+// A call comes between ticks, so its event waits here for the next frame.
+var calls_to_show = List<Event>()
+
 // Counting the searches lets one that's ended and begun again within a frame start afresh.
 var searches = 0
 
@@ -74,7 +77,11 @@ pub fn toggle_choosing() {
 }
 
 pub fn stop_choosing() { @sitting.stop_choosing() }
-pub fn choose(point: Vector, reach: F64) { _ = @sitting.choose(point, reach) }
+
+pub fn choose(point: Vector, reach: F64) {
+  position = @sitting.choose(point, reach) else return
+  @calls_to_show.push(Event { kind: :call, position })
+}
 
 pub fn take_back() { @sitting.take_back() }
 pub fn toggle_speed() { @is_fast = not @is_fast }
@@ -83,7 +90,7 @@ pub fn show_help(is_shown: Bool) { @shows_help = is_shown }
 // Returns what happened meanwhile. The game waits while the player reads the help.
 pub fn pass_time(seconds: F64) -> List<Event> {
   if @shows_help { return [] }
-  var events = List<Event>()
+  var events = replace(edit @calls_to_show, [])
   @spare_seconds += if @is_fast { seconds * fast_speed } else { seconds }
   while @spare_seconds >= tick_seconds {
     @spare_seconds -= tick_seconds

@@ -12,6 +12,7 @@ table note(kind: Happening) -> Note {
   :bounce    => Note { from: 200.0, to: 460.0, seconds: 0.14, volume: 0.07 }
   :snap      => Note { from: 1500.0, to: 160.0, seconds: 0.13, volume: 0.1 }
   :volunteer => Note { from: 420.0, to: 340.0, seconds: 0.05, volume: 0.03 }
+  :call      => Note { from: 880.0, to: 440.0, seconds: 0.18, volume: 0.07 }
   :splash    => Note { from: 520.0, to: 90.0, seconds: 0.28, volume: 0.1 }
   :arrival   => Note { from: 392.0, to: 392.0, seconds: 0.22, volume: 0.05 }
 }

@@ -1,5 +1,6 @@
-import test_tabs { BrowserTab, css, wait }
+import test_tabs { BrowserTab, becomes_true, css, wait }
 import ./aim { nearest_aim, volley_size }
+import ./calls { down, furthest }
 import ./forecast
 import ./game { Game, game_after, two_volleys }
 import ./hint
@@ -137,6 +138,28 @@ test "however a volley is spread, no landing dot is darkened by another" {
       }
     }
   }
+}
+
+test "a robot that's called back leaves a flourish, and is drawn in line at once" {
+  world = game_after(:first_gap, [(45, 97, 10)]).world
+  lowest = world.bodies[furthest(world, down)].position
+  tab = open_game()
+  launch(tab, nearest_aim(45, 97, 10))
+
+  // This aims the sights clear of the robot. The 91st in line is the first of the tenth row.
+  set_aim(tab, level)
+  place_in_line = at(-112.0 - 4.5 * 17.0, -9.0 - 9.0 * 15.0)
+  first_speck = lowest + at(lowest.x.cos(), lowest.x.sin()) * 8.0
+  wait(400ms)
+  expect shows_robot(tab, lowest, teal) and not shows_robot(tab, place_in_line, yellow)
+
+  tab.press("c")
+  point_at(tab, lowest)
+  tab.pointer_down()
+  expect becomes_true(400ms, () => is_bright(tab, first_speck))
+  expect shows_robot(tab, place_in_line, yellow)
+  wait(1s)
+  expect not is_bright(tab, first_speck) and not shows_robot(tab, lowest, teal)
 }
 
 // An outline is white round its edge, though the rim of an arm may darken one side.

@@ -44,7 +44,7 @@ pub fn Body.arm(self, hand: Hand) -> edit Arm {
 }
 
 // Something that's worth a spark or a sound.
-pub type Happening = launch | grab | bounce | snap | volunteer | splash | arrival
+pub type Happening = launch | grab | bounce | snap | volunteer | call | splash | arrival
 pub data Event { kind: Happening, position: Vector }
 
 pub type Bodies = List<Body> where it.size == crew_size

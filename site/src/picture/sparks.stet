@@ -18,6 +18,7 @@ table burst(kind: Happening) -> Burst {
   :bounce    => Burst { color: "#ffe9a8", specks: 4, reach: 20.0, fall: 0.0 }
   :snap      => Burst { color: "#ff6a4d", specks: 12, reach: 46.0, fall: 30.0 }
   :volunteer => Burst { color: "#ffc94d", specks: 3, reach: 18.0, fall: 0.0 }
+  :call      => Burst { color: "#ffc94d", specks: 10, reach: 34.0, fall: -24.0 }
   :splash    => Burst { color: "#dff3ff", specks: 12, reach: 44.0, fall: 40.0 }
   :arrival   => Burst { color: "#b6f078", specks: 5, reach: 40.0, fall: 10.0 }
 }
