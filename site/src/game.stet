@@ -50,13 +50,15 @@ pub type Game {
       if was is :across | :fallen { @world.crew.robots[id].status == was }
     }
   }
-  // A robot leaves the bridge only by volunteering, or because the loads of this tick's physics
-  // leave it with no chain of sound grips to rock.
+  // A robot leaves the bridge only by volunteering, which it may be called to do, or because the
+  // loads of this tick's physics leave it with no chain of sound grips to rock.
   claim every pub method {
     every id in 0..crew_size {
       if (old @world).crew.robots[id].status == :linked
           and @world.crew.robots[id].status != :linked {
-        (Crew.volunteer(id: id) returned true and @was_bridged and not @world.has_line())
+        (Crew.volunteer(id: id) returned true
+            and (calls.send_to_line(id: id) returned true
+              or (@was_bridged and not @world.has_line())))
           or any physics.advance(moved) returned _ {
             moved.crew == (old @world).crew and not is_connected(moved.sound_grips(), id)
           }
@@ -103,6 +105,8 @@ pub fn Game.new(site: Site) -> Game { Game { site, world: World(site.canyon()) }
 
 // Starts a volley, unless this isn't the time for one.
 pub fn Game.launch(edit self, aim: Aim) -> ignorable Bool {
+  claim never uses calls.send_to_line
+
   if @phase != :aiming { return false }
   @volley = Volley { aim, next_tick: @world.tick }
   @volleys += 1
@@ -115,6 +119,22 @@ pub fn Game.launch(edit self, aim: Aim) -> ignorable Bool {
 
 // Puts a linked robot back in line, unless this isn't the time for that or others hang by it.
 pub fn Game.call_back(edit self, id: RobotId) -> Bool {
+  claim result == (old @phase == :aiming and Crew.volunteer(id: id) returned true)
+  claim if old @phase == :aiming { Crew.volunteer(id: id) called }
+  claim if result {
+    @world.bodies[id].activity is :queuing and not @is_at_rest()
+  } else {
+    identical(self, old self)
+  }
+
+  // A call drops nobody else, and leaves alone everything that the stars go by.
+  claim every other in 0..crew_size {
+    other == id or @world.crew.robots[other].status == (old @world).crew.robots[other].status
+  }
+
+  claim @volleys == old @volleys and @volleys_to_route == old @volleys_to_route
+  claim @was_bridged == old @was_bridged and @phase == old @phase
+
   if @phase != :aiming or not calls.send_to_line(edit @world, id) { return false }
   @was_call_latest = true
   @quiet_ticks = 0

@@ -26,7 +26,6 @@ pub fn Attempt.score(self) -> Score {
 }
 
 fn Attempt.new(site: Site) -> Attempt {
-  // Calls are unlimited, so there's no telling how many steps there will be to take back.
   history = undo.History<Game>.new(max_steps: Size.largest())
   Attempt { game: Game(site), aim: plans.for_site(site)[0], history }
 }
@@ -46,6 +45,9 @@ pub type Sitting {
   pub readonly asking: Asking = :not_asked,
   pub readonly calling: Calling = :not_calling,
 }
+  // Calls are unlimited, so there's no telling how many steps there will be to take back.
+  claim @shown.history.max_steps == Size.largest()
+  claim if @set_aside is some(left) { left.history.max_steps == Size.largest() }
   // The player has only one game in progress, so setting one aside never displaces another.
   claim if @set_aside is not none { @is_watching or @shown.game.volleys == 0 }
   // A game that's set aside stays just as it was, until the player returns to it or launches.
@@ -73,6 +75,11 @@ pub type Sitting {
       }
   }
   claim if @is_watching { @asking == :not_asked }
+  // Nobody chooses a robot in a watched game, while another is set aside, or while a hint might yet
+  // move the aim.
+  claim if @calling == :choosing {
+    not @is_watching and @set_aside is none and @asking != :looking
+  }
   // Nothing else marks a game, and the mark only leaves the page when the game does.
   claim every pub method {
     if @shown.with_hints != old @shown.with_hints and not identical(some(@shown), old @set_aside) {
@@ -98,6 +105,7 @@ pub fn Sitting.new() -> Sitting { Sitting { shown: Attempt(:first_gap) } }
 pub fn Sitting.visit(edit self, site: Site) {
   claim identical(@set_aside, old @game_in_progress())
   claim @asking == :not_asked and not @shown.with_hints
+  claim @calling == :not_calling
 
   left = replace(edit @shown, Attempt(site))
   if not @is_watching and left.game.volleys > 0 and left.game.phase != :over { @set_aside = left }
@@ -109,6 +117,7 @@ pub fn Sitting.visit(edit self, site: Site) {
 pub fn Sitting.start_over(edit self) {
   claim identical(@set_aside, old @game_in_progress())
   claim @asking == :not_asked and not @shown.with_hints
+  claim @calling == :not_calling
 
   @visit(@shown.game.site)
 }
@@ -121,7 +130,7 @@ pub fn Sitting.watch(edit self) {
 }
 
 pub fn Sitting.set_aim(edit self, wanted: Aim) {
-  claim @shown.aim == old @shown.aim or @asking == :not_asked
+  claim @shown.aim == old @shown.aim or (@asking == :not_asked and @calling == :not_calling)
 
   if @is_watching or wanted == @shown.aim { return }
   @shown.aim = wanted
@@ -133,7 +142,7 @@ pub fn Sitting.can_launch(self) -> Bool { @shown.game.phase == :aiming and not @
 
 pub fn Sitting.launch(edit self) {
   claim if old @can_launch() {
-    @set_aside is none and @asking == :not_asked
+    @set_aside is none and @asking == :not_asked and @calling == :not_calling
   } else {
     identical(self, old self)
   }
@@ -146,12 +155,16 @@ pub fn Sitting.launch(edit self) {
   @shown.game.launch(@shown.aim)
 }
 
+// A game that has a volley has none set aside, so Z after a call can only mean that call.
 pub fn Sitting.can_call_back(self) -> Bool {
-  @can_launch() and not @shown.game.world.holders().is_empty()
+  @can_launch() and @shown.game.volleys > 0 and not @shown.game.world.holders().is_empty()
 }
 
 // This ends a search, or its answer could move the aim while the player chooses.
 pub fn Sitting.start_choosing(edit self) {
+  claim identical(@shown, old @shown)
+  claim if old @can_call_back() { @calling == :choosing } else { identical(self, old self) }
+
   if not @can_call_back() { return }
   @calling = :choosing
   if @asking == :looking { @asking = :not_asked }
@@ -161,6 +174,19 @@ pub fn Sitting.stop_choosing(edit self) { @calling = :not_calling }
 
 // Calls back the nearest linked robot within reach. Returns where it was, if that was carried out.
 pub fn Sitting.choose(edit self, point: Vector, reach: F64) -> Vector? {
+  claim @calling != :choosing and @shown.aim == old @shown.aim
+  claim @shown.with_hints == old @shown.with_hints
+  claim if old @calling != :choosing { identical(self, old self) }
+  claim (result is not none) == (Game.call_back returned true)
+
+  // A call that isn't carried out changes nothing but the reason that's on show.
+  claim if result is none { identical(self, Sitting { ..old self, calling: @calling }) }
+  claim if result is none and old @calling == :choosing { @calling is :refused(_) }
+
+  // One that is can be taken back, to exactly the game before it.
+  claim if result is not none { identical(after_take_back(self).shown.game, old @shown.game) }
+  claim if result is not none { @asking == :not_asked }
+
   if @calling != :choosing { return none }
   before = copy @shown.game
   id = calls.nearest_linked(before.world, point, reach) else {
@@ -188,7 +214,7 @@ pub fn Sitting.take_back(edit self) {
     identical(self, Sitting { shown: left, is_watching: false, set_aside: none })
   }
 
-  claim if old @can_take_back() { @asking == :not_asked }
+  claim if old @can_take_back() { @asking == :not_asked and @calling == :not_calling }
 
   if not @can_take_back() { return }
   @asking = :not_asked
@@ -258,6 +284,7 @@ pub fn Sitting.advance(edit self) -> Score? {
   claim if result is not none { not @is_watching }
   claim if result is some(earned) and @shown.with_hints { not earned.meets(:par, @shown.game.site) }
   claim if old @asking == :not_asked or @shown.game.is_bridged { @asking == :not_asked }
+  claim if @shown.game.is_bridged { @calling == :not_calling }
 
   // The game takes the same tick whether or not a hint has been asked for.
   claim @is_watching or identical(@shown.game, after_tick(old @shown.game))
@@ -279,7 +306,12 @@ pub fn Sitting.advance(edit self) -> Score? {
   none
 }
 
-// This is for a claim, which can't edit a game.
+// These two are for claims, which can't edit anything.
+fn after_take_back(take sitting: Sitting) -> Sitting {
+  sitting.take_back()
+  sitting
+}
+
 fn after_tick(take game: Game) -> Game {
   game.advance()
   game

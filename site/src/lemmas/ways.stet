@@ -86,6 +86,40 @@ proof fn same_way(a: Roster, b: Roster, from: Place, goal: RockId, steps: Int) {
   }
 }
 
+spec fn has_no_new_grips(before: Roster, after: Roster) -> Bool {
+  every a: Place, b: Place {
+    if are_neighbors(after, a, b) { are_neighbors(before, a, b) }
+  }
+}
+
+// Letting go never opens a way.
+pub proof fn no_new_ways(before: Roster, after: Roster, goal: RockId) {
+  require has_no_new_grips(before, after)
+  claim every place: Place {
+    if has_way(after, place, goal) { has_way(before, place, goal) }
+  }
+
+  prove every place: Place, length: Length {
+    if is_within(after, place, goal, length.steps) { is_within(before, place, goal, length.steps) }
+  } by {
+    no_new_way(before, after, place, goal, length.steps)
+  }
+}
+
+proof fn no_new_way(before: Roster, after: Roster, from: Place, goal: RockId, steps: Int) {
+  require has_no_new_grips(before, after)
+  decreases max(steps + 1, 0)
+  claim if is_within(after, from, goal, steps) { is_within(before, from, goal, steps) }
+
+  if steps >= 0 {
+    prove every next: Place {
+      if is_within(after, next, goal, steps - 1) { is_within(before, next, goal, steps - 1) }
+    } by {
+      no_new_way(before, after, next, goal, steps - 1)
+    }
+  }
+}
+
 pub spec fn keeps_grips_except(before: Roster, after: Roster, gone: Place) -> Bool {
   every a: Place, b: Place {
     if are_neighbors(before, a, b) and a != gone and b != gone { are_neighbors(after, a, b) }
