@@ -59,12 +59,12 @@ Once a volley has been suggested before a game's first route, that game is marke
 - A robot may leave the bridge if, and only if, all the others would remain connected to rock.
 - A linked robot may open one hand if, and only if, everyone would remain connected to rock. Its other hand keeps its grip.
 
-**These are proved of every tick and every launch** (game.stet), whatever is aimed and whenever:
+**These are proved of every tick, launch and call** (game.stet), whatever is aimed and whenever:
 
 - A robot that's across or fallen stays so. Taking back a volley or starting over puts another game in this one's place, which is only tested.
 - What each body is doing, such as flying or holding on, agrees with how the crew counts it.
 - A hand that the physics loads with more than the limit, which is 120 robots' weight, is open by the end of that tick. Working out the loads is only tested.
-- A robot leaves the bridge in only two ways. Either overloaded hands have cut it off from rock, or it volunteers, and nobody does that until there has been a route and the line is empty.
+- A robot leaves the bridge in only two ways. Either overloaded hands have cut it off from rock, or it volunteers. Unless the player calls it back, nobody does that until there has been a route and the line is empty.
 - A game counts as having made a route if, and only if, grips and rocks have led from the near rock to the far one, once some tick's grabbing and tearing were done.
 - The volleys that count against par are just those launched before the first route.
 - When a game is over, nobody is still waiting. If it had a route, nobody with a way to the far rock is still hanging. That a game does come to an end is only tested.
@@ -82,18 +82,28 @@ That stops short of rescuing as many as possible. The proofs are about grips and
 
 **These are proved of setting a game aside** (sitting.stet):
 
-- Starting over, choosing a canyon or watching a solution sets the player's game aside just when it has a volley and isn't over. It stays as it was, with its aim and its earlier volleys, until the player returns to it or launches.
+- Starting over, choosing a canyon or watching a solution sets the player's game aside just when it has a volley and isn't over. It stays as it was, with its aim and its earlier volleys and calls, until the player returns to it or launches.
 - Taking back returns to exactly that game, and ends any watching. That it then plays on as if it had never been left is tested too.
 - A watched solution never becomes the player's game, and never gives a score to save.
 
 That the buttons and keys do these things, and what the page says of them, is only tested.
+
+**These are proved of calls** (game.stet and sitting.stet):
+
+- A robot is called back just when a volley could be launched and the crew lets it leave, so nobody is ever cut off from rock by a call. It's in line at once, and everyone else counts as they did. Whether the bridge bears the load afterward is up to the physics.
+- A call leaves alone the aim, the counts of volleys, the mark for hints and whether there has been a route.
+- A call that isn't carried out changes nothing but the reason that's on show.
+- Taking back a call straight away gives exactly the game before it. That it still does after the bridge has settled, and through over a thousand steps, is only tested.
+- Changing the aim, launching, taking back, starting over, choosing a canyon, a route or a click ends the choosing, and nobody chooses while watching.
+
+Which robot a click chooses, and which reason is given, are only tested. So is that a game with no calls plays as it did before there were any, by five games that were recorded then.
 
 **These are proved of hints** (hint.stet and sitting.stet):
 
 - A hint is on show only while the bridge is at rest and the launcher is set to its volley. It's the outcome of looking ahead with that volley, in a game that differs from this one only in the time. That the look ahead stops at the right tick and counts the falls, and that waiting makes no difference, is only tested.
 - A hint never spends the last of the line without making a route.
 - Asking, and getting an answer, change no game, its earlier volleys or one that's set aside. A tick does the same to the game whether or not a hint has been asked for.
-- Changing the aim, launching, taking back, starting over, choosing a canyon, watching or a route ends the hint or the search. An answer that comes while nobody is looking for one is ignored.
+- Changing the aim, launching, calling a robot back, taking back, starting over, choosing a canyon, watching or a route ends the hint or the search. An answer that comes while nobody is looking for one is ignored.
 - A game is marked when a volley is suggested before its first route, and at no other time. It stays marked until it's left for another, and its score never has the par star.
 
 That hints are found, how good they are and how the gap is measured are only tested, as are the outlines and the words.
@@ -108,7 +118,7 @@ The proofs are about calls that return. Indexes and sums that aren't proved safe
 - Joining two parts of the bridge never opens another gap.
 - No throw can reach a far ledge directly, and each canyon can be crossed by all hundred within par.
 - How long unpicking takes. The heavy bridges in the tests take under a minute, and most take about half that.
-- Games come to an end. The tests draw games that are aimed anywhere, that launch while the bridge sways, that make a route in each canyon, and that have grips torn on the way over. referee.tests checks each of their ticks against the one before, with a search of its own.
+- Games come to an end. The tests draw games that are aimed anywhere, that launch while the bridge sways, that make a route in each canyon, that call anybody back, and that have grips torn on the way over. referee.tests checks each of their ticks against the one before, with a search of its own.
 - The controls, the figures, and the main things that the canvas draws. Nobody has listened to the sound.
 
 ## Where the brief was silent
@@ -128,12 +138,12 @@ It's all in site/src.
 | Part | Files |
 |-|-|
 | Who holds what, and who can reach what | grips, chains, crew, ways, routes, and lemmas/ |
-| The simulation, which has no randomness | game runs physics, flight, hands, joining, climbing and unpicking on a world |
+| The simulation, which has no randomness | game runs physics, flight, hands, joining, climbing, unpicking and calls on a world |
 | The canyons and the launcher | canyon, rock, aim, forecast, plans |
 | Hints | search proposes a volley, outlook plays it ahead, gap measures it, and hint has the answer |
 | The page | sitting has the rules of play, session has the state, and app, stage, controls, keys, help and result have the views and the input |
 | The drawing | camera, and picture/ |
 
-The solutions in plans.stet depend on the exact physics and rocks, so a change to either will fail their test until new ones are found. The tests in game.tests that start from a plan need those too, and those of heavy or tearing bridges will need new volleys. Measure the hints' rates again after such a change, or one to search.stet.
+The solutions in plans.stet depend on the exact physics and rocks, so a change to either will fail their test until new ones are found. The tests in game.tests that start from a plan need those too, its five recorded games will need new figures, and the tests of heavy or tearing bridges and of refused calls will need new volleys. Measure the hints' rates again after such a change, or one to search.stet.
 
 The page uses Stet's look, icons, dialog, tooltips, shortcuts and undo. It leaves out extra/gestures, since aiming needs the place where one pointer is, and there's nothing to pan or zoom. It leaves out toasts too, since the notice of a game that's set aside has to show for just as long as that's so.
