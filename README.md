@@ -64,15 +64,15 @@ Once a volley has been suggested before a game's first route, that game is marke
 - A robot that's across or fallen stays so. Taking back a volley or starting over puts another game in this one's place, which is only tested.
 - What each body is doing, such as flying or holding on, agrees with how the crew counts it.
 - A hand that the physics loads with more than the limit, which is 120 robots' weight, is open by the end of that tick. Working out the loads is only tested.
-- A robot leaves the bridge in only two ways. Either overloaded hands have cut it off from rock, or it volunteers. Unless the player calls it back, nobody does that until there has been a route and the line is empty.
+- A robot leaves the bridge only if overloaded hands have cut it off from rock, the player calls it back, or it volunteers. Nobody volunteers until there has been a route and the line is empty.
 - A game counts as having made a route if, and only if, grips and rocks have led from the near rock to the far one, once some tick's grabbing and tearing were done.
-- The volleys that count against par are just those launched before the first route.
+- The volleys that count against par are just those launched before the first route. That each launch counts as one volley is only tested.
 - When a game is over, nobody is still waiting. If it had a route, nobody with a way to the far rock is still hanging. That a game does come to an end is only tested.
 
 **These are proved of the routes and the unpicking** (routes.stet and unpicking.stet):
 
 - The search finds a way from a place just when there is one, and counts the steps of the shortest. From any such place short of the goal, there's a next step that's nearer.
-- A robot that volunteers has a way to the far rock. Its leaving takes away nobody else's, whether they're linked or climbing. That someone does volunteer is only tested.
+- A robot that volunteers as the bridge unpicks has a way to the far rock. Its leaving takes away nobody else's, whether they're linked or climbing. That someone does volunteer is only tested.
 - Nobody in the bridge has a longer way than the volunteer, except that while more than forty are linked, those on a shortest route may stay behind.
 - While more than forty are linked, a volunteer never breaks the route, unless everyone who could go is on a shortest one.
 
@@ -90,25 +90,25 @@ That the buttons and keys do these things, and what the page says of them, is on
 
 **These are proved of calls** (game.stet and sitting.stet):
 
-- A robot is called back just when a volley could be launched and the crew lets it leave, so nobody is ever cut off from rock by a call. It's in line at once, and everyone else counts as they did. Whether the bridge bears the load afterward is up to the physics.
+- A robot is called back only when a volley could be launched and all the others would remain connected to rock. It's in line at once, and everyone else counts as they did. Whether the bridge bears the load afterward is up to the physics.
 - A call leaves alone the aim, the counts of volleys, the mark for hints and whether there has been a route.
 - A call that isn't carried out changes nothing but the reason that's on show.
-- Taking back a call straight away gives exactly the game before it. That it still does after the bridge has settled, and through over a thousand steps, is only tested.
+- Taking back a call straight away gives exactly the game before it. Taking it back after the bridge has settled, and going back more than one step, are only tested.
 - Changing the aim, launching, taking back, starting over, choosing a canyon, a route or a click ends the choosing, and nobody chooses while watching.
 
-Which robot a click chooses, and which reason is given, are only tested. So is that a game with no calls plays as it did before there were any, by five games that were recorded then.
+Whether a click finds a robot, which one it finds and which reason a refusal gives are only tested. A robot that's well outside the picture can't be chosen at all, which is a bug (see REVIEWS.md). Five recorded games test that a game with no calls plays as it did before calls were added.
 
 **These are proved of hints** (hint.stet and sitting.stet):
 
-- A hint is on show only while the bridge is at rest and the launcher is set to its volley. It's the outcome of looking ahead with that volley, in a game that differs from this one only in the time. That the look ahead stops at the right tick and counts the falls, and that waiting makes no difference, is only tested.
-- A hint never spends the last of the line without making a route.
-- Asking, and getting an answer, change no game, its earlier volleys or one that's set aside. A tick does the same to the game whether or not a hint has been asked for.
+- A hint is on show only while the bridge is at rest and the launcher is set to its volley. It was worked out for that volley and this very bridge.
+- A hint never spends the last of the line unless it foresees a route.
+- Asking for a hint and getting one move no robot, and leave alone the earlier volleys and any game that's set aside. The bridge moves just the same whether or not you've asked.
 - Changing the aim, launching, calling a robot back, taking back, starting over, choosing a canyon, watching or a route ends the hint or the search. An answer that comes while nobody is looking for one is ignored.
 - A game is marked when a volley is suggested before its first route, and at no other time. It stays marked until it's left for another, and its score never has the par star.
 
-That hints are found, how good they are and how the gap is measured are only tested, as are the outlines and the words.
+That a hint comes true when you launch it, with the route and the falls that it foresaw, is only tested. So are finding hints, how good they are, measuring the gap, the outlines and the words.
 
-**Of two scores,** it's proved that the one that's kept has more stars, or else more across, or else no more volleys. So a record gives up robots only for a star. The par star is proved to go by the volleys up to the first route, and the mark for hints. Awarding the other two and saving the record are only tested.
+**Of two scores,** it's proved that the one that's kept has more stars, or else more across, or else no more volleys. So a record gives up robots only for a star. It's also proved that a game earns the par star just when it makes its first route within par, without hints. Awarding the other two stars, adding them up, and saving and reading the record are only tested.
 
 The proofs are about calls that return. Indexes and sums that aren't proved safe are checked at run time, as is the rule that only a waiting robot arrives or falls.
 
