@@ -33,3 +33,42 @@ README.md allows each of these, but they could hurt a player.
 - **A call that's allowed can drop others, with no warning.** The High Road game in the test "a call can tear a strained bridge" loses three. Z restores them. Should such a call be refused?
 - **Nobody can be called back once the line is empty.** Bug 2's game ends as "No way across" with 19 still linked, and C does nothing. The player has to close the result and take back the volley first. Should the game wait for a call?
 - **A reload discards the game in progress** without asking. The stars are kept.
+
+## 2027-01-09, a second review, at b34ec4f
+
+Three more bugs, each seen in Chromium on the built site at 1280×800. The code hasn't changed since the review above, so its two still stand.
+
+### What was tried
+
+- 20,400 games through the rules, in which the player mostly repeats one volley or aims at the ends of the gap. About half made a route. All came to an end, none panicked, and no linked robot came to rest inside rock.
+- About 29,000 routes made within seven volleys, none of which lost more than three robots as it unpicked. About 6,000 more were made by the tenth volley while some of it was still in the air.
+- The page with its storage full, offline, and after its graphics process had crashed. Fifteen searches for a hint, ended one after another, didn't slow the next.
+- Drags that leave the picture, or meet a second button or the help, and keys with Caps Lock and after clicks on the controls. Eleven screen sizes, from 320×568 up.
+
+### Bugs
+
+**1. Robots that roll onto the far ledge can stay linked, and aren't counted as across.**
+
+- Input: in Long Drop, launch 28/95/8 three times. Then launch it seven more times.
+- Right answer: those who come down on the far ledge are across. README.md says "A robot that bounces or rolls onto the far ledge is across, even without a route." The owner has settled that those on the far wall stay there, but these are on level ground, and most are beyond the flag.
+- What it did: after three volleys, twelve robots are on top of the ledge, up to 200 pixels past its lip. Six stand on the ground, with a hand on it, and the rest are on those. The page says 30 linked and 0 across. After ten volleys, 70 are heaped over the ledge, and the result is "0 across · 100 left hanging". It keeps "0 across in 10 volleys" as the record.
+- In First Gap, three volleys of 31/100/31 leave fourteen linked on the ledge, standing among the four that are counted as across. Of the 9,924 games above that made no route, 1,788 ended with a linked robot standing on the far ledge.
+
+**2. The canyon vanishes when the browser resets its graphics, and doesn't come back.**
+
+- Input: in First Gap, launch 45/97/10 and 45/37/15. Then make Chromium restart its graphics process, as it does when a driver fails. I sent the DevTools command `Browser.crashGpuProcess`.
+- Right answer: the picture is as it was, once the browser has restored the canvases. The player can't aim at rock that isn't drawn.
+- What it did: the robots, the launcher and the flag came back, but the cliffs, the river and the sky didn't, so the bridge hung in an empty dark field. It was still so after ten seconds, Z, another volley and starting over. Resizing the window brought them back. A reload, which a player would try first, discards the game.
+
+**3. The warning that stars couldn't be saved is all but unreadable while the result is open.**
+
+- Input: fill the site's local storage, and win First Gap with 45/97/10, 45/37/15 and 15/69/25.
+- Right answer: the warning can be read. It's the only sign that the stars are about to be lost.
+- What it did: it drew "Your changes couldn't be saved on this device." in pale lilac on near white, in light mode and dark. The result showed three stars and "Your best here: 100 across in 3 volleys", and after a reload First Gap had none. The warning is readable once the result has closed, so this only hurts a player who leaves from there.
+
+### For the owner to decide
+
+- **There's a second kind of tear, which README.md doesn't describe.** The tears that the owner accepted were all in High Road, and are put down to the load shifting as those at the back leave. These bridges bear that for about twenty seconds, until fewer than forty are linked. Then they let go of the near wall, swing, and tear right off the far one. They're rare, and both began with about ninety linked. Are they accepted too?
+  - In Long Drop, 33/100/1, 34/100/32, 19/20/2, 64/70/37, 19/74/33, 5/45/2, 41/92/6, 48/68/20, 21/100/30 and 23/72/36 make a route with nobody fallen, and then 26 fall. Ten of fifteen last volleys that made a route there lost 13 or more.
+  - In The Fang, 15/20/24, 22/51/33, 44/76/37, 9/96/33, 63/98/10, 45/66/31, 14/48/26, 44/55/7 and 26/83/35 lose 23 in the same way.
+- **In a very small window, the result's headline is off the top of the screen,** as at 540×360. It showed at 568×320 and 320×568. Does a window that small matter?
