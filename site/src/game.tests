@@ -369,3 +369,21 @@ test summary_of_drawn_game {
   :long_drop => (3909, 98, 2, 54408)
   :fang      => (2311, 0, 0, 27476)
 }
+
+// The flag stands this far past the far lip.
+fn linked_beyond_flag(game: Game) -> Int {
+  flag = game.world.canyon.far_lip.x + 46.0
+  game.world.holders().count(id => game.world.bodies[id].position.x > flag)
+}
+
+test "robots that roll onto the far ledge are across, and don't heap up there" {
+  var game = game_after(:long_drop, [(28, 95, 8); 3])
+  early = game.world.crew.tally()
+  expect early.waiting == 70 and early.across >= 1 and linked_beyond_flag(game) == 0
+  for _ in 0..7 { play(edit game, aim.nearest_aim(28, 95, 8)) }
+  expect game.phase == :over and linked_beyond_flag(game) == 0
+  expect score.of(game, with_hints: false).across == game.world.crew.tally().across > early.across
+
+  first_gap = game_after(:first_gap, [(31, 100, 31); 3])
+  expect first_gap.world.crew.tally().across > 4 and linked_beyond_flag(first_gap) == 0
+}
