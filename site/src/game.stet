@@ -75,6 +75,16 @@ pub type Game {
       }
     }
   }
+  // No loose robot takes hold above the far ledge.
+  claim every pub method {
+    every physics.advance(moved) returned _ {
+      every id in 0..crew_size {
+        if moved.crew.robots[id].status == :waiting and moved.is_above_far_ledge(id) {
+          @world.crew.robots[id].status != :linked
+        }
+      }
+    }
+  }
   // No route is ever missed, or forgotten, and none is made up.
   claim if @world.has_route() { @was_bridged }
   claim every pub method {

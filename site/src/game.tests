@@ -80,6 +80,18 @@ test "the same goes for a player who doesn't wait for the bridge to come to rest
   }
 }
 
+// Volleys at the top of the far wall build a ramp there, which later ones roll over.
+test "in every canyon, the rules hold for drawn volleys that pile up at the far lip" {
+  set_time_limit(3m)
+  site = each(Site.all)
+  var rng = random.new(Int(site))
+  for _ in 0..3 {
+    var played = Refereed(site)
+    at_lip = aim.nearest_aim(rng.between(25, 45), rng.between(94, 100), rng.below(35))
+    while played.game.phase != :over { played.play(at_lip, any_patience(edit rng)) }
+  }
+}
+
 // Volleys that are aimed anywhere seldom make a route, so these begin as a plan that does,
 // and then stray a little from its last one or two.
 fn play_near(site: Site, plan: [Aim], edit rng: Rng) -> Refereed {

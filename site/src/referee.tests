@@ -95,7 +95,7 @@ pub fn Refereed.tick(edit self) {
   @game.advance()
   world = @game.world
   check_bodies(world)
-  for id in flyers { check_flyer(world, id) }
+  for id in flyers { check_flyer(world, id, before) }
   expect @game.was_bridged or not was_bridged
   if @game.was_bridged and not was_bridged { @launches_at_first_route = @launches }
   volunteers = world.climbers().filter(id => could_volunteer.has(id))
@@ -176,14 +176,31 @@ fn check_bodies(world: World) {
   }
 }
 
-// A robot that's still in the air is above the river, and can't have brushed rock unless it's
-// dazed.
-fn check_flyer(world: World, id: RobotId) {
+// Anywhere but above the far ledge, a flyer isn't across. If it's still in the air it's above the
+// river, and can't have brushed rock unless it's dazed.
+fn check_flyer(world: World, id: RobotId, before: Roster) {
   body = world.bodies[id]
+  offset = body.position - world.canyon.far_lip
+  if offset.x >= 0.0 and offset.y <= 0.0 { return check_flyer_above_ledge(world, id, before) }
+  expect body.activity is not :arrived(_, _)
   if body.activity is not :flying { return }
   expect body.position.y <= river_level
   if body.dazed_until < world.tick {
     expect world.canyon.rocks.all(rock => rock.nearest(body.position).gap >= 30.0)
+  }
+}
+
+// It never takes hold, and is across just when it meets the ledge or a linked robot. One that has
+// only just taken hold may have done so before this robot's turn, or after.
+fn check_flyer_above_ledge(world: World, id: RobotId, before: Roster) {
+  body = world.bodies[id]
+  touching = world.ids_where(other => other.position.distance_to(body.position) < 43.0)
+  has_met = world.canyon.far_lip.y - body.position.y < 30.0
+    or touching.any(other => before[other].status == :linked)
+  if body.activity is :arrived(_, _) {
+    expect has_met or touching.any(other => world.crew.robots[other].status == :linked)
+  } else {
+    expect body.activity is :flying and not has_met
   }
 }
 
@@ -193,12 +210,11 @@ fn check_change(world: World, id: RobotId, was: Robot, was_flying: Bool) {
   position = world.bodies[id].position
   expect was.status is :waiting | :linked
   if robot.status == :fallen { expect position.y > river_level }
-  if robot.status == :across {
+  if robot.status == :across and not was_flying {
     offset = position - world.canyon.far_lip
 
     // A climber may still be stepping down from the shoulders of a robot that stands on the ledge.
-    height = if was_flying { 30.0 } else { 56.0 }
-    expect offset.x >= 0.0 and -height < offset.y <= 0.0
+    expect offset.x >= 0.0 and -56.0 < offset.y <= 0.0
   }
 
   for hand in Hand.all {

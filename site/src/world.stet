@@ -141,6 +141,10 @@ pub fn World.sways_slower_than(self, speed: F64) -> Bool {
   @holders().all(id => @bodies[id].velocity.length() < speed)
 }
 
+pub fn World.is_above_far_ledge(self, id: RobotId) -> Bool {
+  @bodies[id].position.x >= @canyon.far_lip.x and @bodies[id].position.y <= @canyon.far_lip.y
+}
+
 pub fn World.is_dazed(self, id: RobotId) -> Bool { @tick < @bodies[id].dazed_until }
 
 pub fn World.throw(edit self, id: RobotId, position: Vector, velocity: Vector) {
