@@ -64,6 +64,7 @@ Once a volley has been suggested before a game's first route, that game is marke
 - A robot that's across or fallen stays so. Taking back a volley or starting over puts another game in this one's place, which is only tested.
 - What each body is doing, such as flying or holding on, agrees with how the crew counts it.
 - A hand that the physics loads with more than the limit, which is 120 robots' weight, is open by the end of that tick. Working out the loads is only tested.
+- No loose robot takes hold above the far ledge. Telling whether it's there, and that it's across once it meets the ledge or a linked robot, are only tested.
 - A robot leaves the bridge only if overloaded hands have cut it off from rock, the player calls it back, or it volunteers. Nobody volunteers until there has been a route and the line is empty.
 - A game counts as having made a route if, and only if, grips and rocks have led from the near rock to the far one, once some tick's grabbing and tearing were done.
 - The volleys that count against par are just those launched before the first route. That each launch counts as one volley is only tested.
@@ -129,7 +130,7 @@ The proofs are about calls that return. Indexes and sums that aren't proved safe
 - Unless it's called back, no robot volunteers to leave the bridge until a route has existed and the line is empty. If there's never a route, those on the far wall stay there. If a route breaks while some are still in line, you aim again.
 - A bridge of more than forty would tear if it swung from the far wall. So it first thins itself from behind, keeping its shortest routes, and then lets go of the near wall. While it's that heavy, it waits for its swaying to die down before each robot leaves, but for no more than a second.
 - Only a loose robot is lost to the river. One that's holding on can be dipped in it.
-- A robot that bounces or rolls onto the far ledge is across, even without a route.
+- A loose robot whose middle is past the far lip, and above the ledge, never takes hold. If it meets the ledge or a linked robot there, it's across, even without a route. One that took hold over the gap, and was then carried past the lip, stays linked.
 
 ## The code
 

@@ -29,6 +29,12 @@ pub fn advance(edit world: World) {
     (old world).bodies[id].activity is :flying or world.carries_on(old world, id)
   }
 
+  claim every id in 0..crew_size {
+    if (old world).is_above_far_ledge(id) and world.bodies[id].activity is :holding {
+      (old world).bodies[id].activity is :holding
+    }
+  }
+
   // No landing hides a load from the hand that bears it.
   claim every id in 0..crew_size, hand: Hand {
     (old world).bodies[id].activity is :flying
@@ -38,17 +44,17 @@ pub fn advance(edit world: World) {
   for id in world.flyers() {
     if world.bodies[id].position.y > river_level {
       world.fall(id)
-    } else if is_on_far_ledge(world, id) {
-      world.arrive(id)
+    } else if world.is_above_far_ledge(id) {
+      if meets_ledge_or_bridge(world, id) { world.arrive(id) }
     } else if not catch_rock(edit world, id) and find_meeting(world, id) is some(meeting) {
       meet_bridge(edit world, id, meeting)
     }
   }
 }
 
-fn is_on_far_ledge(world: World, id: RobotId) -> Bool {
-  offset = world.bodies[id].position - world.canyon.far_lip
-  offset.x >= 0.0 and -hands.rock_reach < offset.y <= 0.0
+fn meets_ledge_or_bridge(world: World, id: RobotId) -> Bool {
+  world.canyon.far_lip.y - world.bodies[id].position.y < hands.rock_reach
+    or (find_meeting(world, id) is some(meeting) and meeting.distance < brushing_distance)
 }
 
 fn catch_rock(edit world: World, id: RobotId) -> Bool {

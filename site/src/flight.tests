@@ -1,3 +1,5 @@
+import ./canyon { Site }
+import ./grips { Status }
 import ./scenes { empty_canyon, pin, run }
 import ./vector { at }
 
@@ -60,4 +62,22 @@ test "on a long deck, a robot stops rolling and grabs hold after about two secon
   expect world.bodies[50].activity is :flying
   run(edit world, 20)
   expect world.crew.robots[50].left is :robot(_)
+}
+
+test "a robot that meets a linked one is across if its middle is past the far lip, and else holds on" {
+  (x, status) = each((399.0, Status.linked), (400.0, Status.across))
+  var world = empty_canyon()
+  pin(edit world, 0, at(380.0, -100.0))
+  world.throw(1, at(x, -70.0), Vector {})
+  run(edit world, 1)
+  expect world.crew.robots[1].status == status and world.crew.robots[0].status == :linked
+}
+
+test "a robot that brushes the cavern's roof above the far ledge drops to the ledge" {
+  var world = World(Site.fang.canyon())
+  world.throw(0, at(560.0, -240.0), Vector {})
+  run(edit world, 1)
+  expect world.bodies[0].activity is :flying
+  run(edit world, 120)
+  expect world.crew.robots[0].status == :across
 }

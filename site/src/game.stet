@@ -213,6 +213,12 @@ fn change_grips(edit world: World) {
     }
   }
 
+  claim every id in 0..crew_size {
+    if moved.crew.robots[id].status == :waiting and moved.is_above_far_ledge(id) {
+      world.crew.robots[id].status != :linked
+    }
+  }
+
   flight.advance(edit world)
   proof chains.stays_connected(moved.sound_grips(), world.sound_grips())
   hands.advance(edit world)

@@ -53,7 +53,7 @@ test "hints finish a copy of the solution that's one notch off" {
 test "hints make a route from a lopsided bridge, a long one and a heavy one" {
   set_time_limit(10m)
   (start, waiting, linked) = each(
-    (game_after(:first_gap, [(45, 97, 10); 5]), 50, 30),
+    (game_after(:first_gap, [(45, 97, 10); 5]), 50, 28),
     (game_after(:long_drop, [(35, 99, 0), (30, 31, 20), (15, 60, 20), (20, 90, 0)]), 60, 40),
     (
       game_after(:high_road, [
