@@ -181,15 +181,20 @@ fn tap_at(tab: BrowserTab, pixel: Vector) {
   tab.finger_up()
 }
 
-// Nobody else is as near a point that's straight below the lowest robot.
-test "on a phone, either way up, a tap within 24 pixels calls a robot back" {
-  set_time_limit(2m)
-  (width, height) = each((390, 844), (844, 390))
+fn open_on_phone(width: Int, height: Int) -> BrowserTab {
   tab = open_blank_tab()
   tab.add_touch_screen()
   tab.resize(width, height)
   tab.visit("/")
   tab.set_frame_rate(5)
+  tab
+}
+
+// Nobody else is as near a point that's straight below the lowest robot.
+test "on a phone, either way up, a tap within 24 pixels calls a robot back" {
+  set_time_limit(2m)
+  (width, height) = each((390, 844), (844, 390))
+  tab = open_on_phone(width, height)
   play(tab, first_volley)
   lowest = pixel_of(tab, lowest_after(first_volley))
   tab.tap("Call back")
@@ -200,6 +205,51 @@ test "on a phone, either way up, a tap within 24 pixels calls a robot back" {
   expect tab.is_visible(choose)
   tap_at(tab, lowest + at(0.0, each(0.0, 22.5)))
   expect_one_called_from_first_volley(tab)
+}
+
+// Looks over part of the picture as a player would, from the bottom up, for a linked robot's teal.
+fn lowest_teal(tab: BrowserTab, from_x: Int, to_x: Int, top: Int, bottom: Int) -> Vector? {
+  for rise in 1..bottom - top by 3 {
+    for x in from_x..to_x by 4 {
+      color = tab.color_at(css(".action"), F64(x), F64(bottom - rise))
+      if (color.r, color.g, color.b) == (98, 220, 216) { return at(F64(x), F64(bottom - rise)) }
+    }
+  }
+
+  none
+}
+
+test "a clump that hangs below the picture comes into sight, and its lowest is called back" {
+  set_time_limit(2m)
+  tab = open_game()
+  play(tab, [(19, 33, 20), (33, 57, 25), (32, 58, 5), (5, 66, 40)])
+  expect figures(tab) == "60 32 0 8"
+  tab.press("c")
+  wait(400ms)
+
+  // The picture is 680 pixels high.
+  lowest = lowest_teal(tab, 460, 620, 620, 680) else panic("the clump is in sight")
+  expect lowest.y < 670.0
+  tab.point_at(css(".action"), lowest.x, lowest.y)
+  tab.pointer_down()
+  tab.pointer_up()
+  expect figures(tab) == "61 31 0 8"
+
+  // In the usual view, a level throw at 60% passes through this point.
+  tab.type("Angle", "0")
+  click_at(tab, at(202.0, 196.0))
+  expect settings(tab) == ["0°", "60%", "40%"]
+}
+
+test "on an upright phone, a robot far back on the near ledge comes into sight and is called back" {
+  set_time_limit(2m)
+  tab = open_on_phone(390, 844)
+  play(tab, [(63, 49, 90), (65, 65, 10), (40, 33, 45)])
+  expect figures(tab) == "70 30 0 0"
+  tab.tap("Call back")
+  wait(400ms)
+  tap_at(tab, lowest_teal(tab, 0, 32, 300, 480) else panic("the robot is in sight"))
+  expect figures(tab) == "71 29 0 0"
 }
 
 test "the buttons keep their words and the sliders have room, at any width" {
