@@ -1,6 +1,7 @@
 // Fits a canyon to a canvas of any shape.
 import ./canyon { Canyon, river_level }
 import ./vector { Vector, at }
+import ./world { World }
 
 // However small the canvas is, it shows at least this much. The headroom is for the pyramid on the
 // far ledge.
@@ -20,6 +21,9 @@ pub fn Camera.new(canyon: Canyon, size: Vector) -> Camera {
   // Any height that's left over goes to the sky.
   Camera { size, scale, origin: at((size.x - gap * scale) / 2.0, size.y - bottom * scale) }
 }
+
+// The view while the player chooses a robot to call back.
+pub fn for_choosing(world: World, size: Vector) -> Camera { Camera(world.canyon, size) }
 
 pub fn Camera.to_world(self, pixel: Vector) -> Vector { (pixel - @origin) / @scale }
 pub fn Camera.top_left(self) -> Vector { @to_world(Vector {}) }

@@ -1,4 +1,4 @@
-import test_tabs { BrowserTab, becomes_true, css, wait }
+import test_tabs { BrowserTab, TestColor, becomes_true, css, wait }
 import ./aim { nearest_aim, volley_size }
 import ./calls { down, furthest }
 import ./forecast
@@ -6,6 +6,7 @@ import ./game { Game, game_after, two_volleys }
 import ./hint
 import ./plans
 import ./sitting { open_after_two_volleys }
+import ./world { World }
 import ./playing { ask, launch, open_game, pixel_of, point_at, set_aim, settings, win }
 
 with test_tabs
@@ -160,6 +161,62 @@ test "a robot that's called back leaves a flourish, and is drawn in line at once
   expect shows_robot(tab, place_in_line, yellow)
   wait(1s)
   expect not is_bright(tab, first_speck) and not shows_robot(tab, lowest, teal)
+}
+
+// In First Gap, these leave robots below the picture, far back on the near ledge, among the fallen
+// and behind the launcher's barrel.
+const hard_to_see: List<List<(Int, Int, Int)>> = [
+  [(19, 33, 20), (33, 57, 25), (32, 58, 5), (5, 66, 40)],
+  [(63, 49, 90), (65, 65, 10), (40, 33, 45)],
+  [(60, 65, 0), (60, 65, 0), (60, 65, 0), (19, 33, 20), (33, 57, 25), (32, 58, 5), (5, 66, 40)],
+  [(75, 20, 0), (75, 20, 0), (75, 20, 0), (75, 20, 0), (75, 20, 0), (75, 20, 0)],
+]
+
+// Expects each linked robot to be drawn where this camera has it, and scenery in every corner.
+fn expect_all_in_sight(tab: BrowserTab, world: World, view: Camera) {
+  for id in world.holders() {
+    expect [at(0.0, 6.0), at(-4.0, 6.0), at(4.0, 6.0), at(0.0, -7.0)].any(offset => {
+      pixel = view.origin + (world.bodies[id].position + offset) * view.scale
+      0.0 <= pixel.x < view.size.x
+        and 0.0 <= pixel.y < view.size.y
+        and is_teal(tab.color_at(css(".action"), pixel.x, pixel.y))
+    })
+  }
+
+  for x in [1.0, view.size.x / 2.0, view.size.x - 2.0] {
+    for y in [1.0, view.size.y - 2.0] { expect tab.color_at(css(".scenery"), x, y).a == 255 }
+  }
+}
+
+// A robot on a phone is so small that its pixels are blended.
+fn is_teal(color: TestColor) -> Bool { color.g > color.r + 80 and color.b > color.r + 80 }
+
+test "while the player chooses, every linked robot is in sight, on a desktop or a phone either way up" {
+  set_time_limit(3m)
+  volleys = each(hard_to_see)
+  world = game_after(:first_gap, volleys).world
+  tab = open_game()
+  for (angle, strength, spread) in volleys { launch(tab, nearest_aim(angle, strength, spread)) }
+  for (width, height) in [(1280, 800), (390, 844), (844, 390)] {
+    tab.resize(width, height, pixel_ratio: 2.0)
+    wait(400ms)
+    box = tab.bounding_box(css(".action"))
+    usual = scenery_colors(tab, box.width, box.height)
+    tab.press("c")
+    wait(400ms)
+    expect tab.bounding_box(css(".action")) == box
+    expect_all_in_sight(tab, world, camera.for_choosing(world, at(box.width, box.height)))
+    tab.press("escape")
+    wait(400ms)
+    expect scenery_colors(tab, box.width, box.height) == usual
+  }
+}
+
+fn scenery_colors(tab: BrowserTab, width: F64, height: F64) -> List<TestColor> {
+  List.filled_by(9, step => {
+    share = F64(step + 1) / 10.0
+    tab.color_at(css(".scenery"), width * share, height * share)
+  })
 }
 
 // An outline is white round its edge, though the rim of an arm may darken one side.
