@@ -23,6 +23,8 @@ There are five canyons, each with three stars to earn: for making a route, for g
 
 Whenever you could launch and somebody is linked, "Call back" or C lets you choose a robot. The next click or tap on the picture doesn't aim. It chooses the linked robot whose middle is nearest, within 24 pixels, and ends the choosing. So does the button or C again, Escape, or anything that ends the search for a hint.
 
+While you choose, every linked robot is in sight. If one is even partly outside the picture, the view widens to take it in, and the usual view returns when the choosing ends.
+
 The robot lets go and is back in line at once, from anywhere in the canyon. It's launched like any other, so the last volley may be short. The bridge then settles, which can tear it, and the aim stays as it was. Calls are unlimited, aren't volleys and cost no star. Z takes them back one at a time, each to exactly the game before it.
 
 A call is refused if there's no linked robot there, if others would be cut off from rock without that one, or if the bridge has torn since the choosing began and robots are still in the air. That changes nothing, and the page says why until you do something else. It never takes another robot in place of the nearest.
@@ -97,7 +99,7 @@ That the buttons and keys do these things, and what the page says of them, is on
 - Taking back a call straight away gives exactly the game before it. Taking it back after the bridge has settled, and going back more than one step, are only tested.
 - Changing the aim, launching, taking back, starting over, choosing a canyon, a route or a click ends the choosing, and nobody chooses while watching.
 
-Whether a click finds a robot, which one it finds and which reason a refusal gives are only tested. A robot that's well outside the picture can't be chosen at all, which is a bug (see REVIEWS.md). Five recorded games test that a game with no calls plays as it did before calls were added.
+That every linked robot is in sight, whether a click finds one, which one it finds and which reason a refusal gives are only tested. Five recorded games test that a game with no calls plays as it did before calls were added.
 
 **These are proved of hints** (hint.stet and sitting.stet):
 

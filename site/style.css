@@ -57,7 +57,9 @@ h1 { margin: 0; font-size: 1.2rem }
 .stage { position: relative; grid-area: 3 / 1; overflow: hidden }
 .stage canvas { position: absolute; inset: 0; width: 100%; height: 100% }
 .stage .action { cursor: crosshair; touch-action: none }
-.stage .choosing { cursor: pointer }
+
+/* The words over the picture mustn't hide a robot that the player might choose. */
+.stage .choosing { z-index: 2; cursor: pointer }
 
 /* The robots in picture/robot.stet have the same colors. */
 .waiting { --tone: #ffc94d }

@@ -1,7 +1,7 @@
 // The canvases, and the loop that keeps them up to date.
 import browser
 import ./aim { Aim }
-import ./camera { Camera }
+import ./camera as cameras { Camera }
 import ./canyon { Site }
 import ./picture/crowd
 import ./picture/launcher
@@ -20,16 +20,20 @@ const longest_frame = 0.25
 // A click chooses a robot from this far away, in CSS pixels, however small the picture is.
 const choosing_reach = 24.0
 
+fn camera_on_show(size: Vector) -> Camera {
+  world = session.game.world
+  if session.is_choosing { cameras.for_choosing(world, size) } else { Camera(world.canyon, size) }
+}
+
 fn camera_for(canvas: HTMLCanvasElement) -> Camera {
-  size = at(F64(max(canvas.client_width, 1)), F64(max(canvas.client_height, 1)))
-  Camera(session.game.world.canyon, size)
+  camera_on_show(at(F64(max(canvas.client_width, 1)), F64(max(canvas.client_height, 1))))
 }
 
 fn keep_scenery_painted(canvas: HTMLCanvasElement) {
-  var painted: (Site, Vector, F64)? = none
+  var painted: (Site, Camera, F64)? = none
   loop {
     camera = camera_for(canvas)
-    wanted = (session.game.site, camera.size, window.device_pixel_ratio)
+    wanted = (session.game.site, camera, window.device_pixel_ratio)
     if painted != wanted and draw.start(canvas, camera) is some(pen) {
       scenery.paint(pen, camera, session.game.site)
       painted = wanted
@@ -66,23 +70,22 @@ fn paint_action(pen: Pen, flourishes: [Spark], seconds: F64) {
   game = session.game
   sparks.paint_flag(pen, game.world.canyon.far_lip + at(46.0, 0.0), game.was_bridged, seconds)
   launcher.paint_tower(pen)
+  crowd.paint_fallen(pen, game.world, seconds)
   if game.phase == :aiming and session.hint is none {
     sights.paint(pen, game.world, session.aim, seconds)
   }
 
+  // The barrel mustn't hide a robot that the player might choose.
+  if session.is_choosing { launcher.paint_barrel(pen, session.aim) }
   crowd.paint(pen, game.world, seconds)
   if session.hint is some(hint) { outlines.paint(pen, hint.then.world) }
   for spark in flourishes { sparks.paint(pen, spark) }
-  launcher.paint_barrel(pen, session.aim)
+  if not session.is_choosing { launcher.paint_barrel(pen, session.aim) }
 }
 
 // A drag works from the aim that it began with, so wandering out of range and back undoes itself.
 // One that began by choosing a robot has no `start`, and never aims.
 data Drag { pointer: Int, start: Aim? }
-
-fn camera_at(event: PointerEvent) -> Camera {
-  Camera(session.game.world.canyon, at(event.width, event.height))
-}
 
 pub view Stage() {
   var drag: Drag? = none
@@ -91,7 +94,7 @@ pub view Stage() {
     if event.button != 0 or @drag is not none { return }
     if session.is_choosing {
       @drag = Drag { pointer: event.id, start: none }
-      camera = camera_at(event)
+      camera = camera_on_show(at(event.width, event.height))
       session.choose(camera.to_world(at(event.x, event.y)), choosing_reach / camera.scale)
     } else {
       @drag = Drag { pointer: event.id, start: session.aim }
@@ -104,7 +107,10 @@ pub view Stage() {
     if held.pointer != event.id { return }
     began_with = held.start else return
     start = Aim { ..began_with, spread: session.aim.spread }
-    session.set_aim(start.toward(camera_at(event).to_world(at(event.x, event.y))))
+
+    // A new aim ends any choosing, so it always goes by the usual view.
+    camera = Camera(session.game.world.canyon, at(event.width, event.height))
+    session.set_aim(start.toward(camera.to_world(at(event.x, event.y))))
   }
 
   fn end_drag(event: PointerEvent) {

@@ -33,8 +33,16 @@ pub fn paint(pen: Pen, world: World, seconds: F64) {
       :climbing(_) => robot.paint(pen, climbing_pose(world, id))
       :arrived(place, tick) =>
         robot.paint(pen, arrived_pose(world, id, place, age_of(world, tick), seconds))
-      :afloat(tick) => paint_swimmer(pen, world, id, age_of(world, tick), seconds)
-      :queuing | :holding => continue
+      :queuing | :holding | :afloat(_) => continue
+    }
+  }
+}
+
+// These are drawn apart from the rest, so that they can go behind whatever else is at the river.
+pub fn paint_fallen(pen: Pen, world: World, seconds: F64) {
+  for id, body in world.bodies {
+    if body.activity is :afloat(tick) {
+      paint_swimmer(pen, world, id, age_of(world, tick), seconds)
     }
   }
 }

@@ -51,12 +51,14 @@ pub fn disc(pen: Pen, center: Vector, radius: F64, color: Str) {
 }
 
 // Fills the whole width of the view, fading through the colors from `top` down to `bottom`.
-pub fn wash(pen: Pen, camera: Camera, top: F64, bottom: F64, colors: [Str]) {
+// With `runs_on`, the last color goes on from there to the foot of the view.
+pub fn wash(pen: Pen, camera: Camera, top: F64, bottom: F64, colors: [Str], runs_on: Bool = false) {
   fade = pen.create_linear_gradient(0, top, 0, bottom)
   for index, color in colors {
     fade.add_color_stop(F64(index) / F64(colors.size - 1), color)
   }
 
+  foot = if runs_on { max(bottom, camera.bottom_right().y) } else { bottom }
   pen.fill_style = fade
-  pen.fill_rect(camera.top_left().x, top, camera.size.x / camera.scale, bottom - top)
+  pen.fill_rect(camera.top_left().x, top, camera.size.x / camera.scale, foot - top)
 }

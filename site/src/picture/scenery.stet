@@ -1,4 +1,4 @@
-// Everything that stands still. It's painted once, on a canvas behind the robots.
+// Everything that stands still. It's painted once for each view, on a canvas behind the robots.
 import browser
 import random { Rng }
 import ../camera { Camera }
@@ -20,7 +20,8 @@ pub fn paint(pen: Pen, camera: Camera, site: Site) {
 
   // The river runs behind the two cliffs, and in front of any rock that stands in it.
   for rock in canyon.rocks[far_rock + 1..] { paint_rock(pen, camera, rock, colors, edit rng) }
-  draw.wash(pen, camera, river_level - 14.0, river_level + 60.0, [colors.river, colors.shadow])
+  water = [colors.river, colors.shadow]
+  draw.wash(pen, camera, river_level - 14.0, river_level + 60.0, water, runs_on: true)
   for rock in canyon.rocks[..far_rock + 1] { paint_rock(pen, camera, rock, colors, edit rng) }
   paint_cactus(pen, at(-372.0, 0.0), 54.0, colors)
   paint_cactus(pen, at(-410.0, 0.0), 30.0, colors)
@@ -114,7 +115,8 @@ fn paint_rock(pen: Pen, camera: Camera, rock: Rock, colors: Light, edit rng: Rng
   paint_strata(pen, edit rng)
   draw.line(pen, rock.outline, 46.0, "{colors.shadow}22")
   draw.line(pen, rock.outline, 7.0, colors.rim)
-  draw.wash(pen, camera, 0.0, river_level + 50.0, ["{colors.shadow}00", "{colors.shadow}e0"])
+  shade = ["{colors.shadow}00", "{colors.shadow}e0"]
+  draw.wash(pen, camera, 0.0, river_level + 50.0, shade, runs_on: true)
   pen.restore()
 }
 
