@@ -142,6 +142,42 @@ test "however a volley is spread, no landing dot is darkened by another" {
   }
 }
 
+const red = (255, 93, 85)
+
+test "with one robot in line there's one mark, which shows over the fallen, and the robot goes to it" {
+  set_time_limit(3m)
+  volleys = List.filled(8, (60, 65, 0)) + [(45, 37, 15)]
+  world = game_after(:first_gap, volleys).world
+  tab = open_game()
+  for (angle, strength, spread) in volleys { launch(tab, nearest_aim(angle, strength, spread)) }
+  tab.press("c")
+  playing.click_at(tab, world.bodies[furthest(world, calls.right)].position)
+  playing.skip(tab, 9s)
+  launch(tab, playing.into_river)
+  expect tab.texts(css(".tally dd")) == ["1", "19", "0", "80"]
+
+  // At 45 degrees, 70% is 217.8 units a second each way. That's past the river after 103 ticks.
+  set_aim(tab, nearest_aim(45, 70, 0))
+  wait(400ms)
+  expect color_in_canyon(tab, at(311.9, 407.3)) == red
+
+  // A full volley's throws would run from 70.5% to 100%, and mark the river and much of the wall.
+  set_aim(tab, nearest_aim(45, 94, 100))
+  wait(400ms)
+  bare = Game(:first_gap).world
+  dot = forecast.of_throw(bare, nearest_aim(45, 94, 0).velocity(0)).end
+  expect dot.x > 370.0 and is_bright(tab, dot)
+  for place in 0..volley_size {
+    end = forecast.of_throw(bare, nearest_aim(45, 94, 100).velocity(place)).end
+    expect end.distance_to(dot) < 7.0
+      or not (is_bright(tab, end) or color_in_canyon(tab, end) == red)
+  }
+
+  tab.click("Launch")
+  playing.skip(tab, 12s)
+  expect tab.texts(css(".tally dd")) == ["0", "20", "0", "80"]
+}
+
 test "a robot that's called back leaves a flourish, and is drawn in line at once" {
   world = game_after(:first_gap, [(45, 97, 10)]).world
   lowest = world.bodies[furthest(world, down)].position
