@@ -1,5 +1,5 @@
 // Where a throw will first meet something, if nothing moves in the meantime.
-import ./aim { flight_at }
+import ./aim { Aim, flight_at, volley_size }
 import ./canyon { gravity, river_level }
 import ./flight { brushing_distance }
 import ./hands { rock_reach }
@@ -11,6 +11,13 @@ pub type Landing = rock | bridge | river
 
 // The path has a point for each tick.
 pub data Forecast { path: List<Vector>, end: Vector, landing: Landing }
+
+// The next volley's throws, from its shortest to its longest.
+pub fn of_volley(world: World, aim: Aim) -> List<Forecast> {
+  claim result.size == min(10, world.bodies.count(body => body.activity is :queuing))
+
+  List.filled_by(volley_size, place => of_throw(world, aim.velocity(place)))
+}
 
 pub fn of_throw(world: World, velocity: Vector) -> Forecast {
   bridge = world.holders().map(id => world.bodies[id].position)

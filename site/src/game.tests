@@ -1,9 +1,11 @@
 import random { Rng }
 import ./crew { Tally }
+import ./forecast
 import ./plans
 import ./referee { Refereed }
 import ./scenes
 import ./score
+import ./world { Body }
 
 fn play(edit game: Game, aim: Aim) {
   expect game.launch(aim)
@@ -33,6 +35,78 @@ test "a volley is ten robots" {
   expect game.world.crew.tally() == Tally { waiting: 90, linked: 0, across: 0, fallen: 10 }
   play(edit game, at_far_wall)
   expect game.world.crew.tally() == Tally { waiting: 80, linked: 10, across: 0, fallen: 10 }
+}
+
+// The game goes on with just this many in line, and the rest of the line in the river.
+pub fn with_line_of(take game: Game, count: Int) -> Game {
+  line = game.world.ids_where(body => body.activity is :queuing)
+  for id in line[count..] { game.world.fall(id) }
+  game
+}
+
+// Each robot that a launch throws, as it is one tick later.
+fn thrown_by(take game: Game, aim: Aim) -> List<Body> {
+  var thrown = List<Body>()
+  expect game.launch(aim)
+  while game.phase == :launching {
+    next = game.world.next_in_line() else break
+    game.advance()
+    if game.world.bodies[next].activity is not :queuing { thrown.push(game.world.bodies[next]) }
+  }
+
+  thrown
+}
+
+// Flies a robot through a world that stands still, until it grabs, starts to roll or falls.
+fn first_meeting(world: World, flyer: Body) -> Body {
+  id = world.next_in_line() else panic("somebody is in line")
+  var alone = World(world.canyon)
+  alone.bodies[id] = flyer
+  loop {
+    var met = copy world
+    met.bodies[id] = alone.bodies[id]
+    flight.advance(edit met)
+    if met.bodies[id].activity is not :flying or met.bodies[id].rolled > 0 { return met.bodies[id] }
+    physics.advance(edit alone)
+  }
+}
+
+// One bridge in three is a heap that reaches the launcher.
+test "the forecast marks just the robots that are thrown, each where it first meets something" {
+  set_time_limit(3m)
+  for seed in 0..15 {
+    var rng = random.new(seed), built = Game(Site.all[seed % Site.all.size])
+    for _ in 0..rng.between(0, 6) {
+      play(edit built, if seed % 3 == 0 { aim.nearest_aim(75, 20, 0) } else { any_aim(edit rng) })
+      if built.phase != :aiming { break }
+    }
+
+    if built.phase != :aiming { continue }
+    for in_line in 1..=12 {
+      world = with_line_of(built, in_line).world
+      wanted = any_aim(edit rng)
+      marks = forecast.of_volley(world, wanted)
+      thrown = thrown_by(with_line_of(Game(built.site), in_line), wanted)
+      expect marks.size == thrown.size and thrown.size == min(in_line, 10)
+      for place, mark in marks {
+        met = first_meeting(world, thrown[place])
+        expect met.position.distance_to(mark.end) < 0.001
+        expect (mark.landing == :river) == (met.activity is :afloat(_))
+      }
+    }
+  }
+}
+
+test "a short volley is spread evenly over a full one's range, and a lone robot ignores the spread" {
+  count = each(1..=10)
+  thrown = thrown_by(with_line_of(Game(:first_gap), count), aim.nearest_aim(0, 50, 80))
+  expect thrown.size == count
+
+  // Half strength is 220 units a second, and this spread is a fifth of that either way.
+  for place, body in thrown {
+    speed = if count == 1 { 220.0 } else { 176.0 + 88.0 * F64(place) / F64(count - 1) }
+    expect body.velocity.x.is_near(speed, 0.001)
+  }
 }
 
 test "a second volley has to wait for the first" {

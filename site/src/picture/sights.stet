@@ -1,6 +1,6 @@
 // The fan of the next volley, with a mark where each of the ten will first meet something.
 import browser
-import ../aim { Aim, volley_size }
+import ../aim { Aim }
 import ../forecast { Forecast }
 import ../vector { at }
 import ../world { World }
@@ -8,9 +8,9 @@ import ./pen as draw { Pen }
 import ./robot { ink }
 
 pub fn paint(pen: Pen, world: World, aim: Aim, seconds: F64) {
-  throws = List.filled_by(volley_size, place => forecast.of_throw(world, aim.velocity(place)))
+  throws = forecast.of_volley(world, aim)
   shortest = throws[0]
-  longest = throws[volley_size - 1]
+  longest = throws[throws.size - 1]
   fan = shortest.path + throws.map(throw => throw.end) + longest.path.reversed()
   draw.polygon(pen, fan, "#ffffff22")
 
