@@ -11,7 +11,7 @@ It's a web page that draws on a 2D canvas, written in Stet. Stet's pages are exp
 
 ## How to play
 
-Drag on the picture to aim, or set the angle, strength and spread with the sliders, and press Launch. The dots show where each of the ten will first meet something, if nothing moves, and a red cross means the river. Arms turn amber and then red before they let go.
+Drag on the picture to aim, or set the angle, strength and spread with the sliders, and press Launch. There's a mark for each robot that will be thrown, where it will first meet something if nothing moves. A dot means rock or the bridge, and a red cross the river. Arms turn amber and then red before they let go.
 
 The arrow keys aim, W and S set the spread, and Z takes back the latest volley or call. Space always launches, so use Enter to press another button. `?` opens the help, which has the other keys and can play a solution for you. Keys do nothing behind a dialog.
 
@@ -26,6 +26,8 @@ Whenever you could launch and somebody is linked, "Call back" or C lets you choo
 While you choose, every linked robot is in sight. If one is even partly outside the picture, the view widens to take it in, and the usual view returns when the choosing ends.
 
 The robot lets go and is back in line at once, from anywhere in the canyon. It's launched like any other, so the last volley may be short. The bridge then settles, which can tear it, and the aim stays as it was. Calls are unlimited, aren't volleys and cost no star. Z takes them back one at a time, each to exactly the game before it.
+
+A short volley of two to nine is spread evenly from a full one's shortest throw to its longest. A lone robot goes at the strength that's set, whatever the spread, so it goes where you click. The marks and the hints allow for both.
 
 A call is refused if there's no linked robot there, if others would be cut off from rock without that one, or if the bridge has torn since the choosing began and robots are still in the air. That changes nothing, and the page says why until you do something else. It never takes another robot in place of the nearest.
 
@@ -110,6 +112,8 @@ That every linked robot is in sight, whether a click finds one, which one it fin
 - A game is marked when a volley is suggested before its first route, and at no other time. It stays marked until it's left for another, and its score never has the par star.
 
 That a hint comes true when you launch it, with the route and the falls that it foresaw, is only tested. So are finding hints, how good they are, measuring the gap, the outlines and the words.
+
+**Of the forecast,** it's proved that it has a mark for each robot in line, up to ten. That a launch throws just those, how they're spread and where the marks are, is only tested.
 
 **Of two scores,** it's proved that the one that's kept has more stars, or else more across, or else no more volleys. So a record gives up robots only for a star. It's also proved that a game earns the par star just when it makes its first route within par, without hints. Awarding the other two stars, adding them up, and saving and reading the record are only tested.
 

@@ -55,6 +55,5 @@ fn next_step(game: Game) -> Str {
 
 // After a call, or a route that has broken, the last volley may be short.
 fn supply(world: World) -> Text {
-  in_line = world.bodies.count(body => body.activity is :queuing)
-  "{in_line.ceil_div(volley_size).with_noun("volley", "volleys")} left."
+  "{world.line_size().ceil_div(volley_size).with_noun("volley", "volleys")} left."
 }

@@ -38,11 +38,13 @@ pub fn Aim.heading(self) -> Vector {
 fn Aim.speed(self) -> F64 { top_speed * F64(@strength) / 100.0 }
 
 // A volley goes from its shortest throw to its longest, so each robot can catch the one before.
-pub fn Aim.velocity(self, place: Int) -> Vector {
+// A short one covers the same range as a full one, but a lone robot has no spread.
+pub fn Aim.velocity(self, place: Int, out_of: Int = volley_size) -> Vector {
+  if out_of == 1 { return @heading() * @speed() }
   margin = @speed() * widest_spread * F64(@spread) / 100.0
   slowest = @speed() - margin
   fastest = min(@speed() + margin, top_speed)
-  @heading() * (slowest + (fastest - slowest) * F64(place) / F64(volley_size - 1))
+  @heading() * (slowest + (fastest - slowest) * F64(place) / F64(out_of - 1))
 }
 
 // Where a throw is after this long, if it has met nothing.

@@ -1,5 +1,5 @@
 // Where a throw will first meet something, if nothing moves in the meantime.
-import ./aim { Aim, flight_at, volley_size }
+import ./aim { Aim, flight_at, muzzle }
 import ./canyon { gravity, river_level }
 import ./flight { brushing_distance }
 import ./hands { rock_reach }
@@ -16,7 +16,8 @@ pub data Forecast { path: List<Vector>, end: Vector, landing: Landing }
 pub fn of_volley(world: World, aim: Aim) -> List<Forecast> {
   claim result.size == min(10, world.bodies.count(body => body.activity is :queuing))
 
-  List.filled_by(volley_size, place => of_throw(world, aim.velocity(place)))
+  size = world.next_volley_size()
+  List.filled_by(size, place => of_throw(world, aim.velocity(place, out_of: size)))
 }
 
 pub fn of_throw(world: World, velocity: Vector) -> Forecast {
@@ -24,7 +25,9 @@ pub fn of_throw(world: World, velocity: Vector) -> Forecast {
 
   // The physics adds gravity at the start of each step, which comes to half a step's head start.
   stepped = velocity + Vector { y: gravity * substep_seconds / 2.0 }
-  var path = List<Vector>()
+
+  // A robot has flown for a tick before it can meet anything.
+  var path: List<Vector> = [muzzle]
   loop {
     point = flight_at(stepped, F64(path.size) * tick_seconds)
     path.push(point)

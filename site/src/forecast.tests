@@ -15,3 +15,9 @@ test "a forecast stops at the bridge" {
   forecast = of_throw(short_cut(), Aim { angle: 60, strength: 65, spread: 0 }.velocity(0))
   expect forecast.landing == :bridge and 57.0 < forecast.end.y < 70.0
 }
+
+test "a throw gets clear of a robot that's just within reach behind the muzzle" {
+  var world = scenes.empty_canyon()
+  scenes.pin(edit world, 0, muzzle + Vector { x: -42.0 })
+  expect of_throw(world, Aim { angle: 0, strength: 60, spread: 0 }.velocity(0)).landing == :river
+}

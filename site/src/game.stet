@@ -26,7 +26,7 @@ const longest_sway = 400
 // In `settling` there's nobody left to move, but the bridge might yet sag into a route.
 pub type Phase = aiming | launching | crossing | unpicking | settling | over
 
-data Volley { aim: Aim, thrown: Int = 0, next_tick: Int }
+data Volley { aim: Aim, size: Int, thrown: Int = 0, next_tick: Int }
 
 pub type Game {
   pub readonly site: Site,
@@ -118,7 +118,7 @@ pub fn Game.launch(edit self, aim: Aim) -> ignorable Bool {
   claim never uses calls.send_to_line
 
   if @phase != :aiming { return false }
-  @volley = Volley { aim, next_tick: @world.tick }
+  @volley = Volley { aim, size: @world.next_volley_size(), next_tick: @world.tick }
   @volleys += 1
   if not @was_bridged { @volleys_to_route += 1 }
   @was_call_latest = false
@@ -293,7 +293,7 @@ fn Game.throw_next(edit self) {
   volley = @volley else return
   if @world.tick < volley.next_tick { return }
   if @world.next_in_line() is some(id) {
-    @world.throw(id, muzzle, volley.aim.velocity(volley.thrown))
+    @world.throw(id, muzzle, volley.aim.velocity(volley.thrown, out_of: volley.size))
     @world.report(:launch, id)
   }
 

@@ -1,7 +1,7 @@
 import random
 import ./aim { nearest_aim }
 import ./canyon { Site }
-import ./game { game_after, game_with_torn_route, two_volleys }
+import ./game { game_after, game_with_torn_route, two_volleys, with_line_of }
 import ./gap
 import ./referee { has_route }
 import ./world { World }
@@ -76,6 +76,15 @@ test "a last volley isn't suggested just for narrowing the gap" {
   set_time_limit(2m)
   expect find(game_after(:first_gap, [(60, 65, 0); 8])).hint is not none
   expect find(game_after(:first_gap, [(60, 65, 0); 9])).hint is none
+}
+
+test "a short last volley gets a hint that closes a small gap, and it comes true" {
+  set_time_limit(5m)
+  nearly = game_after(:needle, [(5, 33, 10), (35, 72, 20), (30, 80, 5), (47, 100, 27)])
+  var game = with_line_of(nearly, each(1, 2, 5, 9))
+  offered = find(game).hint else panic("there's a hint")
+  launch_as_offered(edit game, offered, wait_ticks: 0)
+  expect game.was_bridged
 }
 
 test "hints mend a broken route, and come true then too" {

@@ -1,4 +1,5 @@
 // The robots' bodies in a canyon. The crew says who holds what, and this adds where they are.
+import ./aim { volley_size }
 import ./canyon { Canyon, far_rock, near_rock }
 import ./crew { Crew, grip_limit }
 import ./grips { Hand, Robot, RobotId, RockId, Roster, Status, crew_size }
@@ -172,6 +173,9 @@ pub fn World.next_in_line(self) -> RobotId? {
 
   @ids_where(body => body.activity is :queuing).last()
 }
+
+pub fn World.line_size(self) -> Int { @bodies.count(body => body.activity is :queuing) }
+pub fn World.next_volley_size(self) -> Int { min(@line_size(), volley_size) }
 
 // The far end of an arm, unless its hand is empty.
 pub fn World.hand_position(self, id: RobotId, hand: Hand) -> Vector? {
