@@ -18,21 +18,41 @@ async function shareChanged(...screenshots) {
   return changed / (before.length / 4)
 }
 
-async function expectSamePictureAfterReset(page, what) {
+// The player may `leave` this picture before the reset, and `comeBack` while the canvases are lost.
+async function expectSamePictureAfterReset(page, what, { leave, comeBack } = {}) {
   const screenshot = async () => (await page.send("Page.captureScreenshot")).data
   const before = await screenshot()
+  await leave?.()
   await page.browser("Browser.crashGpuProcess")
+  await comeBack?.()
   await page.wait(4)
   const share = await page.run(shareChanged, before, await screenshot())
   assert.equal(share, 0, `${what}: ${(100 * share).toFixed(2)}% of the window has changed`)
 }
 
+// This stops the robots fidgeting, so that the picture of a game at rest is always the same.
+const keepStill = page =>
+  page.send("Emulation.setEmulatedMedia", { features: [{ name: "prefers-reduced-motion", value: "reduce" }] })
+
 await withGame(async page => {
-  // This stops the robots fidgeting, so that the picture of a game at rest is always the same.
-  await page.send("Emulation.setEmulatedMedia", { features: [{ name: "prefers-reduced-motion", value: "reduce" }] })
+  await keepStill(page)
   await page.launch(45, 97, 10)
   await page.launch(45, 37, 15)
   await expectSamePictureAfterReset(page, "after two volleys")
+  await expectSamePictureAfterReset(page, "a second time")
   const figures = await page.run(() => [...document.querySelectorAll(".tally dd")].map(dd => dd.textContent))
   assert.deepEqual(figures, ["80", "19", "1", "0"])
+})
+
+await withGame(async page => {
+  await keepStill(page)
+  await page.wait(1)
+  await expectSamePictureAfterReset(page, "in a canyon that was chosen meanwhile", {
+    leave: () => page.click("The Fang, 0 stars").then(() => page.wait(1)),
+    comeBack: () => page.wait(0.1).then(() => page.click("First Gap, 0 stars")),
+  })
+
+  await page.click("How to play")
+  await page.wait(1)
+  await expectSamePictureAfterReset(page, "behind the help")
 })
