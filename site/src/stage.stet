@@ -29,11 +29,15 @@ fn camera_for(canvas: HTMLCanvasElement) -> Camera {
   camera_on_show(at(F64(max(canvas.client_width, 1)), F64(max(canvas.client_height, 1))))
 }
 
+// A canvas is blank when the browser restores it after resetting its graphics.
+var scenery_wipes = 0
+
 fn keep_scenery_painted(canvas: HTMLCanvasElement) {
-  var painted: (Site, Camera, F64)? = none
+  canvas.on_contextrestored(_ => @scenery_wipes += 1)
+  var painted: (Site, Camera, F64, Int)? = none
   loop {
     camera = camera_for(canvas)
-    wanted = (session.game.site, camera, window.device_pixel_ratio)
+    wanted = (session.game.site, camera, window.device_pixel_ratio, @scenery_wipes)
     if painted != wanted and draw.start(canvas, camera) is some(pen) {
       scenery.paint(pen, camera, session.game.site)
       painted = wanted
