@@ -1,5 +1,6 @@
 #!/usr/bin/env node
-// The warning that stars weren't saved can be read, whether or not a dialog is open.
+// Every text on the page can be read, whether or not a dialog is open. That includes Stet's own
+// notices, which it moves into whichever dialog is open.
 import assert from "node:assert/strict"
 import { withGame } from "./support/page.mjs"
 
@@ -12,7 +13,8 @@ function fillStorage() {
   }
 }
 
-// Each text that shows, and its contrast with the backgrounds behind it, as WCAG measures that.
+// Each text that shows, and its contrast with the CSS backgrounds behind it. As in WCAG, a disabled
+// control doesn't count.
 function contrasts() {
   const pen = new OffscreenCanvas(1, 1).getContext("2d", { willReadFrequently: true })
   const luminance = layers => {
@@ -30,7 +32,7 @@ function contrasts() {
   const found = [], texts = document.createTreeWalker(document.body, NodeFilter.SHOW_TEXT)
   while (texts.nextNode()) {
     const text = texts.currentNode.data.trim(), element = texts.currentNode.parentElement
-    if (!text || !element.checkVisibility()) continue
+    if (!text || !element.checkVisibility() || element.closest(":disabled")) continue
     const behind = backgrounds(element)
     const levels = [behind, [...behind, getComputedStyle(element).color]].map(layers => luminance(layers) + 0.05)
     found.push({ text, contrast: Math.max(...levels) / Math.min(...levels) })
@@ -42,7 +44,7 @@ async function expectReadable(page, when) {
   for (const scheme of ["light", "dark"]) {
     await page.send("Emulation.setEmulatedMedia", { features: [{ name: "prefers-color-scheme", value: scheme }] })
     await page.wait(0.5)
-    const found = (await page.run(contrasts)).filter(({ text }) => text === warning)
+    const found = await page.run(contrasts)
     assert.ok(found.some(({ text }) => text === warning), `there's no warning ${when}`)
     assert.deepEqual(found.filter(({ contrast }) => contrast < 4.5).map(faint => ({ ...faint, when, scheme })), [])
   }
@@ -55,4 +57,6 @@ await withGame(async page => {
   await expectReadable(page, "with the result open")
   await page.click("Try again")
   await expectReadable(page, "once the result has closed")
+  await page.click("How to play")
+  await expectReadable(page, "with the help open")
 })
