@@ -115,14 +115,16 @@ button.ghost[aria-pressed="true"] { background: #3d3169 }
 
 dialog { border: 1px solid #43376e; border-radius: 18px; background: var(--panel) }
 dialog::backdrop { background: #17112a80; backdrop-filter: none }
-dialog button:not(.primary) { border-color: transparent; background: #3d3169 }
-dialog button:not(.primary):hover { background: #4d3f83 }
-dialog p, dialog kbd { color: #cfc8e6 }
+
+/* Stet moves its notices into an open dialog, and these rules mustn't reach them. */
+dialog > footer button:not(.primary) { border-color: transparent; background: #3d3169 }
+dialog > footer button:not(.primary):hover { background: #4d3f83 }
+dialog > p, dialog kbd { color: #cfc8e6 }
 
 .result { width: min(24rem, 100vw - 2rem); margin-bottom: max(6rem, 14vh); text-align: center }
 .result::backdrop { background: none }
 .result h2 { margin: 0; font-size: 1.6rem }
-.result p { margin: 0; color: #cfc8e6 }
+.result > p { margin: 0 }
 .result .best { font-size: 0.85rem }
 .result ul { display: grid; gap: 0.4rem; width: fit-content; margin: 1rem auto; padding: 0 }
 .result li { display: flex; align-items: center; gap: 0.6rem; margin: 0; color: #a59dc4; text-align: left }
