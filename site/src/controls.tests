@@ -1,9 +1,9 @@
 // Calling a robot back, as the player does it.
-import test_tabs { BrowserTab, css, open_blank_tab, wait }
+import test_tabs { BrowserTab, becomes_true, css, open_blank_tab, wait }
 import ./calls { down, furthest, right }
 import ./game { Game, game_after, two_volleys }
 import ./playing { click_at, into_river, launch, open_game, pixel_of, point_at, settings, skip }
-import ./sitting { after_two_volleys, hanging_by_one, open_after_two_volleys }
+import ./sitting { after_two_volleys, hanging_by_one, open_after_two_volleys, torn_by_a_call }
 import ./vector { Vector, at }
 
 with test_tabs
@@ -119,6 +119,24 @@ test "the page says why a robot that others hang by has to stay" {
   call_back_at(tab, game_after(:first_gap, hanging_by_one).world.bodies[99].position)
   expect tab.is_visible("That robot can't let go, or others would be cut off from rock.")
   expect figures(tab) == before
+}
+
+test "when a call tears the bridge, the page says so until the player can aim again" {
+  set_time_limit(3m)
+  tab = open_game()
+  tab.click("High Road, 0 stars")
+  play(tab, torn_by_a_call)
+  expect figures(tab) == "20 80 0 0"
+  call_back_at(tab, game_after(:high_road, torn_by_a_call).world.bodies[89].position, :high_road)
+  expect becomes_true(2s, () => tab.is_disabled("Launch"))
+  while tab.is_disabled("Launch") {
+    expect tab.texts(css(".advice")) == ["The bridge has torn!"]
+    wait(200ms)
+  }
+
+  expect tab.has_text(css(".advice"), " 3 volleys left.")
+  skip(tab, 9s)
+  expect figures(tab) == "21 76 0 3"
 }
 
 test "Escape, C or the button ends the choosing, and then a click aims" {

@@ -222,13 +222,15 @@ test "a call is refused if others hang by the robot, and nobody else is taken in
   expect sitting.calling == :refused(:holds_others_up) and sitting.shown == before
 }
 
+// In High Road, these leave a bridge that tears without robot 89, which holds the near lip.
+pub const torn_by_a_call: List<(Int, Int, Int)> = [
+  (47, 44, 87), (32, 22, 50), (2, 80, 97), (38, 48, 97), (56, 32, 40), (22, 35, 94), (15, 47, 53),
+  (65, 23, 12),
+]
+
 test "a call can tear a strained bridge, and the next is refused while robots are in the air" {
   var sitting = Sitting()
-  sitting.shown.game = game_after(:high_road, [
-    (47, 44, 87), (32, 22, 50), (2, 80, 97), (38, 48, 97), (56, 32, 40), (22, 35, 94), (15, 47, 53),
-    (65, 23, 12),
-  ])
-
+  sitting.shown.game = game_after(:high_road, torn_by_a_call)
   whole = copy sitting.shown.game
   expect sitting.call(89)
   sitting.start_choosing()
