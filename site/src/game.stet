@@ -100,6 +100,10 @@ pub type Game {
   claim every pub method {
     @volleys_to_route == if old @was_bridged { old @volleys_to_route } else { @volleys }
   }
+  // Only a launch puts a volley in the air.
+  claim every pub method {
+    if @phase == :launching and old @phase != :launching { @volleys == old @volleys + 1 }
+  }
   // The game isn't over while anyone is loose, or could still be rescued.
   claim if @phase == :over { is_finished(@world, @was_bridged) }
 

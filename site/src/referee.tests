@@ -88,6 +88,7 @@ pub fn Refereed.wait(edit self, patience: Int = minute) {
 pub fn Refereed.tick(edit self) {
   before = copy @game.world.crew.robots
   was_bridged = copy @game.was_bridged
+  was_launching = @game.phase == :launching
 
   // A robot in the air can grab hold and volunteer within one tick.
   could_volunteer = @game.world.ids_where(body => body.activity is :holding | :flying)
@@ -97,6 +98,7 @@ pub fn Refereed.tick(edit self) {
   check_bodies(world)
   for id in flyers { check_flyer(world, id, before) }
   expect @game.was_bridged or not was_bridged
+  expect was_launching or @game.phase != :launching
   if @game.was_bridged and not was_bridged { @launches_at_first_route = @launches }
   volunteers = world.climbers().filter(id => could_volunteer.has(id))
   expect volunteers.size <= 1 and volunteers.size == count_of(world, :volunteer)
