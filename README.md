@@ -31,6 +31,8 @@ A short volley of two to nine is spread evenly from a full one's shortest throw 
 
 A call is refused if there's no linked robot there, if others would be cut off from rock without that one, or if the bridge has torn since the choosing began and robots are still in the air. That changes nothing, and the page says why until you do something else. It never takes another robot in place of the nearest.
 
+When a tear puts robots in the air, and no volley is away, the page says "The bridge has torn!" until you can aim again or there's a route. That goes in front of anything that it was saying about a call or a hint.
+
 Choosing ends a search for a hint, so that the aim can't move meanwhile, and asking for a hint ends the choosing. A hint that's already on show stays until a call is carried out.
 
 ## Hints
@@ -72,6 +74,7 @@ Once a volley has been suggested before a game's first route, that game is marke
 - A robot leaves the bridge only if overloaded hands have cut it off from rock, the player calls it back, or it volunteers. Nobody volunteers until there has been a route and the line is empty.
 - A game counts as having made a route if, and only if, grips and rocks have led from the near rock to the far one, once some tick's grabbing and tearing were done.
 - The volleys that count against par are just those launched before the first route. That each launch counts as one volley is only tested.
+- A volley is only ever away after a launch, so a tear can't be taken for one. What the page says of each is only tested.
 - When a game is over, nobody is still waiting. If it had a route, nobody with a way to the far rock is still hanging. That a game does come to an end is only tested.
 
 **These are proved of the routes and the unpicking** (routes.stet and unpicking.stet):

@@ -2,7 +2,7 @@
 import ./aim { volley_size }
 import ./canyon { Site, near_rock }
 import ./game { Game }
-import ./sitting { Refusal }
+import ./sitting { Refusal, Sitting }
 import ./world { World }
 
 table opening(site: Site) -> Str {
@@ -13,7 +13,25 @@ table opening(site: Site) -> Str {
   :fang      => "Throw flat to get under the fang. A bridge can hang from it too."
 }
 
-pub fn for_game(game: Game) -> Text {
+pub fn for_sitting(sitting: Sitting) -> Text {
+  if sitting.is_watching { return "You're watching a solution. Start over to take a turn." }
+  game = sitting.shown.game
+  reply = reply_to_player(sitting) else return for_game(game)
+
+  // A tear is news, whatever the player is in the middle of.
+  if game.phase == :torn { "{for_game(game)} {reply}" } else { reply }
+}
+
+fn reply_to_player(sitting: Sitting) -> Text? {
+  if sitting.calling == :choosing { return "Choose a robot to call back." }
+  if sitting.calling is :refused(refusal) { return for_refusal(refusal) }
+  if sitting.asking == :looking { return "Looking for a volley…" }
+  if sitting.hint() is some(hint) { return for_hint(hint.then.is_bridged, hint.falls) }
+  if sitting.asking == :answered { return "I found no volley that helps. Try taking one back." }
+  none
+}
+
+fn for_game(game: Game) -> Text {
   match game.phase {
     :aiming => if game.volleys == 0 {
       opening(game.site)
@@ -21,6 +39,7 @@ pub fn for_game(game: Game) -> Text {
       "{next_step(game)} {supply(game.world)}"
     }
     :launching => "Volley {game.volleys} is away."
+    :torn => "The bridge has torn!"
     :crossing => "There's a route! The robots in line are crossing."
     :unpicking => "The bridge is unpicking itself from behind."
     :settling | :over => if game.was_bridged {
@@ -31,13 +50,13 @@ pub fn for_game(game: Game) -> Text {
   }
 }
 
-pub fn for_hint(makes_route: Bool, falls: Int) -> Text {
+fn for_hint(makes_route: Bool, falls: Int) -> Text {
   gain = if makes_route { "makes a route" } else { "narrows the gap" }
   loss = if falls == 0 { "Nobody falls" } else { falls.with_noun("falls", "fall") }
   "This volley {gain}. {loss}."
 }
 
-pub table for_refusal(refusal: Refusal) -> Str {
+table for_refusal(refusal: Refusal) -> Str {
   :nobody_there      => "There's no linked robot there."
   :holds_others_up   => "That robot can't let go, or others would be cut off from rock."
   :robots_in_the_air => "Nobody can be called back while robots are in the air."

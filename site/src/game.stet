@@ -23,8 +23,9 @@ const settling_ticks = 90
 const resting_speed = 5.0
 const longest_sway = 400
 
-// In `settling` there's nobody left to move, but the bridge might yet sag into a route.
-pub type Phase = aiming | launching | crossing | unpicking | settling | over
+// In `torn` a tear has put robots in the air, and not a volley. In `settling` there's nobody left
+// to move, but the bridge might yet sag into a route.
+pub type Phase = aiming | launching | torn | crossing | unpicking | settling | over
 
 data Volley { aim: Aim, size: Int, thrown: Int = 0, next_tick: Int }
 
@@ -101,6 +102,7 @@ pub type Game {
     @volleys_to_route == if old @was_bridged { old @volleys_to_route } else { @volleys }
   }
   // Only a launch puts a volley in the air.
+  claim if @volley is not none { @phase == :launching }
   claim every pub method {
     if @phase == :launching and old @phase != :launching { @volleys == old @volleys + 1 }
   }
@@ -272,7 +274,8 @@ fn Game.phase_given(self, routes: Routes) -> Phase {
   }
 
   if has_climbers or routes.has_way_from(:rock(near_rock)) { return :crossing }
-  if has_flyers { :launching } else if has_line { :aiming } else { :settling }
+  if has_flyers { return if @phase == :launching { :launching } else { :torn } }
+  if has_line { :aiming } else { :settling }
 }
 
 // The line goes first, and then the bridge itself.

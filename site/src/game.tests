@@ -318,7 +318,7 @@ test "drawn bridges that are strained, but would have held, are rescued whole" {
         spread + rng.between(-2, 2),
       )
     )
-    while played.game.phase is :launching | :crossing { played.tick() }
+    while played.game.phase is :launching | :torn | :crossing { played.tick() }
     if played.game.phase != :unpicking or not would_hold(played.game) { continue }
     played.wait()
     expect played.unrescued() == []

@@ -1,5 +1,6 @@
 // The game that's on the page, and everything that the player can do to it.
 import worker
+import ./advice
 import ./aim { Aim }
 import ./canyon { Site }
 import ./hint as hints
@@ -35,11 +36,11 @@ pub live phase = @game.phase
 pub live tally = @game.world.crew.tally()
 pub live can_launch = @sitting.can_launch()
 pub live can_undo = @sitting.can_take_back()
-pub live asking = @sitting.asking
+live asking = @sitting.asking
 pub live hint = @sitting.hint()
-pub live calling = @sitting.calling
-pub live is_choosing = @calling == :choosing
+pub live is_choosing = @sitting.calling == :choosing
 pub live can_call_back = @sitting.can_call_back()
+pub live advice_text = advice.for_sitting(@sitting)
 
 pub fn visit(site: Site) { @sitting.visit(site) }
 pub fn start_over() { @sitting.start_over() }

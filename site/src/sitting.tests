@@ -1,4 +1,5 @@
 import test_tabs { BrowserTab, css, role, wait }
+import ./advice
 import ./aim { nearest_aim }
 import ./calls { down, furthest, right }
 import ./game { game_after, game_with_torn_route }
@@ -243,6 +244,30 @@ test "a call can tear a strained bridge, and the next is refused while robots ar
   expect sitting.shown.game.world.crew.tally().fallen == 3
   sitting.take_back()
   expect sitting.shown.game == whole
+}
+
+type Errand = choosing | refused | looking
+
+test "a tear is announced whatever the player is in the middle of, and only while it lasts" {
+  (errand, reply) = each(
+    (Errand.choosing, "Choose a robot to call back."),
+    (Errand.refused, "There's no linked robot there."),
+    (Errand.looking, "Looking for a volley…"),
+  )
+
+  var sitting = Sitting()
+  sitting.shown.game = game_after(:high_road, torn_by_a_call)
+  expect sitting.call(89)
+  if errand == :looking { sitting.ask() } else { sitting.start_choosing() }
+  if errand == :refused { _ = sitting.choose(Vector { y: -900.0 }, reach: 24.0) }
+  while sitting.can_launch() and not sitting.shown.game.is_at_rest() { _ = sitting.advance() }
+  expect not sitting.can_launch()
+  while not sitting.can_launch() {
+    expect advice.for_sitting(sitting) == "The bridge has torn! {reply}"
+    _ = sitting.advance()
+  }
+
+  expect advice.for_sitting(sitting) == reply
 }
 
 test "a bridge that sags into a route ends the choosing" {
