@@ -2,10 +2,10 @@
 
 A hundred small robots have to cross a canyon that's too wide to jump. You launch them ten at a time. Those that fall short link arms, and the next volley rolls out over them. Once there's a route, the rest walk over, and the bridge unpicks itself from behind and climbs out after them.
 
-It's a web page that draws on a 2D canvas, written in Stet. Stet's pages are experimental, and this one has only been tried in Chromium.
+It's a web page that draws on a 2D canvas, written in Stet. Stet's pages are experimental, and this one has only been tried in Chromium. In a window of 540 by 360 the result's headline is cut off, which the owner accepts.
 
     stet run --watch    # serves it at http://127.0.0.1:8080, and needs Node 22.15 or later
-    stet test           # the page's tests need Chromium
+    stet test           # the page's tests need Chromium, and so do those that --scripts adds
     stet prove
     stet release        # writes the site to site/dist
 
@@ -17,7 +17,7 @@ The arrow keys aim, W and S set the spread, and Z takes back the latest volley o
 
 Starting over, choosing another canyon or watching a solution sets your game aside, if it has a volley and isn't over. Until you next launch, the page says so, and Z or "Back to your game" returns to it just as you left it, and ends any watching. A watched solution is never set aside.
 
-There are five canyons, each with three stars to earn: for making a route, for getting all hundred across, and for making a route within par, without hints. Par counts the volleys up to the first route, so mending a broken one doesn't cost that star. The volleys shown, and a tie between records, count them all. A record that doesn't say when its route was made has all of its volleys counted against par. The browser keeps your best score in each, as soon as nobody is left to move. A reload discards a game in progress, and one that's set aside.
+There are five canyons, each with three stars to earn: for making a route, for getting all hundred across, and for making a route within par, without hints. Par counts the volleys up to the first route, so mending a broken one doesn't cost that star. The volleys shown, and a tie between records, count them all. A record that doesn't say when its route was made has all of its volleys counted against par. The browser keeps your best score in each, as soon as nobody is left to move. If it can't, the page warns you. A reload discards a game in progress, and one that's set aside.
 
 ## Calling a robot back
 
@@ -25,7 +25,7 @@ Whenever you could launch and somebody is linked, "Call back" or C lets you choo
 
 While you choose, every linked robot is in sight. If one is even partly outside the picture, the view widens to take it in, and the usual view returns when the choosing ends.
 
-The robot lets go and is back in line at once, from anywhere in the canyon. It's launched like any other, so the last volley may be short. The bridge then settles, which can tear it, and the aim stays as it was. Calls are unlimited, aren't volleys and cost no star. Z takes them back one at a time, each to exactly the game before it.
+The robot lets go and is back in line at once, from anywhere in the canyon. It's launched like any other, so the last volley may be short. The bridge then settles, which can tear it even though the call was allowed, and the aim stays as it was. The game doesn't wait for a call once the line is empty. Calls are unlimited, aren't volleys and cost no star. Z takes them back one at a time, each to exactly the game before it.
 
 A short volley of two to nine is spread evenly from a full one's shortest throw to its longest. A lone robot goes at the strength that's set, whatever the spread, so it goes where you click. The marks and the hints allow for both.
 
@@ -86,7 +86,22 @@ Once a volley has been suggested before a game's first route, that game is marke
 
 That stops short of rescuing as many as possible. The proofs are about grips and not weight, so a bridge can still tear as it unpicks. That a heavy bridge pauses, and that drawn bridges, light and heavy, are rescued whole, is only tested.
 
-**The bridges that still tear** hold nearly the whole crew, and most have a hand that already bears over 100 of its 120 as they begin to unpick. When those at the back leave, their share of the load goes to others, and a pause doesn't change that. Of 5,079 games with a route that were drawn near the heavy ones in game.tests, 14 lost robots that had a way across, which is about one in 360. All were in High Road. Five lost one robot, and nine lost from 30 to 95. None of 2,138 that were drawn near the five solutions lost any. Whoever still has a way across after a tear climbs out.
+**The bridges that still tear** during their rescue are rare, and hold nearly the whole crew. The owner accepts both kinds. Whoever still has a way across after a tear climbs out.
+
+- In High Road, a hand may already be near its limit as the bridge begins to unpick. When those at the back leave, their share of the load goes to others, and a pause doesn't change that. It often costs just one robot, but can bring down most of the bridge.
+- In Long Drop and The Fang, a bridge may bear that until only forty are linked. Those then let go of the near wall, swing, and tear off the far one.
+
+These are the games with a route that lost robots who had a way across, when the last one or two volleys were drawn near those of a known bridge. The last two rows were picked because they tear, so they don't say how often a player will meet one.
+
+| Drawn near | Games | Lost robots | How many |
+|-|-|-|-|
+| The five solutions | 2,419 | 0 | |
+| Two heavy bridges in Long Drop | 1,672 | 0 | |
+| Three strained bridges in High Road | 1,307 | 3 | 1 |
+| One that swings off in Long Drop | 990 | 560 | 2 to 39 |
+| One that swings off in The Fang | 720 | 59 | 11 to 29 |
+
+`stet build slow/tear_rates.stet && tmp/tear_rates` measures that again, in about four minutes.
 
 **These are proved of setting a game aside** (sitting.stet):
 
@@ -130,6 +145,7 @@ The proofs are about calls that return. Indexes and sums that aren't proved safe
 - How long unpicking takes. The heavy bridges in the tests take under a minute, and most take about half that.
 - Games come to an end. The tests draw games that are aimed anywhere, that launch while the bridge sways, that make a route in each canyon, that call anybody back, and that have grips torn on the way over. referee.tests checks each of their ticks against the one before, with a search of its own.
 - The controls, the figures, and the main things that the canvas draws. Nobody has listened to the sound.
+- The picture comes back by itself when the browser resets its graphics, and the page's words have a contrast of at least 4.5 to 1 with their CSS backgrounds, including the warning that stars weren't saved. The scripts in test/ try these in Chromium.
 
 ## Where the brief was silent
 
@@ -151,9 +167,9 @@ It's all in site/src.
 | The simulation, which has no randomness | game runs physics, flight, hands, joining, climbing, unpicking and calls on a world |
 | The canyons and the launcher | canyon, rock, aim, forecast, plans |
 | Hints | search proposes a volley, outlook plays it ahead, gap measures it, and hint has the answer |
-| The page | sitting has the rules of play, session has the state, and app, stage, controls, keys, help and result have the views and the input |
+| The page | sitting has the rules of play, session has the state, advice has the words, and app, stage, controls, keys, help and result have the views and the input |
 | The drawing | camera, and picture/ |
 
-The solutions in plans.stet depend on the exact physics and rocks, so a change to either will fail their test until new ones are found. The tests in game.tests that start from a plan need those too, its five recorded games will need new figures, and the tests of heavy or tearing bridges and of refused calls will need new volleys. Measure the hints' rates again after such a change, or one to search.stet.
+The solutions in plans.stet depend on the exact physics and rocks, so a change to either will fail their test until new ones are found. The tests in game.tests that start from a plan need those too, its five recorded games will need new figures, and the tests of heavy or tearing bridges and of refused calls will need new volleys. Measure the rates of tears and of hints again after such a change, and the hints' after one to search.stet.
 
 The page uses Stet's look, icons, dialog, tooltips, shortcuts and undo. It leaves out extra/gestures, since aiming needs the place where one pointer is, and there's nothing to pan or zoom. It leaves out toasts too, since the notice of a game that's set aside has to show for just as long as that's so.

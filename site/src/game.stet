@@ -274,7 +274,10 @@ fn Game.phase_given(self, routes: Routes) -> Phase {
   }
 
   if has_climbers or routes.has_way_from(:rock(near_rock)) { return :crossing }
-  if has_flyers { return if @phase == :launching { :launching } else { :torn } }
+  if has_flyers {
+    return if @phase == :launching { :launching } else { :torn }
+  }
+
   if has_line { :aiming } else { :settling }
 }
 

@@ -376,6 +376,23 @@ test "a bridge that tears as it unpicks drops some, and the rest still climb out
   expect played.game.world.crew.tally() == Tally { waiting: 0, linked: 0, across: 82, fallen: 18 }
 }
 
+test "the last forty of a heavy bridge can swing off the far wall, and the rest still climb out" {
+  set_time_limit(2m)
+  var played = Refereed(:long_drop)
+  for (angle, strength, spread) in [
+    (33, 100, 1), (34, 100, 32), (19, 20, 2), (64, 70, 37), (19, 74, 33), (5, 45, 2), (41, 92, 6),
+    (48, 68, 20), (21, 100, 30),
+  ] {
+    played.play(aim.nearest_aim(angle, strength, spread))
+  }
+
+  played.launch(aim.nearest_aim(23, 72, 36))
+  while played.game.world.crew.tally().linked > 40 { played.tick() }
+  expect played.torn_in_unpicking == 0
+  played.wait()
+  expect played.game.world.crew.tally() == Tally { waiting: 0, linked: 0, across: 74, fallen: 26 }
+}
+
 test "the time spent aiming makes no difference" {
   var hasty = Game(:first_gap), patient = Game(:first_gap)
   for _ in 0..2 {
