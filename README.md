@@ -74,7 +74,7 @@ Once a volley has been suggested before a game's first route, that game is marke
 - A robot leaves the bridge only if overloaded hands have cut it off from rock, the player calls it back, or it volunteers. Nobody volunteers until there has been a route and the line is empty.
 - A game counts as having made a route if, and only if, grips and rocks have led from the near rock to the far one, once some tick's grabbing and tearing were done.
 - The volleys that count against par are just those launched before the first route. That each launch counts as one volley is only tested.
-- A volley is only ever away after a launch, so a tear can't be taken for one. What the page says of each is only tested.
+- Only a launch sends a volley away, so a tear while you're aiming can't be taken for one. What the page says of each is only tested.
 - When a game is over, nobody is still waiting. If it had a route, nobody with a way to the far rock is still hanging. That a game does come to an end is only tested.
 
 **These are proved of the routes and the unpicking** (routes.stet and unpicking.stet):

@@ -14,7 +14,10 @@ table opening(site: Site) -> Str {
 }
 
 pub fn for_sitting(sitting: Sitting) -> Text {
-  if sitting.is_watching { return "You're watching a solution. Start over to take a turn." }
+  if sitting.is_watching {
+    return "You're watching a solution. Start over to take a turn."
+  }
+
   game = sitting.shown.game
   reply = reply_to_player(sitting) else return for_game(game)
 
