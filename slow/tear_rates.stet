@@ -12,54 +12,54 @@ import /site/src/routes { Network, Routes }
 const games_per_bridge = 1000
 
 // The first five are from game.tests, and the last two are known to tear as they swing.
-const heavy_bridges: List<(Site, List<(Int, Int, Int)>)> = [
+const heavy_bridges: List<(Site, List<Aim>)> = [
   (
     :long_drop,
     [
-      (32, 100, 1), (32, 34, 22), (12, 58, 22), (18, 97, 0), (12, 87, 16), (14, 61, 26),
-      (16, 88, 34), (18, 64, 24),
-    ],
-  ),
-  (
-    :long_drop,
-    [
-      (31, 98, 1), (27, 32, 20), (18, 62, 24), (23, 94, 4), (11, 88, 14), (18, 96, 0), (5, 91, 18),
-      (11, 88, 6), (14, 65, 26),
-    ],
-  ),
-  (
-    :high_road,
-    [
-      (42, 21, 26), (34, 29, 32), (14, 64, 80), (72, 97, 82), (56, 28, 64), (59, 28, 54),
-      (28, 23, 96), (29, 75, 61), (16, 35, 92), (26, 85, 46),
-    ],
-  ),
-  (
-    :high_road,
-    [
-      (47, 44, 87), (32, 22, 50), (2, 80, 97), (38, 48, 97), (56, 32, 40), (22, 35, 94),
-      (15, 47, 53), (65, 23, 12), (48, 81, 79),
-    ],
-  ),
-  (
-    :high_road,
-    [
-      (42, 21, 26), (34, 29, 32), (14, 64, 80), (72, 97, 82), (56, 28, 64), (58, 25, 53),
-      (26, 20, 92), (32, 74, 57), (15, 37, 93), (22, 87, 44),
+      Aim(32, 100, 1), Aim(32, 34, 22), Aim(12, 58, 22), Aim(18, 97, 0), Aim(12, 87, 16),
+      Aim(14, 61, 26), Aim(16, 88, 34), Aim(18, 64, 24),
     ],
   ),
   (
     :long_drop,
     [
-      (33, 100, 1), (34, 100, 32), (19, 20, 2), (64, 70, 37), (19, 74, 33), (5, 45, 2), (41, 92, 6),
-      (48, 68, 20), (21, 100, 30), (23, 72, 36),
+      Aim(31, 98, 1), Aim(27, 32, 20), Aim(18, 62, 24), Aim(23, 94, 4), Aim(11, 88, 14),
+      Aim(18, 96, 0), Aim(5, 91, 18), Aim(11, 88, 6), Aim(14, 65, 26),
+    ],
+  ),
+  (
+    :high_road,
+    [
+      Aim(42, 21, 26), Aim(34, 29, 32), Aim(14, 64, 80), Aim(72, 97, 82), Aim(56, 28, 64),
+      Aim(59, 28, 54), Aim(28, 23, 96), Aim(29, 75, 61), Aim(16, 35, 92), Aim(26, 85, 46),
+    ],
+  ),
+  (
+    :high_road,
+    [
+      Aim(47, 44, 87), Aim(32, 22, 50), Aim(2, 80, 97), Aim(38, 48, 97), Aim(56, 32, 40),
+      Aim(22, 35, 94), Aim(15, 47, 53), Aim(65, 23, 12), Aim(48, 81, 79),
+    ],
+  ),
+  (
+    :high_road,
+    [
+      Aim(42, 21, 26), Aim(34, 29, 32), Aim(14, 64, 80), Aim(72, 97, 82), Aim(56, 28, 64),
+      Aim(58, 25, 53), Aim(26, 20, 92), Aim(32, 74, 57), Aim(15, 37, 93), Aim(22, 87, 44),
+    ],
+  ),
+  (
+    :long_drop,
+    [
+      Aim(33, 100, 1), Aim(34, 100, 32), Aim(19, 20, 2), Aim(64, 70, 37), Aim(19, 74, 33),
+      Aim(5, 45, 2), Aim(41, 92, 6), Aim(48, 68, 20), Aim(21, 100, 30), Aim(23, 72, 36),
     ],
   ),
   (
     :fang,
     [
-      (15, 20, 24), (22, 51, 33), (44, 76, 37), (9, 96, 33), (63, 98, 10), (45, 66, 31),
-      (14, 48, 26), (44, 55, 7), (26, 83, 35),
+      Aim(15, 20, 24), Aim(22, 51, 33), Aim(44, 76, 37), Aim(9, 96, 33), Aim(63, 98, 10),
+      Aim(45, 66, 31), Aim(14, 48, 26), Aim(44, 55, 7), Aim(26, 83, 35),
     ],
   ),
 ]
@@ -112,13 +112,6 @@ fn measure(kind: Str, site: Site, plan: [Aim]) {
 }
 
 fn main() {
-  for (site, volleys) in heavy_bridges {
-    measure(
-      "Heavy",
-      site,
-      volleys.map(((angle, strength, spread)) => nearest_aim(angle, strength, spread)),
-    )
-  }
-
+  for (site, volleys) in heavy_bridges { measure("Heavy", site, volleys) }
   for site in Site.all { measure("Solution", site, plans.for_site(site)) }
 }

@@ -21,6 +21,10 @@ pub type Spread = Int where 0 <= it <= 100
 
 pub data Aim { angle: Degrees, strength: Strength, spread: Spread }
 
+pub fn Aim.new(angle: Degrees, strength: Strength, spread: Spread) -> Aim {
+  Aim { angle, strength, spread }
+}
+
 // The nearest setting that the launcher has.
 pub fn nearest_aim(angle: Int, strength: Int, spread: Int) -> Aim {
   Aim {

@@ -1,13 +1,13 @@
 import ./canyon { Site }
 
 test "with no spread all ten are thrown alike" {
-  aim = Aim { angle: 30, strength: 50, spread: 0 }
+  aim = Aim(30, 50, 0)
   expect aim.velocity(0) == aim.velocity(9)
   expect aim.velocity(0).x.is_near(190.5, 0.1) and aim.velocity(0).y.is_near(-110.0, 0.1)
 }
 
 test "a spread volley goes from short to long" {
-  aim = Aim { angle: 45, strength: 40, spread: 100 }
+  aim = Aim(45, 40, 100)
   expect aim.velocity(0).length().is_near(132.0, 0.1)
   expect aim.velocity(9).length().is_near(220.0, 0.1)
 }
@@ -32,17 +32,17 @@ fn miss(aim: Aim, target: Vector) -> F64 {
 }
 
 test "pointing at a place keeps the angle, if that can reach it" {
-  aim = Aim { angle: 30, strength: 20, spread: 0 }.toward(at(200.0, 50.0))
+  aim = Aim(30, 20, 0).toward(at(200.0, 50.0))
   expect aim.angle == 30 and miss(aim, at(200.0, 50.0)) < 6.0
 }
 
 test "pointing above the barrel's line raises it" {
-  aim = Aim { angle: 5, strength: 20, spread: 0 }.toward(at(100.0, -160.0))
+  aim = Aim(5, 20, 0).toward(at(100.0, -160.0))
   expect aim.angle > 30 and miss(aim, at(100.0, -160.0)) < 6.0
 }
 
 test "pointing out of range throws as far as it can, and pointing behind as little" {
-  start = Aim { angle: 10, strength: 50, spread: 30 }
-  expect start.toward(at(900.0, muzzle.y)) == Aim { angle: 45, strength: 100, spread: 30 }
-  expect start.toward(at(-300.0, 0.0)) == Aim { angle: 10, strength: 20, spread: 30 }
+  start = Aim(10, 50, 30)
+  expect start.toward(at(900.0, muzzle.y)) == Aim(45, 100, 30)
+  expect start.toward(at(-300.0, 0.0)) == Aim(10, 20, 30)
 }

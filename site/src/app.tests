@@ -19,13 +19,13 @@ test "there's red rock under each ledge, and a gap between them" {
 test "a volley at the far wall links ten, and one into the river loses ten" {
   tab = open_game()
   expect tally(tab) == ["Waiting 100", "Linked 0", "Across 0", "Fallen 0"]
-  set_aim(tab, Aim { angle: 15, strength: 98, spread: 0 })
+  set_aim(tab, Aim(15, 98, 0))
   tab.click("Launch")
   expect tab.is_disabled("Launch")
   wait(6s)
   expect tally(tab) == ["Waiting 90", "Linked 10", "Across 0", "Fallen 0"]
 
-  set_aim(tab, Aim { angle: 60, strength: 60, spread: 0 })
+  set_aim(tab, Aim(60, 60, 0))
   expect tab.texts(css(".setting")) == ["Angle 60°", "Strength 60%", "Spread 0%"]
   tab.click("Launch")
   wait(6s)
@@ -139,7 +139,7 @@ test "everything fits on a phone, either way up, and on a tablet" {
 
 test "the next volley can go while the bridge still sways" {
   tab = open_game()
-  set_aim(tab, Aim { angle: 15, strength: 98, spread: 0 })
+  set_aim(tab, Aim(15, 98, 0))
   tab.click("Launch")
   expect becomes_true(5s, () => tab.is_enabled("Launch"))
   tab.click("Launch")

@@ -1,5 +1,5 @@
 import random
-import ./aim { nearest_aim }
+import ./aim { Aim }
 import ./canyon { Site }
 import ./crew { Tally }
 import ./game { Game, game_after, game_with_torn_route, two_volleys }
@@ -45,7 +45,7 @@ test "a robot stays for as long as another hangs by it" {
 }
 
 test "a robot that's called back is in line at once, and the bridge settles without it" {
-  var game = game_after(:first_gap, [(45, 97, 10)])
+  var game = game_after(:first_gap, [Aim(45, 97, 10)])
   expect game.call_back(furthest(game.world, down)) and not game.is_at_rest()
   expect game.world.crew.tally() == Tally { waiting: 91, linked: 8, across: 1, fallen: 0 }
   settle(edit game)
@@ -54,14 +54,14 @@ test "a robot that's called back is in line at once, and the bridge settles with
 }
 
 test "nobody is called back while a volley is in the air" {
-  var game = game_after(:first_gap, [(45, 97, 10)])
-  game.launch(nearest_aim(45, 37, 15))
+  var game = game_after(:first_gap, [Aim(45, 97, 10)])
+  game.launch(Aim(45, 37, 15))
   before = copy game
   expect not game.call_back(furthest(game.world, down)) and game == before
 }
 
 test "a robot is called back from the fang as from a wall, and a whole volley can be" {
-  var game = game_after(:fang, [(40, 85, 10)])
+  var game = game_after(:fang, [Aim(40, 85, 10)])
   expect game.world.holders().count(id => game.world.bodies[id].position.x < 350.0) == 3
   for _ in 0..10 {
     expect game.call_back(furthest(game.world, down))
@@ -72,12 +72,12 @@ test "a robot is called back from the fang as from a wall, and a whole volley ca
 }
 
 test "a robot that's called back makes an eleventh volley by itself" {
-  var game = game_after(:first_gap, [(60, 65, 0); 8] + [(45, 37, 15)])
+  var game = game_after(:first_gap, [Aim(60, 65, 0); 8] + [Aim(45, 37, 15)])
   expect game.world.crew.tally() == Tally { waiting: 10, linked: 10, across: 0, fallen: 80 }
   expect game.call_back(furthest(game.world, right))
   for in_line in [11, 1] {
     settle(edit game)
-    expect game.world.crew.tally().waiting == in_line and game.launch(nearest_aim(60, 65, 0))
+    expect game.world.crew.tally().waiting == in_line and game.launch(Aim(60, 65, 0))
   }
 
   settle(edit game)
@@ -85,7 +85,7 @@ test "a robot that's called back makes an eleventh volley by itself" {
 }
 
 test "calls cost no star" {
-  var game = game_after(:first_gap, [(15, 98, 0)])
+  var game = game_after(:first_gap, [Aim(15, 98, 0)])
   for _ in 0..10 {
     expect game.call_back(furthest(game.world, down))
     settle(edit game)

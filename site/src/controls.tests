@@ -1,5 +1,6 @@
 // Calling a robot back, as the player does it.
 import test_tabs { BrowserTab, becomes_true, css, open_blank_tab, wait }
+import ./aim { Aim }
 import ./calls { down, furthest, right }
 import ./game { Game, game_after, two_volleys }
 import ./playing { click_at, into_river, launch, open_game, pixel_of, point_at, settings, skip }
@@ -10,20 +11,20 @@ with test_tabs
 
 const choose = "Choose a robot to call back."
 const nobody_there = "There's no linked robot there."
-const first_volley: List<(Int, Int, Int)> = [(45, 97, 10)]
+const first_volley: List<Aim> = [Aim(45, 97, 10)]
 
 // Waiting, linked, across and fallen.
 fn figures(tab: BrowserTab) -> Text { tab.texts(css(".tally dd")).join(" ") }
 
-fn play(tab: BrowserTab, volleys: [(Int, Int, Int)]) {
-  for (angle, strength, spread) in volleys { launch(tab, nearest_aim(angle, strength, spread)) }
+fn play(tab: BrowserTab, volleys: [Aim]) {
+  for volley in volleys { launch(tab, volley) }
 }
 
 fn place_of_furthest(game: Game, direction: Vector) -> Vector {
   game.world.bodies[furthest(game.world, direction)].position
 }
 
-fn lowest_after(volleys: [(Int, Int, Int)]) -> Vector {
+fn lowest_after(volleys: [Aim]) -> Vector {
   place_of_furthest(game_after(:first_gap, volleys), down)
 }
 
@@ -69,7 +70,7 @@ test "a call that's taken back leaves the solution as good as ever" {
   tab.press("z")
   expect figures(tab) == "80 19 1 0" and tab.is_enabled("Take back the volley")
 
-  play(tab, [(15, 69, 25)])
+  play(tab, [Aim(15, 69, 25)])
   skip(tab, 21s)
   expect tab.texts(css(".result .summary")) == ["3 volleys · 100 across"]
   expect tab.texts(css(".stars"))[0] == "★★★"
@@ -77,10 +78,10 @@ test "a call that's taken back leaves the solution as good as ever" {
 
 test "a whole volley is called back from The Fang, and Z takes back each call and then the volley" {
   set_time_limit(3m)
-  var game = game_after(:fang, [(40, 85, 10)])
+  var game = game_after(:fang, [Aim(40, 85, 10)])
   tab = open_game()
   tab.click("The Fang, 0 stars")
-  play(tab, [(40, 85, 10)])
+  play(tab, [Aim(40, 85, 10)])
   for _ in 0..10 {
     call_back_at(tab, place_of_furthest(game, down), :fang)
     skip(tab, 9s)
@@ -179,7 +180,7 @@ fn expect_no_choosing(tab: BrowserTab) {
 
 test "a robot that's called back with ten in line is launched by itself, as volley 11" {
   set_time_limit(3m)
-  volleys = List.filled(8, (60, 65, 0)) + [(45, 37, 15)]
+  volleys = List.filled(8, Aim(60, 65, 0)) + [Aim(45, 37, 15)]
   tab = open_game()
   play(tab, volleys)
   expect figures(tab) == "10 10 0 80"
@@ -240,7 +241,7 @@ fn lowest_teal(tab: BrowserTab, from_x: Int, to_x: Int, top: Int, bottom: Int) -
 test "a clump that hangs below the picture comes into sight, and its lowest is called back" {
   set_time_limit(2m)
   tab = open_game()
-  play(tab, [(19, 33, 20), (33, 57, 25), (32, 58, 5), (5, 66, 40)])
+  play(tab, [Aim(19, 33, 20), Aim(33, 57, 25), Aim(32, 58, 5), Aim(5, 66, 40)])
   expect figures(tab) == "60 32 0 8"
   tab.press("c")
   wait(400ms)
@@ -262,7 +263,7 @@ test "a clump that hangs below the picture comes into sight, and its lowest is c
 test "on an upright phone, a robot far back on the near ledge comes into sight and is called back" {
   set_time_limit(2m)
   tab = open_on_phone(390, 844)
-  play(tab, [(63, 49, 90), (65, 65, 10), (40, 33, 45)])
+  play(tab, [Aim(63, 49, 90), Aim(65, 65, 10), Aim(40, 33, 45)])
   expect figures(tab) == "70 30 0 0"
   tab.tap("Call back")
   wait(400ms)

@@ -12,12 +12,12 @@ test "a lone robot ends up where its forecast says" (site: Site, aim: Aim) {
 }
 
 test "a forecast stops at the bridge" {
-  forecast = of_throw(short_cut(), Aim { angle: 60, strength: 65, spread: 0 }.velocity(0))
+  forecast = of_throw(short_cut(), Aim(60, 65, 0).velocity(0))
   expect forecast.landing == :bridge and 57.0 < forecast.end.y < 70.0
 }
 
 test "a throw gets clear of a robot that's just within reach behind the muzzle" {
   var world = scenes.empty_canyon()
   scenes.pin(edit world, 0, muzzle + Vector { x: -42.0 })
-  expect of_throw(world, Aim { angle: 0, strength: 60, spread: 0 }.velocity(0)).landing == :river
+  expect of_throw(world, Aim(0, 60, 0).velocity(0)).landing == :river
 }

@@ -12,22 +12,20 @@ fn play(edit game: Game, aim: Aim) {
   while not game.is_at_rest() { game.advance() }
 }
 
-// Each volley is an angle, a strength and a spread. The game is left at rest.
-pub fn game_after(site: Site, volleys: [(Int, Int, Int)]) -> Game {
+// The game is left at rest.
+pub fn game_after(site: Site, volleys: [Aim]) -> Game {
   var game = Game(site)
   while not game.is_at_rest() { game.advance() }
-  for (angle, strength, spread) in volleys {
-    play(edit game, aim.nearest_aim(angle, strength, spread))
-  }
+  for volley in volleys { play(edit game, volley) }
 
   game
 }
 
 // In First Gap these leave 80 waiting, 19 linked and 1 across.
-pub const two_volleys: List<(Int, Int, Int)> = [(45, 97, 10), (45, 37, 15)]
+pub const two_volleys: List<Aim> = [Aim(45, 97, 10), Aim(45, 37, 15)]
 
-const at_far_wall = Aim { angle: 15, strength: 98, spread: 0 }
-const into_river = Aim { angle: 60, strength: 65, spread: 0 }
+const at_far_wall = Aim(15, 98, 0)
+const into_river = Aim(60, 65, 0)
 
 test "a volley is ten robots" {
   var game = Game(:first_gap)
@@ -77,7 +75,7 @@ test "the forecast marks just the robots that are thrown, each where it first me
   for seed in 0..15 {
     var rng = random.new(seed), built = Game(Site.all[seed % Site.all.size])
     for _ in 0..rng.between(0, 6) {
-      play(edit built, if seed % 3 == 0 { aim.nearest_aim(75, 20, 0) } else { any_aim(edit rng) })
+      play(edit built, if seed % 3 == 0 { Aim(75, 20, 0) } else { any_aim(edit rng) })
       if built.phase != :aiming { break }
     }
 
@@ -99,7 +97,7 @@ test "the forecast marks just the robots that are thrown, each where it first me
 
 test "a short volley is spread evenly over a full one's range, and a lone robot ignores the spread" {
   count = each(1..=10)
-  thrown = thrown_by(with_line_of(Game(:first_gap), count), aim.nearest_aim(0, 50, 80))
+  thrown = thrown_by(with_line_of(Game(:first_gap), count), Aim(0, 50, 80))
   expect thrown.size == count
 
   // Half strength is 220 units a second, and this spread is a fifth of that either way.
@@ -231,52 +229,50 @@ test "whichever grips tear on the way over, the rules hold and the game comes to
   expect turns_after_a_route > 0 and torn_in_unpicking > 0
 }
 
-// Each volley is an angle, a strength and a spread. These make a route with most of the crew
+// These make a route with most of the crew
 // linked.
-const heavy_long_drops: List<List<(Int, Int, Int)>> = [
+const heavy_long_drops: List<List<Aim>> = [
   [
-    (32, 100, 1), (32, 34, 22), (12, 58, 22), (18, 97, 0), (12, 87, 16), (14, 61, 26), (16, 88, 34),
-    (18, 64, 24),
+    Aim(32, 100, 1), Aim(32, 34, 22), Aim(12, 58, 22), Aim(18, 97, 0), Aim(12, 87, 16),
+    Aim(14, 61, 26), Aim(16, 88, 34), Aim(18, 64, 24),
   ],
   [
-    (31, 98, 1), (27, 32, 20), (18, 62, 24), (23, 94, 4), (11, 88, 14), (18, 96, 0), (5, 91, 18),
-    (11, 88, 6), (14, 65, 26),
+    Aim(31, 98, 1), Aim(27, 32, 20), Aim(18, 62, 24), Aim(23, 94, 4), Aim(11, 88, 14),
+    Aim(18, 96, 0), Aim(5, 91, 18), Aim(11, 88, 6), Aim(14, 65, 26),
   ],
 ]
 
 test "a bridge of most of the crew climbs out without dropping anyone" {
   set_time_limit(2m)
   var played = Refereed(:long_drop)
-  for (angle, strength, spread) in each(heavy_long_drops) {
-    played.play(aim.nearest_aim(angle, strength, spread))
-  }
+  for volley in each(heavy_long_drops) { played.play(volley) }
 
   expect played.game.phase == :over
   expect played.game.world.crew.tally() == Tally { waiting: 0, linked: 0, across: 100, fallen: 0 }
 }
 
-const heavy_high_road: List<(Int, Int, Int)> = [
-  (42, 21, 26), (34, 29, 32), (14, 64, 80), (72, 97, 82), (56, 28, 64), (59, 28, 54), (28, 23, 96),
-  (29, 75, 61), (16, 35, 92), (26, 85, 46),
+const heavy_high_road: List<Aim> = [
+  Aim(42, 21, 26), Aim(34, 29, 32), Aim(14, 64, 80), Aim(72, 97, 82), Aim(56, 28, 64),
+  Aim(59, 28, 54), Aim(28, 23, 96), Aim(29, 75, 61), Aim(16, 35, 92), Aim(26, 85, 46),
 ]
 
 // These make a route with nobody fallen, and with some hands already close to their limit.
-const strained_high_roads: List<List<(Int, Int, Int)>> = [
+const strained_high_roads: List<List<Aim>> = [
   [
-    (47, 44, 87), (32, 22, 50), (2, 80, 97), (38, 48, 97), (56, 32, 40), (22, 35, 94), (15, 47, 53),
-    (65, 23, 12), (48, 81, 79),
+    Aim(47, 44, 87), Aim(32, 22, 50), Aim(2, 80, 97), Aim(38, 48, 97), Aim(56, 32, 40),
+    Aim(22, 35, 94), Aim(15, 47, 53), Aim(65, 23, 12), Aim(48, 81, 79),
   ],
   [
-    (42, 21, 26), (34, 29, 32), (14, 64, 80), (72, 97, 82), (56, 28, 64), (59, 28, 54),
-    (28, 23, 96), (32, 71, 61), (13, 39, 96), (28, 86, 46),
+    Aim(42, 21, 26), Aim(34, 29, 32), Aim(14, 64, 80), Aim(72, 97, 82), Aim(56, 28, 64),
+    Aim(59, 28, 54), Aim(28, 23, 96), Aim(32, 71, 61), Aim(13, 39, 96), Aim(28, 86, 46),
   ],
   [
-    (42, 21, 26), (34, 29, 32), (14, 64, 80), (72, 97, 82), (56, 28, 64), (59, 28, 54),
-    (28, 23, 96), (29, 75, 61), (19, 38, 90), (24, 87, 50),
+    Aim(42, 21, 26), Aim(34, 29, 32), Aim(14, 64, 80), Aim(72, 97, 82), Aim(56, 28, 64),
+    Aim(59, 28, 54), Aim(28, 23, 96), Aim(29, 75, 61), Aim(19, 38, 90), Aim(24, 87, 50),
   ],
   [
-    (42, 21, 26), (34, 29, 32), (14, 64, 80), (72, 97, 82), (56, 28, 64), (58, 25, 53),
-    (26, 20, 92), (32, 74, 57), (15, 37, 93), (22, 87, 44),
+    Aim(42, 21, 26), Aim(34, 29, 32), Aim(14, 64, 80), Aim(72, 97, 82), Aim(56, 28, 64),
+    Aim(58, 25, 53), Aim(26, 20, 92), Aim(32, 74, 57), Aim(15, 37, 93), Aim(22, 87, 44),
   ],
 ]
 
@@ -284,9 +280,7 @@ const strained_high_roads: List<List<(Int, Int, Int)>> = [
 test "a strained bridge isn't brought down by its own rescue" {
   set_time_limit(2m)
   var played = Refereed(:high_road)
-  for (angle, strength, spread) in each(strained_high_roads) {
-    played.play(aim.nearest_aim(angle, strength, spread))
-  }
+  for volley in each(strained_high_roads) { played.play(volley) }
 
   expect played.game.phase == :over
   expect played.game.world.crew.tally() == Tally { waiting: 0, linked: 0, across: 100, fallen: 0 }
@@ -304,18 +298,16 @@ test "drawn bridges that are strained, but would have held, are rescued whole" {
   set_time_limit(5m)
   volleys = each(strained_high_roads)
   var built = Refereed(:high_road), rng = random.new(0), bridges = 0
-  for (angle, strength, spread) in volleys[..volleys.size - 1] {
-    built.play(aim.nearest_aim(angle, strength, spread))
-  }
+  for volley in volleys[..volleys.size - 1] { built.play(volley) }
 
-  (angle, strength, spread) = volleys[volleys.size - 1]
+  last = volleys[volleys.size - 1]
   for _ in 0..150 {
     var played = copy built
     played.launch(
       aim.nearest_aim(
-        angle + rng.between(-2, 2),
-        strength + rng.between(-2, 2),
-        spread + rng.between(-2, 2),
+        last.angle + rng.between(-2, 2),
+        last.strength + rng.between(-2, 2),
+        last.spread + rng.between(-2, 2),
       )
     )
     while played.game.phase is :launching | :torn | :crossing { played.tick() }
@@ -331,13 +323,12 @@ test "drawn bridges that are strained, but would have held, are rescued whole" {
 
 test "drawn bridges of more than sixty robots are rescued whole" {
   set_time_limit(5m)
-  (site, volleys) = each(
+  (site, plan) = each(
     (Site.long_drop, heavy_long_drops[0]),
     (Site.long_drop, heavy_long_drops[1]),
     (Site.high_road, heavy_high_road),
   )
 
-  plan = volleys.map(((angle, strength, spread)) => aim.nearest_aim(angle, strength, spread))
   var rng = random.new(plan.size), bridges = 0
   for _ in 0..50 {
     played = play_near(site, plan, edit rng)
@@ -352,14 +343,15 @@ test "drawn bridges of more than sixty robots are rescued whole" {
 test "a strained bridge that was launched into as it swayed is rescued whole too" {
   set_time_limit(2m)
   var played = Refereed(:high_road)
-  for (angle, strength, spread) in [
-    (47, 44, 87), (32, 22, 50), (2, 80, 97), (38, 48, 97), (56, 32, 40), (22, 35, 94), (18, 50, 49),
+  for volley in [
+    Aim(47, 44, 87), Aim(32, 22, 50), Aim(2, 80, 97), Aim(38, 48, 97), Aim(56, 32, 40),
+    Aim(22, 35, 94), Aim(18, 50, 49),
   ] {
-    played.play(aim.nearest_aim(angle, strength, spread))
+    played.play(volley)
   }
 
-  played.play(aim.nearest_aim(62, 22, 15), patience: 13)
-  played.play(aim.nearest_aim(46, 85, 78))
+  played.play(Aim(62, 22, 15), patience: 13)
+  played.play(Aim(46, 85, 78))
   expect played.game.phase == :over
   expect played.game.world.crew.tally() == Tally { waiting: 0, linked: 0, across: 100, fallen: 0 }
 }
@@ -368,8 +360,8 @@ test "a strained bridge that was launched into as it swayed is rescued whole too
 test "a bridge that tears as it unpicks drops some, and the rest still climb out" {
   set_time_limit(2m)
   var played = Refereed(:high_road)
-  for (angle, strength, spread) in strained_high_roads[3][..8] + [(14, 39, 94), (25, 88, 45)] {
-    played.play(aim.nearest_aim(angle, strength, spread))
+  for volley in strained_high_roads[3][..8] + [Aim(14, 39, 94), Aim(25, 88, 45)] {
+    played.play(volley)
   }
 
   expect played.game.phase == :over and played.unrescued().size == 18
@@ -379,14 +371,14 @@ test "a bridge that tears as it unpicks drops some, and the rest still climb out
 test "the last forty of a heavy bridge can swing off the far wall, and the rest still climb out" {
   set_time_limit(2m)
   var played = Refereed(:long_drop)
-  for (angle, strength, spread) in [
-    (33, 100, 1), (34, 100, 32), (19, 20, 2), (64, 70, 37), (19, 74, 33), (5, 45, 2), (41, 92, 6),
-    (48, 68, 20), (21, 100, 30),
+  for volley in [
+    Aim(33, 100, 1), Aim(34, 100, 32), Aim(19, 20, 2), Aim(64, 70, 37), Aim(19, 74, 33),
+    Aim(5, 45, 2), Aim(41, 92, 6), Aim(48, 68, 20), Aim(21, 100, 30),
   ] {
-    played.play(aim.nearest_aim(angle, strength, spread))
+    played.play(volley)
   }
 
-  played.launch(aim.nearest_aim(23, 72, 36))
+  played.launch(Aim(23, 72, 36))
   while played.game.world.crew.tally().linked > 40 { played.tick() }
   expect played.torn_in_unpicking == 0
   played.wait()
@@ -480,13 +472,13 @@ fn linked_beyond_flag(game: Game) -> Int {
 }
 
 test "robots that roll onto the far ledge are across, and don't heap up there" {
-  var game = game_after(:long_drop, [(28, 95, 8); 3])
+  var game = game_after(:long_drop, [Aim(28, 95, 8); 3])
   early = game.world.crew.tally()
   expect early.waiting == 70 and early.across >= 1 and linked_beyond_flag(game) == 0
-  for _ in 0..7 { play(edit game, aim.nearest_aim(28, 95, 8)) }
+  for _ in 0..7 { play(edit game, Aim(28, 95, 8)) }
   expect game.phase == :over and linked_beyond_flag(game) == 0
   expect score.of(game, with_hints: false).across == game.world.crew.tally().across > early.across
 
-  first_gap = game_after(:first_gap, [(31, 100, 31); 3])
+  first_gap = game_after(:first_gap, [Aim(31, 100, 31); 3])
   expect first_gap.world.crew.tally().across > 4 and linked_beyond_flag(first_gap) == 0
 }

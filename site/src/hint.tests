@@ -43,7 +43,7 @@ test "following hints from the start makes a route within par, and gets at least
 
 test "hints finish a copy of the solution that's one notch off" {
   set_time_limit(5m)
-  var game = game_after(:first_gap, two_volleys + [(15, 68, 25)])
+  var game = game_after(:first_gap, two_volleys + [Aim(15, 68, 25)])
   tally = game.world.crew.tally()
   expect (tally.waiting, tally.linked, tally.across) == (70, 29, 1) and not game.was_bridged
   follow_hints(edit game)
@@ -53,12 +53,16 @@ test "hints finish a copy of the solution that's one notch off" {
 test "hints make a route from a lopsided bridge, a long one and a heavy one" {
   set_time_limit(10m)
   (start, waiting, linked) = each(
-    (game_after(:first_gap, [(45, 97, 10); 5]), 50, 28),
-    (game_after(:long_drop, [(35, 99, 0), (30, 31, 20), (15, 60, 20), (20, 90, 0)]), 60, 40),
+    (game_after(:first_gap, [Aim(45, 97, 10); 5]), 50, 28),
+    (
+      game_after(:long_drop, [Aim(35, 99, 0), Aim(30, 31, 20), Aim(15, 60, 20), Aim(20, 90, 0)]),
+      60,
+      40,
+    ),
     (
       game_after(:high_road, [
-        (42, 21, 26), (34, 29, 32), (14, 64, 80), (72, 97, 82), (56, 28, 64), (59, 28, 54),
-        (28, 23, 96),
+        Aim(42, 21, 26), Aim(34, 29, 32), Aim(14, 64, 80), Aim(72, 97, 82), Aim(56, 28, 64),
+        Aim(59, 28, 54), Aim(28, 23, 96),
       ]),
       30,
       70,
@@ -74,13 +78,13 @@ test "hints make a route from a lopsided bridge, a long one and a heavy one" {
 
 test "a last volley isn't suggested just for narrowing the gap" {
   set_time_limit(2m)
-  expect find(game_after(:first_gap, [(60, 65, 0); 8])).hint is not none
-  expect find(game_after(:first_gap, [(60, 65, 0); 9])).hint is none
+  expect find(game_after(:first_gap, [Aim(60, 65, 0); 8])).hint is not none
+  expect find(game_after(:first_gap, [Aim(60, 65, 0); 9])).hint is none
 }
 
 test "a short last volley gets a hint that closes a small gap, and it comes true" {
   set_time_limit(5m)
-  nearly = game_after(:needle, [(5, 33, 10), (35, 72, 20), (30, 80, 5), (47, 100, 27)])
+  nearly = game_after(:needle, [Aim(5, 33, 10), Aim(35, 72, 20), Aim(30, 80, 5), Aim(47, 100, 27)])
   var game = with_line_of(nearly, each(1, 2, 5, 9))
   offered = find(game).hint else panic("there's a hint")
   launch_as_offered(edit game, offered, wait_ticks: 0)
@@ -125,7 +129,7 @@ test "in drawn games, every hint comes true, and following them nearly always ma
 test "a bridge gets the same hint while it sways, at rest and long afterward" {
   set_time_limit(5m)
   var game = Game(:first_gap)
-  game.launch(nearest_aim(45, 97, 10))
+  game.launch(Aim(45, 97, 10))
   while game.phase != :aiming { game.advance() }
   expect not game.is_at_rest()
   early = find(game).hint else panic("there's a hint")

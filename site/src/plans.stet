@@ -1,17 +1,12 @@
 // One way to get all hundred over each canyon. They were found by search, and each volley has to
 // wait until the bridge is at rest. A change to the physics will call for new ones.
-import ./aim { Aim, nearest_aim }
+import ./aim { Aim }
 import ./canyon { Site }
 
-// Each volley is an angle, a strength and a spread.
-table volleys(site: Site) -> List<(Int, Int, Int)> {
-  :first_gap => [(45, 97, 10), (45, 37, 15), (15, 69, 25)]
-  :needle    => [(5, 33, 10), (35, 72, 20), (30, 80, 5), (45, 97, 20)]
-  :high_road => [(45, 98, 5), (45, 33, 40), (5, 99, 30), (30, 70, 40)]
-  :long_drop => [(35, 99, 0), (30, 31, 20), (15, 60, 20), (20, 94, 0), (10, 85, 15)]
-  :fang      => [(5, 33, 10), (5, 71, 0), (5, 99, 10), (20, 82, 45)]
-}
-
-pub fn for_site(site: Site) -> List<Aim> {
-  volleys(site).map(((angle, strength, spread)) => nearest_aim(angle, strength, spread))
+pub table for_site(site: Site) -> List<Aim> {
+  :first_gap => [Aim(45, 97, 10), Aim(45, 37, 15), Aim(15, 69, 25)]
+  :needle    => [Aim(5, 33, 10), Aim(35, 72, 20), Aim(30, 80, 5), Aim(45, 97, 20)]
+  :high_road => [Aim(45, 98, 5), Aim(45, 33, 40), Aim(5, 99, 30), Aim(30, 70, 40)]
+  :long_drop => [Aim(35, 99, 0), Aim(30, 31, 20), Aim(15, 60, 20), Aim(20, 94, 0), Aim(10, 85, 15)]
+  :fang      => [Aim(5, 33, 10), Aim(5, 71, 0), Aim(5, 99, 10), Aim(20, 82, 45)]
 }

@@ -74,4 +74,4 @@ pub fn ask(tab: BrowserTab) -> Text {
   tab.texts(css(".advice")).join("")
 }
 
-pub const into_river = Aim { angle: 60, strength: 65, spread: 0 }
+pub const into_river = Aim(60, 65, 0)

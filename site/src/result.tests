@@ -1,5 +1,5 @@
 import test_tabs { css, role }
-import ./aim
+import ./aim { Aim }
 import ./game { game_with_broken_route }
 import ./playing { into_river, launch, open_game, skip, tally, win, win_without_waiting }
 
@@ -28,8 +28,8 @@ test "a lost game says who's where, and doesn't replace a better record" {
     "records",
     `{"by_canyon":{"first_gap":{"across":97,"volleys":5,"was_bridged":true}}}`,
   )
-  launch(tab, aim.nearest_aim(15, 98, 0))
-  for _ in 0..9 { launch(tab, aim.nearest_aim(60, 58, 0)) }
+  launch(tab, Aim(15, 98, 0))
+  for _ in 0..9 { launch(tab, Aim(60, 58, 0)) }
   expect tab.texts(css(".result h2, .result p")) == [
     "No way across",
     "10 volleys · 0 across · 10 left hanging · 90 in the river",

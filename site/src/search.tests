@@ -1,7 +1,7 @@
 import ./game { game_after }
 
 const narrowing = Trial {
-  aim: Aim { angle: 45, strength: 50, spread: 0 },
+  aim: Aim(45, 50, 0),
   helps: true,
   makes_route: false,
   falls: 0,
@@ -25,7 +25,7 @@ test "a route comes first, then few falls, then a clear way past the fang, and t
 }
 
 test "a volley that hangs from the fang blocks the way, and one on the needle or a high wall doesn't" {
-  expect Trial(game_after(:fang, []), nearest_aim(40, 100, 10)).blocks
-  expect not Trial(game_after(:needle, []), nearest_aim(35, 72, 20)).blocks
-  expect not Trial(game_after(:high_road, []), nearest_aim(45, 98, 5)).blocks
+  expect Trial(game_after(:fang, []), Aim(40, 100, 10)).blocks
+  expect not Trial(game_after(:needle, []), Aim(35, 72, 20)).blocks
+  expect not Trial(game_after(:high_road, []), Aim(45, 98, 5)).blocks
 }

@@ -1,5 +1,4 @@
 import test_tabs { BrowserTab, becomes_true, css, role, wait }
-import ./aim { nearest_aim }
 import ./game { game_after, two_volleys }
 import ./plans
 import ./playing { ask, into_river, open_game, settings, skip, tally }
@@ -9,7 +8,7 @@ with test_tabs
 
 const looking = "Looking for a volley…"
 const makes_route = "This volley makes a route. Nobody falls."
-const closing_volley = Aim { angle: 15, strength: 69, spread: 25 }
+const closing_volley = Aim(15, 69, 25)
 
 fn par_line(tab: BrowserTab) -> Text { tab.texts(css(".par")).join("") }
 
@@ -28,10 +27,10 @@ fn play_two_volleys(tab: BrowserTab) {
 
 test "the button sets the sliders to the search's volley and launches nothing, and the hint comes true" {
   set_time_limit(3m)
-  volleys = two_volleys + [(15, 68, 25)]
+  volleys = two_volleys + [Aim(15, 68, 25)]
   offered = hints.find(game_after(:first_gap, volleys)).hint else panic("there's a hint")
   tab = open_after_two_volleys()
-  playing.launch(tab, nearest_aim(15, 68, 25))
+  playing.launch(tab, Aim(15, 68, 25))
   expect tab.attribute("Hint", "data-tip")?.contains("costs the par star") == true
   tab.click("Hint")
   expect tab.is_visible(looking)

@@ -98,8 +98,8 @@ fn Sitting.answer_with(self, proposed: Aim) -> Answer {
   Answer(game, proposed)
 }
 
-const closing_volley = Aim { angle: 15, strength: 69, spread: 25 }
-const onto_near_lip = Aim { angle: 45, strength: 37, spread: 15 }
+const closing_volley = Aim(15, 69, 25)
+const onto_near_lip = Aim(45, 37, 15)
 
 test "an answer waits for the bridge to come to rest, and only then moves the aim and marks the game" {
   var sitting = after_volleys(0)
@@ -136,7 +136,7 @@ test "asking again answers at once, until the game has changed" {
 
 test "a bridge that sags into a route ends the search, for free" {
   var sitting = after_volleys(3, site: :needle)
-  sitting.set_aim(nearest_aim(39, 100, 21))
+  sitting.set_aim(Aim(39, 100, 21))
   sitting.launch()
   while not sitting.can_launch() { _ = sitting.advance() }
   sitting.ask()
@@ -212,7 +212,7 @@ test "over a thousand volleys and calls can all be taken back" {
 }
 
 // In First Gap, these leave others hanging by robot 99, which is on the near lip.
-pub const hanging_by_one: List<(Int, Int, Int)> = [(43, 34, 52), (21, 37, 6)]
+pub const hanging_by_one: List<Aim> = [Aim(43, 34, 52), Aim(21, 37, 6)]
 
 test "a call is refused if others hang by the robot, and nobody else is taken in its place" {
   var sitting = Sitting()
@@ -224,9 +224,9 @@ test "a call is refused if others hang by the robot, and nobody else is taken in
 }
 
 // In High Road, these leave a bridge that tears without robot 89, which holds the near lip.
-pub const torn_by_a_call: List<(Int, Int, Int)> = [
-  (47, 44, 87), (32, 22, 50), (2, 80, 97), (38, 48, 97), (56, 32, 40), (22, 35, 94), (15, 47, 53),
-  (65, 23, 12),
+pub const torn_by_a_call: List<Aim> = [
+  Aim(47, 44, 87), Aim(32, 22, 50), Aim(2, 80, 97), Aim(38, 48, 97), Aim(56, 32, 40),
+  Aim(22, 35, 94), Aim(15, 47, 53), Aim(65, 23, 12),
 ]
 
 test "a call can tear a strained bridge, and the next is refused while robots are in the air" {
@@ -272,7 +272,7 @@ test "a tear is announced whatever the player is in the middle of, and only whil
 
 test "a bridge that sags into a route ends the choosing" {
   var sitting = after_volleys(3, site: :needle)
-  sitting.set_aim(nearest_aim(39, 100, 21))
+  sitting.set_aim(Aim(39, 100, 21))
   sitting.launch()
   while not sitting.can_launch() { _ = sitting.advance() }
   sitting.start_choosing()
@@ -482,7 +482,7 @@ test "a game outlasts another canyon and its solution, and only the player's own
   expect tab.attribute("First Gap, 0 stars", "aria-pressed") == "true"
   expect tally(tab) == after_two_volleys and tab.is_enabled("Launch")
 
-  playing.launch(tab, Aim { angle: 15, strength: 69, spread: 25 })
+  playing.launch(tab, Aim(15, 69, 25))
   skip(tab, 21s)
   expect tab.texts(css(".result .summary")) == ["3 volleys · 100 across"]
   expect tab.texts(css(".stars")) == ["★★★", "☆☆☆", "☆☆☆", "☆☆☆", "☆☆☆"]
@@ -491,7 +491,7 @@ test "a game outlasts another canyon and its solution, and only the player's own
 test "launching gives up the game that was set aside" with test_tabs {
   tab = open_after_two_volleys()
   tab.press("r")
-  playing.launch(tab, Aim { angle: 45, strength: 97, spread: 10 })
+  playing.launch(tab, Aim(45, 97, 10))
   expect tab.count(css(".set-aside")) == 0
   tab.press("z")
   expect tally(tab) == at_the_start and tab.is_disabled("Take back the volley")

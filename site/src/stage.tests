@@ -13,7 +13,7 @@ import ./camera
 with test_tabs
 
 // A level throw drops 300 units in a second, so it takes 60% of 440 to go 264 units meanwhile.
-const level = Aim { angle: 0, strength: 30, spread: 0 }
+const level = Aim(0, 30, 0)
 const one_second_out = at(-62.0 + 264.0, -104.0 + 300.0)
 
 test "dragging aims at the pointer, and moving afterward doesn't" {
@@ -71,7 +71,7 @@ const green = (182, 240, 120)
 const teal = (98, 220, 216)
 
 test "each linked robot and arm is drawn where the game has it, and the pyramid shrinks" {
-  aim = Aim { angle: 45, strength: 37, spread: 15 }
+  aim = Aim(45, 37, 15)
   var game = Game(:first_gap)
   game.launch(aim)
   while not game.is_at_rest() { game.advance() }
@@ -93,7 +93,7 @@ test "each linked robot and arm is drawn where the game has it, and the pyramid 
 
 test "the sights mark both ends of a spread volley" {
   tab = open_game()
-  set_aim(tab, Aim { angle: 0, strength: 60, spread: 40 })
+  set_aim(tab, Aim(0, 60, 40))
   wait(500ms)
 
   // The throws run from 54% to 66% of 440, and all reach the river after 1.3 seconds.
@@ -117,7 +117,7 @@ test "the landing dots of a tight group are each as bright as one alone" {
     while not game.is_at_rest() { game.advance() }
   }
 
-  aim = Aim { angle: 45, strength: 37, spread: 15 }
+  aim = Aim(45, 37, 15)
   for place in 0..volley_size {
     expect is_bright(tab, forecast.of_throw(game.world, aim.velocity(place)).end)
   }
@@ -146,10 +146,10 @@ const red = (255, 93, 85)
 
 test "with one robot in line there's one mark, which shows over the fallen, and the robot goes to it" {
   set_time_limit(3m)
-  volleys = List.filled(8, (60, 65, 0)) + [(45, 37, 15)]
+  volleys = List.filled(8, Aim(60, 65, 0)) + [Aim(45, 37, 15)]
   world = game_after(:first_gap, volleys).world
   tab = open_game()
-  for (angle, strength, spread) in volleys { launch(tab, nearest_aim(angle, strength, spread)) }
+  for volley in volleys { launch(tab, volley) }
   tab.press("c")
   playing.click_at(tab, world.bodies[furthest(world, calls.right)].position)
   playing.skip(tab, 9s)
@@ -157,18 +157,18 @@ test "with one robot in line there's one mark, which shows over the fallen, and 
   expect tab.texts(css(".tally dd")) == ["1", "19", "0", "80"]
 
   // At 45 degrees, 70% is 217.8 units a second each way. That's past the river after 103 ticks.
-  set_aim(tab, nearest_aim(45, 70, 0))
+  set_aim(tab, Aim(45, 70, 0))
   wait(400ms)
   expect color_in_canyon(tab, at(311.9, 407.3)) == red
 
   // A full volley's throws would run from 70.5% to 100%, and mark the river and much of the wall.
-  set_aim(tab, nearest_aim(45, 94, 100))
+  set_aim(tab, Aim(45, 94, 100))
   wait(400ms)
   bare = Game(:first_gap).world
-  dot = forecast.of_throw(bare, nearest_aim(45, 94, 0).velocity(0)).end
+  dot = forecast.of_throw(bare, Aim(45, 94, 0).velocity(0)).end
   expect dot.x > 370.0 and is_bright(tab, dot)
   for place in 0..volley_size {
-    end = forecast.of_throw(bare, nearest_aim(45, 94, 100).velocity(place)).end
+    end = forecast.of_throw(bare, Aim(45, 94, 100).velocity(place)).end
     expect end.distance_to(dot) < 7.0
       or not (is_bright(tab, end) or color_in_canyon(tab, end) == red)
   }
@@ -179,10 +179,10 @@ test "with one robot in line there's one mark, which shows over the fallen, and 
 }
 
 test "a robot that's called back leaves a flourish, and is drawn in line at once" {
-  world = game_after(:first_gap, [(45, 97, 10)]).world
+  world = game_after(:first_gap, [Aim(45, 97, 10)]).world
   lowest = world.bodies[furthest(world, down)].position
   tab = open_game()
-  launch(tab, nearest_aim(45, 97, 10))
+  launch(tab, Aim(45, 97, 10))
 
   // This aims the sights clear of the robot. The 91st in line is the first of the tenth row.
   set_aim(tab, level)
@@ -202,11 +202,12 @@ test "a robot that's called back leaves a flourish, and is drawn in line at once
 
 // In First Gap, these leave robots below the picture, far back on the near ledge, among the fallen
 // and behind the launcher's barrel.
-const hard_to_see: List<List<(Int, Int, Int)>> = [
-  [(19, 33, 20), (33, 57, 25), (32, 58, 5), (5, 66, 40)],
-  [(63, 49, 90), (65, 65, 10), (40, 33, 45)],
-  [(60, 65, 0), (60, 65, 0), (60, 65, 0), (19, 33, 20), (33, 57, 25), (32, 58, 5), (5, 66, 40)],
-  [(75, 20, 0), (75, 20, 0), (75, 20, 0), (75, 20, 0), (75, 20, 0), (75, 20, 0)],
+const hard_to_see: List<List<Aim>> = [
+  [Aim(19, 33, 20), Aim(33, 57, 25), Aim(32, 58, 5), Aim(5, 66, 40)],
+  [Aim(63, 49, 90), Aim(65, 65, 10), Aim(40, 33, 45)],
+  List.filled(3, Aim(60, 65, 0))
+    + [Aim(19, 33, 20), Aim(33, 57, 25), Aim(32, 58, 5), Aim(5, 66, 40)],
+  List.filled(6, Aim(75, 20, 0)),
 ]
 
 // Expects each linked robot to be drawn where this camera has it, and scenery in every corner.
@@ -233,7 +234,7 @@ test "while the player chooses, every linked robot is in sight, on a desktop or 
   volleys = each(hard_to_see)
   world = game_after(:first_gap, volleys).world
   tab = open_game()
-  for (angle, strength, spread) in volleys { launch(tab, nearest_aim(angle, strength, spread)) }
+  for volley in volleys { launch(tab, volley) }
   for (width, height) in [(1280, 800), (390, 844), (844, 390)] {
     tab.resize(width, height, pixel_ratio: 2.0)
     wait(400ms)
@@ -281,7 +282,7 @@ test "a hint outlines each robot that will be linked, in place of the forecast, 
   for center in foreseen { expect shows_ring(tab, center) }
   for center in over_the_gap { expect color_in_canyon(tab, center) == (0, 0, 0) }
 
-  other = nearest_aim(45, 37, 15)
+  other = Aim(45, 37, 15)
   set_aim(tab, other)
   wait(400ms)
   expect is_bright(tab, forecast.of_throw(game.world, other.velocity(0)).end)
