@@ -1,4 +1,4 @@
-import ./scenes { empty_canyon }
+import ./support/scenes { empty_canyon }
 
 test "a short last volley is counted among those left" {
   var world = empty_canyon()

@@ -1,7 +1,7 @@
 import test_tabs { becomes_true, css, wait }
 import ./aim { Aim }
 import ./plans
-import ./playing { into_river, launch, open_game, set_aim, tally }
+import ./support/playing { into_river, launch, open_game, set_aim, tally }
 
 with test_tabs
 

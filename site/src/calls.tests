@@ -4,8 +4,8 @@ import ./canyon { Site }
 import ./crew { Tally }
 import ./game { Game, game_after, game_with_torn_route, two_volleys }
 import ./plans
-import ./referee { Refereed }
-import ./scenes { empty_canyon, hang, pin }
+import ./support/referee { Refereed }
+import ./support/scenes { empty_canyon, hang, pin }
 import ./score
 import ./vector { at }
 

@@ -1,5 +1,5 @@
 import ./canyon { Site }
-import ./scenes { pin }
+import ./support/scenes { pin }
 
 test "both lips, the river and the highest throw are in view on any canvas" (
   site: Site,

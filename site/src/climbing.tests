@@ -1,5 +1,5 @@
 import ./routes { Network }
-import ./scenes { short_cut }
+import ./support/scenes { short_cut }
 
 fn climb(edit world: World, ticks: Int) {
   for _ in 0..ticks {

@@ -3,7 +3,9 @@ import test_tabs { BrowserTab, becomes_true, css, open_blank_tab, wait }
 import ./aim { Aim }
 import ./calls { down, furthest, right }
 import ./game { Game, game_after, two_volleys }
-import ./playing { click_at, into_river, launch, open_game, pixel_of, point_at, settings, skip }
+import ./support/playing {
+  click_at, into_river, launch, open_game, pixel_of, point_at, settings, skip,
+}
 import ./sitting { after_two_volleys, hanging_by_one, open_after_two_volleys, torn_by_a_call }
 import ./vector { Vector, at }
 

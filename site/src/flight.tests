@@ -1,6 +1,6 @@
 import ./canyon { Site }
 import ./grips { Status }
-import ./scenes { empty_canyon, pin, run }
+import ./support/scenes { empty_canyon, pin, run }
 import ./vector { at }
 
 // Robots 0 to 4 make a level deck from x = 100 to x = 220, and robot 50 is thrown at it.

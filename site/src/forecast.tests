@@ -1,6 +1,6 @@
 import ./aim { Aim, muzzle }
 import ./canyon { Site }
-import ./scenes { run, short_cut }
+import ./support/scenes { run, short_cut }
 
 test "a lone robot ends up where its forecast says" (site: Site, aim: Aim) {
   var world = World(site.canyon())

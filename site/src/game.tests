@@ -2,8 +2,8 @@ import random { Rng }
 import ./crew { Tally }
 import ./forecast
 import ./plans
-import ./referee { Refereed }
-import ./scenes
+import ./support/referee { Refereed }
+import ./support/scenes
 import ./score
 import ./world { Body }
 

@@ -1,5 +1,5 @@
 import ./canyon { Site }
-import ./scenes { empty_canyon, hang, pin }
+import ./support/scenes { empty_canyon, hang, pin }
 import ./vector { at }
 
 test "with no bridge, the gap is as wide as the canyon" {

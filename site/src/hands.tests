@@ -1,4 +1,4 @@
-import ./scenes { empty_canyon, hang, pin, run }
+import ./support/scenes { empty_canyon, hang, pin, run }
 import ./vector { at }
 
 test "a free hand takes a second companion, and both arms haul in" {

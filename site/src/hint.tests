@@ -3,7 +3,7 @@ import ./aim { nearest_aim }
 import ./canyon { Site }
 import ./game { game_after, game_with_torn_route, two_volleys, with_line_of }
 import ./gap
-import ./referee { has_route }
+import ./support/referee { has_route }
 import ./world { World }
 
 fn bridge(world: World) -> List<(Int, F64, F64)> {

@@ -1,5 +1,5 @@
 import ./canyon { Site }
-import ./scenes { empty_canyon, pin }
+import ./support/scenes { empty_canyon, pin }
 import ./vector { at }
 
 fn is_bridged(world: World) -> Bool { Routes(Network(world.crew, 2), 1).has_way_from(:rock(0)) }

@@ -1,5 +1,5 @@
 import test_tabs { role, wait }
-import ./playing { into_river, open_game, set_aim, settings, tally }
+import ./support/playing { into_river, open_game, set_aim, settings, tally }
 
 with test_tabs
 

@@ -1,7 +1,7 @@
 import test_tabs { css, role }
 import ./aim { Aim }
 import ./game { game_with_broken_route }
-import ./playing { into_river, launch, open_game, skip, tally, win, win_without_waiting }
+import ./support/playing { into_river, launch, open_game, skip, tally, win, win_without_waiting }
 
 with test_tabs
 

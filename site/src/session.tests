@@ -1,7 +1,7 @@
 import test_tabs { BrowserTab, becomes_true, css, role, wait }
 import ./game { game_after, two_volleys }
 import ./plans
-import ./playing { ask, into_river, open_game, settings, skip, tally }
+import ./support/playing { ask, into_river, open_game, settings, skip, tally }
 import ./sitting { after_two_volleys, at_the_start, open_after_two_volleys }
 
 with test_tabs

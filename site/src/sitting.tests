@@ -4,7 +4,7 @@ import ./aim { nearest_aim }
 import ./calls { down, furthest, right }
 import ./game { game_after, game_with_torn_route }
 import ./grips { RobotId }
-import ./playing { open_game, settings, skip, tally }
+import ./support/playing { open_game, settings, skip, tally }
 
 type Detour = start_over | visit(Site) | watch | aim(Aim) | wait(ticks: u8)
 type Detours = List<Detour> where it.size <= 8

@@ -7,7 +7,7 @@ import ./hint
 import ./plans
 import ./sitting { open_after_two_volleys }
 import ./world { World }
-import ./playing { ask, launch, open_game, pixel_of, point_at, set_aim, settings, win }
+import ./support/playing { ask, launch, open_game, pixel_of, point_at, set_aim, settings, win }
 import ./camera
 
 with test_tabs

@@ -1,6 +1,6 @@
 import ./canyon { far_rock }
 import ./routes { Network }
-import ./scenes { empty_canyon, hang, pin, short_cut }
+import ./support/scenes { empty_canyon, hang, pin, short_cut }
 import ./vector { at }
 
 fn routes_in(world: World) -> Routes { Routes(Network(world.crew, 2), far_rock) }

@@ -1,10 +1,10 @@
 // What the page's tests do, in a player's terms.
 import test_tabs { BrowserTab, becomes_true, css, open_tab, wait }
-import ./aim { Aim }
-import ./camera { Camera }
-import ./canyon { Site }
-import ./plans
-import ./vector { Vector, at }
+import ../aim { Aim }
+import ../camera { Camera }
+import ../canyon { Site }
+import ../plans
+import ../vector { Vector, at }
 
 // Few frames make a long game quick to test, and the game itself doesn't depend on them.
 pub fn open_game() -> BrowserTab {

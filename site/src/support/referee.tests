@@ -1,12 +1,12 @@
 // Plays whole games, and checks every tick against the one before. It works out who can reach what
 // in its own slow way, and shares none of the game's searches.
-import ./aim { Aim }
-import ./canyon { Site, far_rock, near_rock, river_level }
-import ./crew { grip_limit }
-import ./game { Game }
-import ./grips { Hand, Robot, RobotId, Roster, Status, crew_size }
-import ./score
-import ./world { Happening, World }
+import ../aim { Aim }
+import ../canyon { Site, far_rock, near_rock, river_level }
+import ../crew { grip_limit }
+import ../game { Game }
+import ../grips { Hand, Robot, RobotId, Roster, Status, crew_size }
+import ../score
+import ../world { Happening, World }
 
 // The counts let a test make sure that its games got as far as it meant them to.
 pub data Refereed {

@@ -1,11 +1,11 @@
 // Small arrangements of robots, for the tests of several modules.
-import ./canyon { Site }
-import ./flight
-import ./grips { RobotId }
-import ./hands
-import ./physics
-import ./vector { Vector, at }
-import ./world { World }
+import ../canyon { Site }
+import ../flight
+import ../grips { RobotId }
+import ../hands
+import ../physics
+import ../vector { Vector, at }
+import ../world { World }
 
 pub fn empty_canyon() -> World { World(Site.first_gap.canyon()) }
 
