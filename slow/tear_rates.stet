@@ -8,60 +8,21 @@ import /site/src/game { Game }
 import /site/src/grips { RobotId }
 import /site/src/plans
 import /site/src/routes { Network, Routes }
+import /site/src/support/volleys {
+  heavy_high_road, heavy_long_drops, strained_high_roads, swinging_fang, swinging_long_drop,
+}
 
 const games_per_bridge = 1000
 
-// The first five are from game.tests, and the last two are known to tear as they swing.
+// The last two are known to tear as they swing.
 const heavy_bridges: List<(Site, List<Aim>)> = [
-  (
-    :long_drop,
-    [
-      Aim(32, 100, 1), Aim(32, 34, 22), Aim(12, 58, 22), Aim(18, 97, 0), Aim(12, 87, 16),
-      Aim(14, 61, 26), Aim(16, 88, 34), Aim(18, 64, 24),
-    ],
-  ),
-  (
-    :long_drop,
-    [
-      Aim(31, 98, 1), Aim(27, 32, 20), Aim(18, 62, 24), Aim(23, 94, 4), Aim(11, 88, 14),
-      Aim(18, 96, 0), Aim(5, 91, 18), Aim(11, 88, 6), Aim(14, 65, 26),
-    ],
-  ),
-  (
-    :high_road,
-    [
-      Aim(42, 21, 26), Aim(34, 29, 32), Aim(14, 64, 80), Aim(72, 97, 82), Aim(56, 28, 64),
-      Aim(59, 28, 54), Aim(28, 23, 96), Aim(29, 75, 61), Aim(16, 35, 92), Aim(26, 85, 46),
-    ],
-  ),
-  (
-    :high_road,
-    [
-      Aim(47, 44, 87), Aim(32, 22, 50), Aim(2, 80, 97), Aim(38, 48, 97), Aim(56, 32, 40),
-      Aim(22, 35, 94), Aim(15, 47, 53), Aim(65, 23, 12), Aim(48, 81, 79),
-    ],
-  ),
-  (
-    :high_road,
-    [
-      Aim(42, 21, 26), Aim(34, 29, 32), Aim(14, 64, 80), Aim(72, 97, 82), Aim(56, 28, 64),
-      Aim(58, 25, 53), Aim(26, 20, 92), Aim(32, 74, 57), Aim(15, 37, 93), Aim(22, 87, 44),
-    ],
-  ),
-  (
-    :long_drop,
-    [
-      Aim(33, 100, 1), Aim(34, 100, 32), Aim(19, 20, 2), Aim(64, 70, 37), Aim(19, 74, 33),
-      Aim(5, 45, 2), Aim(41, 92, 6), Aim(48, 68, 20), Aim(21, 100, 30), Aim(23, 72, 36),
-    ],
-  ),
-  (
-    :fang,
-    [
-      Aim(15, 20, 24), Aim(22, 51, 33), Aim(44, 76, 37), Aim(9, 96, 33), Aim(63, 98, 10),
-      Aim(45, 66, 31), Aim(14, 48, 26), Aim(44, 55, 7), Aim(26, 83, 35),
-    ],
-  ),
+  (:long_drop, heavy_long_drops[0]),
+  (:long_drop, heavy_long_drops[1]),
+  (:high_road, heavy_high_road),
+  (:high_road, strained_high_roads[0]),
+  (:high_road, strained_high_roads[3]),
+  (:long_drop, swinging_long_drop),
+  (:fang, swinging_fang),
 ]
 
 fn with_way_across(game: Game) -> List<RobotId> {

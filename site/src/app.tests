@@ -1,7 +1,8 @@
 import test_tabs { becomes_true, css, wait }
 import ./aim { Aim }
 import ./plans
-import ./support/playing { into_river, launch, open_game, set_aim, tally }
+import ./support/playing { launch, open_game, set_aim, tally }
+import ./support/volleys { at_far_wall, into_river }
 
 with test_tabs
 
@@ -19,7 +20,7 @@ test "there's red rock under each ledge, and a gap between them" {
 test "a volley at the far wall links ten, and one into the river loses ten" {
   tab = open_game()
   expect tally(tab) == ["Waiting 100", "Linked 0", "Across 0", "Fallen 0"]
-  set_aim(tab, Aim(15, 98, 0))
+  set_aim(tab, at_far_wall)
   tab.click("Launch")
   expect tab.is_disabled("Launch")
   wait(6s)
@@ -139,7 +140,7 @@ test "everything fits on a phone, either way up, and on a tablet" {
 
 test "the next volley can go while the bridge still sways" {
   tab = open_game()
-  set_aim(tab, Aim(15, 98, 0))
+  set_aim(tab, at_far_wall)
   tab.click("Launch")
   expect becomes_true(5s, () => tab.is_enabled("Launch"))
   tab.click("Launch")

@@ -2,11 +2,12 @@ import random
 import ./aim { Aim }
 import ./canyon { Site }
 import ./crew { Tally }
-import ./game { Game, game_after, game_with_torn_route, two_volleys }
+import ./game { Game, game_after, game_with_torn_route }
 import ./plans
+import ./score
 import ./support/referee { Refereed }
 import ./support/scenes { empty_canyon, hang, pin }
-import ./score
+import ./support/volleys { at_far_wall, into_river, nine_volleys, onto_near_lip, opening_volley }
 import ./vector { at }
 
 // The linked robot that's furthest in this direction.
@@ -45,7 +46,7 @@ test "a robot stays for as long as another hangs by it" {
 }
 
 test "a robot that's called back is in line at once, and the bridge settles without it" {
-  var game = game_after(:first_gap, [Aim(45, 97, 10)])
+  var game = game_after(:first_gap, [opening_volley])
   expect game.call_back(furthest(game.world, down)) and not game.is_at_rest()
   expect game.world.crew.tally() == Tally { waiting: 91, linked: 8, across: 1, fallen: 0 }
   settle(edit game)
@@ -54,8 +55,8 @@ test "a robot that's called back is in line at once, and the bridge settles with
 }
 
 test "nobody is called back while a volley is in the air" {
-  var game = game_after(:first_gap, [Aim(45, 97, 10)])
-  game.launch(Aim(45, 37, 15))
+  var game = game_after(:first_gap, [opening_volley])
+  game.launch(onto_near_lip)
   before = copy game
   expect not game.call_back(furthest(game.world, down)) and game == before
 }
@@ -72,12 +73,12 @@ test "a robot is called back from the fang as from a wall, and a whole volley ca
 }
 
 test "a robot that's called back makes an eleventh volley by itself" {
-  var game = game_after(:first_gap, [Aim(60, 65, 0); 8] + [Aim(45, 37, 15)])
+  var game = game_after(:first_gap, nine_volleys)
   expect game.world.crew.tally() == Tally { waiting: 10, linked: 10, across: 0, fallen: 80 }
   expect game.call_back(furthest(game.world, right))
   for in_line in [11, 1] {
     settle(edit game)
-    expect game.world.crew.tally().waiting == in_line and game.launch(Aim(60, 65, 0))
+    expect game.world.crew.tally().waiting == in_line and game.launch(into_river)
   }
 
   settle(edit game)
@@ -85,7 +86,7 @@ test "a robot that's called back makes an eleventh volley by itself" {
 }
 
 test "calls cost no star" {
-  var game = game_after(:first_gap, [Aim(15, 98, 0)])
+  var game = game_after(:first_gap, [at_far_wall])
   for _ in 0..10 {
     expect game.call_back(furthest(game.world, down))
     settle(edit game)

@@ -2,18 +2,19 @@
 import test_tabs { BrowserTab, becomes_true, css, open_blank_tab, wait }
 import ./aim { Aim }
 import ./calls { down, furthest, right }
-import ./game { Game, game_after, two_volleys }
-import ./support/playing {
-  click_at, into_river, launch, open_game, pixel_of, point_at, settings, skip,
+import ./game { Game, game_after }
+import ./sitting { open_after_two_volleys }
+import ./support/playing { click_at, launch, open_game, pixel_of, point_at, settings, skip }
+import ./support/volleys {
+  below_the_picture, closing_volley, far_back_on_ledge, hanging_by_one, into_river, nine_volleys,
+  opening_volley, torn_by_a_call, two_volleys,
 }
-import ./sitting { after_two_volleys, hanging_by_one, open_after_two_volleys, torn_by_a_call }
 import ./vector { Vector, at }
 
 with test_tabs
 
 const choose = "Choose a robot to call back."
 const nobody_there = "There's no linked robot there."
-const first_volley: List<Aim> = [Aim(45, 97, 10)]
 
 // Waiting, linked, across and fallen.
 fn figures(tab: BrowserTab) -> Text { tab.texts(css(".tally dd")).join(" ") }
@@ -47,11 +48,11 @@ fn expect_one_called_from_first_volley(tab: BrowserTab) {
 
 test "C and a click put a robot back in line, and only the next drag aims" {
   tab = open_game()
-  play(tab, first_volley)
+  play(tab, [opening_volley])
   expect figures(tab) == "90 9 1 0"
   tab.press("c")
   expect tab.is_visible(choose) and tab.attribute("Call back", "aria-pressed") == "true"
-  point_at(tab, lowest_after(first_volley))
+  point_at(tab, lowest_after([opening_volley]))
   tab.pointer_down()
   point_at(tab, at(100.0, 100.0))
   tab.pointer_up()
@@ -72,7 +73,7 @@ test "a call that's taken back leaves the solution as good as ever" {
   tab.press("z")
   expect figures(tab) == "80 19 1 0" and tab.is_enabled("Take back the volley")
 
-  play(tab, [Aim(15, 69, 25)])
+  play(tab, [closing_volley])
   skip(tab, 21s)
   expect tab.texts(css(".result .summary")) == ["3 volleys · 100 across"]
   expect tab.texts(css(".stars"))[0] == "★★★"
@@ -160,7 +161,7 @@ test "Escape, C or the button ends the choosing, and then a click aims" {
 test "C does nothing in a new game, while a volley is in the air or while a solution is watched" {
   tab = open_game()
   expect_no_choosing(tab)
-  play(tab, first_volley)
+  play(tab, [opening_volley])
   tab.click("Launch")
   expect_no_choosing(tab)
 
@@ -182,11 +183,10 @@ fn expect_no_choosing(tab: BrowserTab) {
 
 test "a robot that's called back with ten in line is launched by itself, as volley 11" {
   set_time_limit(3m)
-  volleys = List.filled(8, Aim(60, 65, 0)) + [Aim(45, 37, 15)]
   tab = open_game()
-  play(tab, volleys)
+  play(tab, nine_volleys)
   expect figures(tab) == "10 10 0 80"
-  call_back_at(tab, place_of_furthest(game_after(:first_gap, volleys), right))
+  call_back_at(tab, place_of_furthest(game_after(:first_gap, nine_volleys), right))
   expect figures(tab) == "11 9 0 80" and tab.has_text(css(".advice"), " 2 volleys left.")
   skip(tab, 9s)
   launch(tab, into_river)
@@ -216,8 +216,8 @@ test "on a phone, either way up, a tap within 24 pixels calls a robot back" {
   set_time_limit(2m)
   (width, height) = each((390, 844), (844, 390))
   tab = open_on_phone(width, height)
-  play(tab, first_volley)
-  lowest = pixel_of(tab, lowest_after(first_volley))
+  play(tab, [opening_volley])
+  lowest = pixel_of(tab, lowest_after([opening_volley]))
   tab.tap("Call back")
   tap_at(tab, lowest + at(0.0, 25.5))
   expect tab.is_visible(nobody_there)
@@ -243,7 +243,7 @@ fn lowest_teal(tab: BrowserTab, from_x: Int, to_x: Int, top: Int, bottom: Int) -
 test "a clump that hangs below the picture comes into sight, and its lowest is called back" {
   set_time_limit(2m)
   tab = open_game()
-  play(tab, [Aim(19, 33, 20), Aim(33, 57, 25), Aim(32, 58, 5), Aim(5, 66, 40)])
+  play(tab, below_the_picture)
   expect figures(tab) == "60 32 0 8"
   tab.press("c")
   wait(400ms)
@@ -265,7 +265,7 @@ test "a clump that hangs below the picture comes into sight, and its lowest is c
 test "on an upright phone, a robot far back on the near ledge comes into sight and is called back" {
   set_time_limit(2m)
   tab = open_on_phone(390, 844)
-  play(tab, [Aim(63, 49, 90), Aim(65, 65, 10), Aim(40, 33, 45)])
+  play(tab, far_back_on_ledge)
   expect figures(tab) == "70 30 0 0"
   tab.tap("Call back")
   wait(400ms)

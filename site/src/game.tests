@@ -2,9 +2,13 @@ import random { Rng }
 import ./crew { Tally }
 import ./forecast
 import ./plans
+import ./score
 import ./support/referee { Refereed }
 import ./support/scenes
-import ./score
+import ./support/volleys {
+  at_far_wall, heavy_high_road, heavy_long_drops, into_river, strained_high_roads,
+  swinging_long_drop,
+}
 import ./world { Body }
 
 fn play(edit game: Game, aim: Aim) {
@@ -20,12 +24,6 @@ pub fn game_after(site: Site, volleys: [Aim]) -> Game {
 
   game
 }
-
-// In First Gap these leave 80 waiting, 19 linked and 1 across.
-pub const two_volleys: List<Aim> = [Aim(45, 97, 10), Aim(45, 37, 15)]
-
-const at_far_wall = Aim(15, 98, 0)
-const into_river = Aim(60, 65, 0)
 
 test "a volley is ten robots" {
   var game = Game(:first_gap)
@@ -229,19 +227,6 @@ test "whichever grips tear on the way over, the rules hold and the game comes to
   expect turns_after_a_route > 0 and torn_in_unpicking > 0
 }
 
-// These make a route with most of the crew
-// linked.
-const heavy_long_drops: List<List<Aim>> = [
-  [
-    Aim(32, 100, 1), Aim(32, 34, 22), Aim(12, 58, 22), Aim(18, 97, 0), Aim(12, 87, 16),
-    Aim(14, 61, 26), Aim(16, 88, 34), Aim(18, 64, 24),
-  ],
-  [
-    Aim(31, 98, 1), Aim(27, 32, 20), Aim(18, 62, 24), Aim(23, 94, 4), Aim(11, 88, 14),
-    Aim(18, 96, 0), Aim(5, 91, 18), Aim(11, 88, 6), Aim(14, 65, 26),
-  ],
-]
-
 test "a bridge of most of the crew climbs out without dropping anyone" {
   set_time_limit(2m)
   var played = Refereed(:long_drop)
@@ -250,31 +235,6 @@ test "a bridge of most of the crew climbs out without dropping anyone" {
   expect played.game.phase == :over
   expect played.game.world.crew.tally() == Tally { waiting: 0, linked: 0, across: 100, fallen: 0 }
 }
-
-const heavy_high_road: List<Aim> = [
-  Aim(42, 21, 26), Aim(34, 29, 32), Aim(14, 64, 80), Aim(72, 97, 82), Aim(56, 28, 64),
-  Aim(59, 28, 54), Aim(28, 23, 96), Aim(29, 75, 61), Aim(16, 35, 92), Aim(26, 85, 46),
-]
-
-// These make a route with nobody fallen, and with some hands already close to their limit.
-const strained_high_roads: List<List<Aim>> = [
-  [
-    Aim(47, 44, 87), Aim(32, 22, 50), Aim(2, 80, 97), Aim(38, 48, 97), Aim(56, 32, 40),
-    Aim(22, 35, 94), Aim(15, 47, 53), Aim(65, 23, 12), Aim(48, 81, 79),
-  ],
-  [
-    Aim(42, 21, 26), Aim(34, 29, 32), Aim(14, 64, 80), Aim(72, 97, 82), Aim(56, 28, 64),
-    Aim(59, 28, 54), Aim(28, 23, 96), Aim(32, 71, 61), Aim(13, 39, 96), Aim(28, 86, 46),
-  ],
-  [
-    Aim(42, 21, 26), Aim(34, 29, 32), Aim(14, 64, 80), Aim(72, 97, 82), Aim(56, 28, 64),
-    Aim(59, 28, 54), Aim(28, 23, 96), Aim(29, 75, 61), Aim(19, 38, 90), Aim(24, 87, 50),
-  ],
-  [
-    Aim(42, 21, 26), Aim(34, 29, 32), Aim(14, 64, 80), Aim(72, 97, 82), Aim(56, 28, 64),
-    Aim(58, 25, 53), Aim(26, 20, 92), Aim(32, 74, 57), Aim(15, 37, 93), Aim(22, 87, 44),
-  ],
-]
 
 // The referee fails a game that takes over a minute from its last launch.
 test "a strained bridge isn't brought down by its own rescue" {
@@ -343,12 +303,7 @@ test "drawn bridges of more than sixty robots are rescued whole" {
 test "a strained bridge that was launched into as it swayed is rescued whole too" {
   set_time_limit(2m)
   var played = Refereed(:high_road)
-  for volley in [
-    Aim(47, 44, 87), Aim(32, 22, 50), Aim(2, 80, 97), Aim(38, 48, 97), Aim(56, 32, 40),
-    Aim(22, 35, 94), Aim(18, 50, 49),
-  ] {
-    played.play(volley)
-  }
+  for volley in strained_high_roads[0][..6] + [Aim(18, 50, 49)] { played.play(volley) }
 
   played.play(Aim(62, 22, 15), patience: 13)
   played.play(Aim(46, 85, 78))
@@ -371,14 +326,8 @@ test "a bridge that tears as it unpicks drops some, and the rest still climb out
 test "the last forty of a heavy bridge can swing off the far wall, and the rest still climb out" {
   set_time_limit(2m)
   var played = Refereed(:long_drop)
-  for volley in [
-    Aim(33, 100, 1), Aim(34, 100, 32), Aim(19, 20, 2), Aim(64, 70, 37), Aim(19, 74, 33),
-    Aim(5, 45, 2), Aim(41, 92, 6), Aim(48, 68, 20), Aim(21, 100, 30),
-  ] {
-    played.play(volley)
-  }
-
-  played.launch(Aim(23, 72, 36))
+  for volley in swinging_long_drop[..9] { played.play(volley) }
+  played.launch(swinging_long_drop[9])
   while played.game.world.crew.tally().linked > 40 { played.tick() }
   expect played.torn_in_unpicking == 0
   played.wait()

@@ -1,9 +1,10 @@
 import random
 import ./aim { nearest_aim }
 import ./canyon { Site }
-import ./game { game_after, game_with_torn_route, two_volleys, with_line_of }
+import ./game { game_after, game_with_torn_route, with_line_of }
 import ./gap
 import ./support/referee { has_route }
+import ./support/volleys { heavy_high_road, into_river, opening_volley, two_volleys }
 import ./world { World }
 
 fn bridge(world: World) -> List<(Int, F64, F64)> {
@@ -53,20 +54,13 @@ test "hints finish a copy of the solution that's one notch off" {
 test "hints make a route from a lopsided bridge, a long one and a heavy one" {
   set_time_limit(10m)
   (start, waiting, linked) = each(
-    (game_after(:first_gap, [Aim(45, 97, 10); 5]), 50, 28),
+    (game_after(:first_gap, [opening_volley; 5]), 50, 28),
     (
       game_after(:long_drop, [Aim(35, 99, 0), Aim(30, 31, 20), Aim(15, 60, 20), Aim(20, 90, 0)]),
       60,
       40,
     ),
-    (
-      game_after(:high_road, [
-        Aim(42, 21, 26), Aim(34, 29, 32), Aim(14, 64, 80), Aim(72, 97, 82), Aim(56, 28, 64),
-        Aim(59, 28, 54), Aim(28, 23, 96),
-      ]),
-      30,
-      70,
-    ),
+    (game_after(:high_road, heavy_high_road[..7]), 30, 70),
   )
 
   var game = copy start
@@ -78,8 +72,8 @@ test "hints make a route from a lopsided bridge, a long one and a heavy one" {
 
 test "a last volley isn't suggested just for narrowing the gap" {
   set_time_limit(2m)
-  expect find(game_after(:first_gap, [Aim(60, 65, 0); 8])).hint is not none
-  expect find(game_after(:first_gap, [Aim(60, 65, 0); 9])).hint is none
+  expect find(game_after(:first_gap, [into_river; 8])).hint is not none
+  expect find(game_after(:first_gap, [into_river; 9])).hint is none
 }
 
 test "a short last volley gets a hint that closes a small gap, and it comes true" {
@@ -129,7 +123,7 @@ test "in drawn games, every hint comes true, and following them nearly always ma
 test "a bridge gets the same hint while it sways, at rest and long afterward" {
   set_time_limit(5m)
   var game = Game(:first_gap)
-  game.launch(Aim(45, 97, 10))
+  game.launch(opening_volley)
   while game.phase != :aiming { game.advance() }
   expect not game.is_at_rest()
   early = find(game).hint else panic("there's a hint")

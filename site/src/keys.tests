@@ -1,5 +1,6 @@
 import test_tabs { role, wait }
-import ./support/playing { into_river, open_game, set_aim, settings, tally }
+import ./support/playing { open_game, set_aim, settings, tally }
+import ./support/volleys { into_river }
 
 with test_tabs
 

@@ -1,20 +1,21 @@
-import ./game { game_after, game_with_torn_route, two_volleys }
+import ./game { game_after, game_with_torn_route }
+import ./support/volleys { at_far_wall, closing_volley, into_river, two_volleys }
 
 test "an outlook ends at rest, and counts only the robots that fall from now on" {
-  game = game_after(:first_gap, [Aim(60, 65, 0)])
-  lost = of(game, Aim(60, 65, 0))
+  game = game_after(:first_gap, [into_river])
+  lost = of(game, into_river)
   expect lost.falls == 10 and lost.then.is_at_rest() and not lost.then.is_bridged
-  linked = of(game, Aim(15, 98, 0))
+  linked = of(game, at_far_wall)
   expect linked.falls == 0 and linked.then.world.holders().size == 10
 }
 
 test "an outlook ends as the route is made, before anyone has walked over it" {
-  ahead = of(game_after(:first_gap, two_volleys), Aim(15, 69, 25))
+  ahead = of(game_after(:first_gap, two_volleys), closing_volley)
   expect ahead.then.is_bridged and ahead.then.world.crew.tally().across == 1
 }
 
 test "a route that has broken isn't taken for one that the volley makes" {
   game = game_with_torn_route(in_line: each(22, 5))
   expect game.was_bridged and game.phase == :aiming
-  expect not of(game, Aim(60, 65, 0)).then.is_bridged
+  expect not of(game, into_river).then.is_bridged
 }

@@ -1,7 +1,8 @@
 import test_tabs { css, role }
 import ./aim { Aim }
 import ./game { game_with_broken_route }
-import ./support/playing { into_river, launch, open_game, skip, tally, win, win_without_waiting }
+import ./support/playing { launch, open_game, skip, tally, win, win_without_waiting }
+import ./support/volleys { at_far_wall, into_river }
 
 with test_tabs
 
@@ -28,7 +29,7 @@ test "a lost game says who's where, and doesn't replace a better record" {
     "records",
     `{"by_canyon":{"first_gap":{"across":97,"volleys":5,"was_bridged":true}}}`,
   )
-  launch(tab, Aim(15, 98, 0))
+  launch(tab, at_far_wall)
   for _ in 0..9 { launch(tab, Aim(60, 58, 0)) }
   expect tab.texts(css(".result h2, .result p")) == [
     "No way across",

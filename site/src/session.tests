@@ -1,14 +1,14 @@
-import test_tabs { BrowserTab, becomes_true, css, role, wait }
-import ./game { game_after, two_volleys }
+import test_tabs { BrowserTab, css, role, wait }
+import ./game { game_after }
 import ./plans
-import ./support/playing { ask, into_river, open_game, settings, skip, tally }
 import ./sitting { after_two_volleys, at_the_start, open_after_two_volleys }
+import ./support/playing { ask, open_game, settings, skip, tally }
+import ./support/volleys { closing_volley, into_river, two_volleys }
 
 with test_tabs
 
 const looking = "Looking for a volley…"
 const makes_route = "This volley makes a route. Nobody falls."
-const closing_volley = Aim(15, 69, 25)
 
 fn par_line(tab: BrowserTab) -> Text { tab.texts(css(".par")).join("") }
 

@@ -5,6 +5,9 @@ import ./calls { down, furthest, right }
 import ./game { game_after, game_with_torn_route }
 import ./grips { RobotId }
 import ./support/playing { open_game, settings, skip, tally }
+import ./support/volleys {
+  closing_volley, hanging_by_one, into_river, onto_near_lip, opening_volley, torn_by_a_call,
+}
 
 type Detour = start_over | visit(Site) | watch | aim(Aim) | wait(ticks: u8)
 type Detours = List<Detour> where it.size <= 8
@@ -98,9 +101,6 @@ fn Sitting.answer_with(self, proposed: Aim) -> Answer {
   Answer(game, proposed)
 }
 
-const closing_volley = Aim(15, 69, 25)
-const onto_near_lip = Aim(45, 37, 15)
-
 test "an answer waits for the bridge to come to rest, and only then moves the aim and marks the game" {
   var sitting = after_volleys(0)
   sitting.launch()
@@ -124,7 +124,7 @@ test "asking again answers at once, until the game has changed" {
   sitting.hear(sitting.answer_with(closing_volley))
   sitting.start_over()
   sitting.take_back()
-  sitting.set_aim(playing.into_river)
+  sitting.set_aim(into_river)
   _ = sitting.run(500)
   sitting.ask()
   expect sitting.hint()?.aim == closing_volley and sitting.shown.aim == closing_volley
@@ -211,9 +211,6 @@ test "over a thousand volleys and calls can all be taken back" {
   expect sitting.shown.game == start and not sitting.can_take_back()
 }
 
-// In First Gap, these leave others hanging by robot 99, which is on the near lip.
-pub const hanging_by_one: List<Aim> = [Aim(43, 34, 52), Aim(21, 37, 6)]
-
 test "a call is refused if others hang by the robot, and nobody else is taken in its place" {
   var sitting = Sitting()
   sitting.shown.game = game_after(:first_gap, hanging_by_one)
@@ -222,12 +219,6 @@ test "a call is refused if others hang by the robot, and nobody else is taken in
   expect sitting.choose(before.game.world.bodies[99].position, reach: 100.0) is none
   expect sitting.calling == :refused(:holds_others_up) and sitting.shown == before
 }
-
-// In High Road, these leave a bridge that tears without robot 89, which holds the near lip.
-pub const torn_by_a_call: List<Aim> = [
-  Aim(47, 44, 87), Aim(32, 22, 50), Aim(2, 80, 97), Aim(38, 48, 97), Aim(56, 32, 40),
-  Aim(22, 35, 94), Aim(15, 47, 53), Aim(65, 23, 12),
-]
 
 test "a call can tear a strained bridge, and the next is refused while robots are in the air" {
   var sitting = Sitting()
@@ -353,7 +344,7 @@ test "whatever the player does, hints change no game, show only when they should
       :ask(is_helpful) => {
         if alone.can_launch() {
           is_wanted = true
-          pending = helped.answer_with(if is_helpful { onto_near_lip } else { playing.into_river })
+          pending = helped.answer_with(if is_helpful { onto_near_lip } else { into_river })
         }
 
         helped.ask()
@@ -482,7 +473,7 @@ test "a game outlasts another canyon and its solution, and only the player's own
   expect tab.attribute("First Gap, 0 stars", "aria-pressed") == "true"
   expect tally(tab) == after_two_volleys and tab.is_enabled("Launch")
 
-  playing.launch(tab, Aim(15, 69, 25))
+  playing.launch(tab, closing_volley)
   skip(tab, 21s)
   expect tab.texts(css(".result .summary")) == ["3 volleys · 100 across"]
   expect tab.texts(css(".stars")) == ["★★★", "☆☆☆", "☆☆☆", "☆☆☆", "☆☆☆"]
@@ -491,7 +482,7 @@ test "a game outlasts another canyon and its solution, and only the player's own
 test "launching gives up the game that was set aside" with test_tabs {
   tab = open_after_two_volleys()
   tab.press("r")
-  playing.launch(tab, Aim(45, 97, 10))
+  playing.launch(tab, opening_volley)
   expect tab.count(css(".set-aside")) == 0
   tab.press("z")
   expect tally(tab) == at_the_start and tab.is_disabled("Take back the volley")
@@ -499,7 +490,7 @@ test "launching gives up the game that was set aside" with test_tabs {
 
 test "a volley that's left in mid-air waits there, until the button brings it back" with test_tabs {
   tab = open_game()
-  playing.set_aim(tab, playing.into_river)
+  playing.set_aim(tab, into_river)
   tab.click("Launch")
   wait(1s)
   tab.click("Start over")

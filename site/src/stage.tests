@@ -1,14 +1,18 @@
 import test_tabs { BrowserTab, TestColor, becomes_true, css, wait }
 import ./aim { nearest_aim, volley_size }
 import ./calls { down, furthest }
+import ./camera
 import ./forecast
-import ./game { Game, game_after, two_volleys }
+import ./game { Game, game_after }
 import ./hint
 import ./plans
 import ./sitting { open_after_two_volleys }
-import ./world { World }
 import ./support/playing { ask, launch, open_game, pixel_of, point_at, set_aim, settings, win }
-import ./camera
+import ./support/volleys {
+  below_the_picture, far_back_on_ledge, into_river, nine_volleys, onto_near_lip, opening_volley,
+  two_volleys,
+}
+import ./world { World }
 
 with test_tabs
 
@@ -71,7 +75,7 @@ const green = (182, 240, 120)
 const teal = (98, 220, 216)
 
 test "each linked robot and arm is drawn where the game has it, and the pyramid shrinks" {
-  aim = Aim(45, 37, 15)
+  aim = onto_near_lip
   var game = Game(:first_gap)
   game.launch(aim)
   while not game.is_at_rest() { game.advance() }
@@ -117,7 +121,7 @@ test "the landing dots of a tight group are each as bright as one alone" {
     while not game.is_at_rest() { game.advance() }
   }
 
-  aim = Aim(45, 37, 15)
+  aim = onto_near_lip
   for place in 0..volley_size {
     expect is_bright(tab, forecast.of_throw(game.world, aim.velocity(place)).end)
   }
@@ -146,14 +150,13 @@ const red = (255, 93, 85)
 
 test "with one robot in line there's one mark, which shows over the fallen, and the robot goes to it" {
   set_time_limit(3m)
-  volleys = List.filled(8, Aim(60, 65, 0)) + [Aim(45, 37, 15)]
-  world = game_after(:first_gap, volleys).world
+  world = game_after(:first_gap, nine_volleys).world
   tab = open_game()
-  for volley in volleys { launch(tab, volley) }
+  for volley in nine_volleys { launch(tab, volley) }
   tab.press("c")
   playing.click_at(tab, world.bodies[furthest(world, calls.right)].position)
   playing.skip(tab, 9s)
-  launch(tab, playing.into_river)
+  launch(tab, into_river)
   expect tab.texts(css(".tally dd")) == ["1", "19", "0", "80"]
 
   // At 45 degrees, 70% is 217.8 units a second each way. That's past the river after 103 ticks.
@@ -179,10 +182,10 @@ test "with one robot in line there's one mark, which shows over the fallen, and 
 }
 
 test "a robot that's called back leaves a flourish, and is drawn in line at once" {
-  world = game_after(:first_gap, [Aim(45, 97, 10)]).world
+  world = game_after(:first_gap, [opening_volley]).world
   lowest = world.bodies[furthest(world, down)].position
   tab = open_game()
-  launch(tab, Aim(45, 97, 10))
+  launch(tab, opening_volley)
 
   // This aims the sights clear of the robot. The 91st in line is the first of the tenth row.
   set_aim(tab, level)
@@ -203,10 +206,9 @@ test "a robot that's called back leaves a flourish, and is drawn in line at once
 // In First Gap, these leave robots below the picture, far back on the near ledge, among the fallen
 // and behind the launcher's barrel.
 const hard_to_see: List<List<Aim>> = [
-  [Aim(19, 33, 20), Aim(33, 57, 25), Aim(32, 58, 5), Aim(5, 66, 40)],
-  [Aim(63, 49, 90), Aim(65, 65, 10), Aim(40, 33, 45)],
-  List.filled(3, Aim(60, 65, 0))
-    + [Aim(19, 33, 20), Aim(33, 57, 25), Aim(32, 58, 5), Aim(5, 66, 40)],
+  below_the_picture,
+  far_back_on_ledge,
+  List.filled(3, into_river) + below_the_picture,
   List.filled(6, Aim(75, 20, 0)),
 ]
 
@@ -282,7 +284,7 @@ test "a hint outlines each robot that will be linked, in place of the forecast, 
   for center in foreseen { expect shows_ring(tab, center) }
   for center in over_the_gap { expect color_in_canyon(tab, center) == (0, 0, 0) }
 
-  other = Aim(45, 37, 15)
+  other = onto_near_lip
   set_aim(tab, other)
   wait(400ms)
   expect is_bright(tab, forecast.of_throw(game.world, other.velocity(0)).end)

@@ -73,5 +73,3 @@ pub fn ask(tab: BrowserTab) -> Text {
   expect becomes_true(10s, () => not tab.has_text(css(".advice"), "Looking for a volley…"))
   tab.texts(css(".advice")).join("")
 }
-
-pub const into_river = Aim(60, 65, 0)
