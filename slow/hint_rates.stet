@@ -2,22 +2,17 @@
 // aimed anywhere. It fails if that's under eight in ten overall, or six in ten in any canyon.
 import parallel
 import random
-import /site/src/aim { Aim, nearest_aim }
 import /site/src/canyon { Site }
 import /site/src/game { Game }
 import /site/src/hint
+import /site/src/support/games { any_aim, play }
 
 const games_per_canyon = 200
-
-fn play(edit game: Game, aim: Aim) {
-  game.launch(aim)
-  while not game.is_at_rest() { game.advance() }
-}
 
 fn makes_route(site: Site, seed: Int) -> Bool {
   var game = Game(site), rng = random.new(seed)
   for _ in 0..rng.between(1, 3) {
-    play(edit game, nearest_aim(rng.below(76), rng.between(20, 100), rng.below(101)))
+    if not game.was_bridged { play(edit game, any_aim(edit rng)) }
   }
 
   while not game.was_bridged {

@@ -2,26 +2,15 @@ import random
 import ./aim { Aim }
 import ./canyon { Site }
 import ./crew { Tally }
-import ./game { Game, game_after, game_with_torn_route }
 import ./plans
 import ./score
+import ./support/games {
+  come_to_rest, down, furthest, game_after, game_with_torn_route, play, right,
+}
 import ./support/referee { Refereed }
 import ./support/scenes { empty_canyon, hang, pin }
 import ./support/volleys { at_far_wall, into_river, nine_volleys, onto_near_lip, opening_volley }
 import ./vector { at }
-
-// The linked robot that's furthest in this direction.
-pub fn furthest(world: World, direction: Vector) -> RobotId {
-  world.holders().max_by(id => (5000.0 + world.bodies[id].position.dot(direction)).ordered_bits())
-    else panic("somebody is linked")
-}
-
-pub const down = Vector { y: 1.0 }
-pub const right = Vector { x: 1.0 }
-
-fn settle(edit game: Game) {
-  while not game.is_at_rest() { game.advance() }
-}
 
 test "the nearest linked robot within reach is chosen, and never a loose one" {
   var world = empty_canyon()
@@ -49,7 +38,7 @@ test "a robot that's called back is in line at once, and the bridge settles with
   var game = game_after(:first_gap, [opening_volley])
   expect game.call_back(furthest(game.world, down)) and not game.is_at_rest()
   expect game.world.crew.tally() == Tally { waiting: 91, linked: 8, across: 1, fallen: 0 }
-  settle(edit game)
+  come_to_rest(edit game)
   expect game.world.crew.tally() == Tally { waiting: 91, linked: 8, across: 1, fallen: 0 }
   expect game.volleys == 1 and game.phase == :aiming
 }
@@ -66,7 +55,7 @@ test "a robot is called back from the fang as from a wall, and a whole volley ca
   expect game.world.holders().count(id => game.world.bodies[id].position.x < 350.0) == 3
   for _ in 0..10 {
     expect game.call_back(furthest(game.world, down))
-    settle(edit game)
+    come_to_rest(edit game)
   }
 
   expect game.world.crew.tally().waiting == 100 and game.volleys == 1
@@ -77,11 +66,11 @@ test "a robot that's called back makes an eleventh volley by itself" {
   expect game.world.crew.tally() == Tally { waiting: 10, linked: 10, across: 0, fallen: 80 }
   expect game.call_back(furthest(game.world, right))
   for in_line in [11, 1] {
-    settle(edit game)
+    come_to_rest(edit game)
     expect game.world.crew.tally().waiting == in_line and game.launch(into_river)
   }
 
-  settle(edit game)
+  come_to_rest(edit game)
   expect game.phase == :over and game.volleys == 11 and game.world.crew.tally().waiting == 0
 }
 
@@ -89,14 +78,10 @@ test "calls cost no star" {
   var game = game_after(:first_gap, [at_far_wall])
   for _ in 0..10 {
     expect game.call_back(furthest(game.world, down))
-    settle(edit game)
+    come_to_rest(edit game)
   }
 
-  for planned in plans.for_site(:first_gap) {
-    game.launch(planned)
-    settle(edit game)
-  }
-
+  for planned in plans.for_site(:first_gap) { play(edit game, planned) }
   outcome = score.of(game, with_hints: false)
   expect outcome.volleys == 4 and outcome.stars(:first_gap) == 3
 }
@@ -105,7 +90,7 @@ test "a robot can be called back after a route has broken" {
   var game = game_with_torn_route(in_line: 22)
   waiting = game.world.crew.tally().waiting
   expect game.call_back(furthest(game.world, down))
-  settle(edit game)
+  come_to_rest(edit game)
   expect game.phase == :aiming and game.world.crew.tally().waiting == waiting + 1
 }
 

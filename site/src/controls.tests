@@ -1,10 +1,12 @@
 // Calling a robot back, as the player does it.
 import test_tabs { BrowserTab, becomes_true, css, open_blank_tab, wait }
 import ./aim { Aim }
-import ./calls { down, furthest, right }
-import ./game { Game, game_after }
-import ./sitting { open_after_two_volleys }
-import ./support/playing { click_at, launch, open_game, pixel_of, point_at, settings, skip }
+import ./game { Game }
+import ./support/games { come_to_rest, down, furthest, game_after, right }
+import ./support/playing {
+  click_at, launch, launch_each, open_after_two_volleys, open_game, pixel_of, point_at, settings,
+  skip,
+}
 import ./support/volleys {
   below_the_picture, closing_volley, far_back_on_ledge, hanging_by_one, into_river, nine_volleys,
   opening_volley, torn_by_a_call, two_volleys,
@@ -18,10 +20,6 @@ const nobody_there = "There's no linked robot there."
 
 // Waiting, linked, across and fallen.
 fn figures(tab: BrowserTab) -> Text { tab.texts(css(".tally dd")).join(" ") }
-
-fn play(tab: BrowserTab, volleys: [Aim]) {
-  for volley in volleys { launch(tab, volley) }
-}
 
 fn place_of_furthest(game: Game, direction: Vector) -> Vector {
   game.world.bodies[furthest(game.world, direction)].position
@@ -48,7 +46,7 @@ fn expect_one_called_from_first_volley(tab: BrowserTab) {
 
 test "C and a click put a robot back in line, and only the next drag aims" {
   tab = open_game()
-  play(tab, [opening_volley])
+  launch(tab, opening_volley)
   expect figures(tab) == "90 9 1 0"
   tab.press("c")
   expect tab.is_visible(choose) and tab.attribute("Call back", "aria-pressed") == "true"
@@ -73,7 +71,7 @@ test "a call that's taken back leaves the solution as good as ever" {
   tab.press("z")
   expect figures(tab) == "80 19 1 0" and tab.is_enabled("Take back the volley")
 
-  play(tab, [closing_volley])
+  launch(tab, closing_volley)
   skip(tab, 21s)
   expect tab.texts(css(".result .summary")) == ["3 volleys · 100 across"]
   expect tab.texts(css(".stars"))[0] == "★★★"
@@ -84,12 +82,12 @@ test "a whole volley is called back from The Fang, and Z takes back each call an
   var game = game_after(:fang, [Aim(40, 85, 10)])
   tab = open_game()
   tab.click("The Fang, 0 stars")
-  play(tab, [Aim(40, 85, 10)])
+  launch(tab, Aim(40, 85, 10))
   for _ in 0..10 {
     call_back_at(tab, place_of_furthest(game, down), :fang)
     skip(tab, 9s)
     expect game.call_back(furthest(game.world, down))
-    while not game.is_at_rest() { game.advance() }
+    come_to_rest(edit game)
   }
 
   expect figures(tab) == "100 0 0 0" and tab.is_disabled("Call back")
@@ -118,7 +116,7 @@ test "a click on the sun, or on the robot that's across, is refused and leaves n
 
 test "the page says why a robot that others hang by has to stay" {
   tab = open_game()
-  play(tab, hanging_by_one)
+  launch_each(tab, hanging_by_one)
   before = figures(tab)
   call_back_at(tab, game_after(:first_gap, hanging_by_one).world.bodies[99].position)
   expect tab.is_visible("That robot can't let go, or others would be cut off from rock.")
@@ -129,7 +127,7 @@ test "when a call tears the bridge, the page says so until the player can aim ag
   set_time_limit(3m)
   tab = open_game()
   tab.click("High Road, 0 stars")
-  play(tab, torn_by_a_call)
+  launch_each(tab, torn_by_a_call)
   expect figures(tab) == "20 80 0 0"
   call_back_at(tab, game_after(:high_road, torn_by_a_call).world.bodies[89].position, :high_road)
   expect becomes_true(2s, () => tab.is_disabled("Launch"))
@@ -161,7 +159,7 @@ test "Escape, C or the button ends the choosing, and then a click aims" {
 test "C does nothing in a new game, while a volley is in the air or while a solution is watched" {
   tab = open_game()
   expect_no_choosing(tab)
-  play(tab, [opening_volley])
+  launch(tab, opening_volley)
   tab.click("Launch")
   expect_no_choosing(tab)
 
@@ -184,7 +182,7 @@ fn expect_no_choosing(tab: BrowserTab) {
 test "a robot that's called back with ten in line is launched by itself, as volley 11" {
   set_time_limit(3m)
   tab = open_game()
-  play(tab, nine_volleys)
+  launch_each(tab, nine_volleys)
   expect figures(tab) == "10 10 0 80"
   call_back_at(tab, place_of_furthest(game_after(:first_gap, nine_volleys), right))
   expect figures(tab) == "11 9 0 80" and tab.has_text(css(".advice"), " 2 volleys left.")
@@ -216,7 +214,7 @@ test "on a phone, either way up, a tap within 24 pixels calls a robot back" {
   set_time_limit(2m)
   (width, height) = each((390, 844), (844, 390))
   tab = open_on_phone(width, height)
-  play(tab, [opening_volley])
+  launch(tab, opening_volley)
   lowest = pixel_of(tab, lowest_after([opening_volley]))
   tab.tap("Call back")
   tap_at(tab, lowest + at(0.0, 25.5))
@@ -243,7 +241,7 @@ fn lowest_teal(tab: BrowserTab, from_x: Int, to_x: Int, top: Int, bottom: Int) -
 test "a clump that hangs below the picture comes into sight, and its lowest is called back" {
   set_time_limit(2m)
   tab = open_game()
-  play(tab, below_the_picture)
+  launch_each(tab, below_the_picture)
   expect figures(tab) == "60 32 0 8"
   tab.press("c")
   wait(400ms)
@@ -265,7 +263,7 @@ test "a clump that hangs below the picture comes into sight, and its lowest is c
 test "on an upright phone, a robot far back on the near ledge comes into sight and is called back" {
   set_time_limit(2m)
   tab = open_on_phone(390, 844)
-  play(tab, far_back_on_ledge)
+  launch_each(tab, far_back_on_ledge)
   expect figures(tab) == "70 30 0 0"
   tab.tap("Call back")
   wait(400ms)

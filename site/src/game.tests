@@ -1,28 +1,15 @@
 import random { Rng }
 import ./crew { Tally }
-import ./forecast
 import ./plans
 import ./score
+import ./support/games {
+  aim_near, any_aim, come_to_rest, game_after, game_with_broken_route, play, thrown_by,
+}
 import ./support/referee { Refereed }
 import ./support/scenes
 import ./support/volleys {
   at_far_wall, heavy_high_road, heavy_long_drops, into_river, strained_high_roads,
   swinging_long_drop,
-}
-import ./world { Body }
-
-fn play(edit game: Game, aim: Aim) {
-  expect game.launch(aim)
-  while not game.is_at_rest() { game.advance() }
-}
-
-// The game is left at rest.
-pub fn game_after(site: Site, volleys: [Aim]) -> Game {
-  var game = Game(site)
-  while not game.is_at_rest() { game.advance() }
-  for volley in volleys { play(edit game, volley) }
-
-  game
 }
 
 test "a volley is ten robots" {
@@ -31,66 +18,6 @@ test "a volley is ten robots" {
   expect game.world.crew.tally() == Tally { waiting: 90, linked: 0, across: 0, fallen: 10 }
   play(edit game, at_far_wall)
   expect game.world.crew.tally() == Tally { waiting: 80, linked: 10, across: 0, fallen: 10 }
-}
-
-// The game goes on with just this many in line, and the rest of the line in the river.
-pub fn with_line_of(take game: Game, count: Int) -> Game {
-  line = game.world.ids_where(body => body.activity is :queuing)
-  for id in line[count..] { game.world.fall(id) }
-  game
-}
-
-// Each robot that a launch throws, as it is one tick later.
-fn thrown_by(take game: Game, aim: Aim) -> List<Body> {
-  var thrown = List<Body>()
-  expect game.launch(aim)
-  while game.phase == :launching {
-    next = game.world.next_in_line() else break
-    game.advance()
-    if game.world.bodies[next].activity is not :queuing { thrown.push(game.world.bodies[next]) }
-  }
-
-  thrown
-}
-
-// Flies a robot through a world that stands still, until it grabs, starts to roll or falls.
-fn first_meeting(world: World, flyer: Body) -> Body {
-  id = world.next_in_line() else panic("somebody is in line")
-  var alone = World(world.canyon)
-  alone.bodies[id] = flyer
-  loop {
-    var met = copy world
-    met.bodies[id] = alone.bodies[id]
-    flight.advance(edit met)
-    if met.bodies[id].activity is not :flying or met.bodies[id].rolled > 0 { return met.bodies[id] }
-    physics.advance(edit alone)
-  }
-}
-
-// One bridge in three is a heap that reaches the launcher.
-test "the forecast marks just the robots that are thrown, each where it first meets something" {
-  set_time_limit(3m)
-  for seed in 0..15 {
-    var rng = random.new(seed), built = Game(Site.all[seed % Site.all.size])
-    for _ in 0..rng.between(0, 6) {
-      play(edit built, if seed % 3 == 0 { Aim(75, 20, 0) } else { any_aim(edit rng) })
-      if built.phase != :aiming { break }
-    }
-
-    if built.phase != :aiming { continue }
-    for in_line in 1..=12 {
-      world = with_line_of(built, in_line).world
-      wanted = any_aim(edit rng)
-      marks = forecast.of_volley(world, wanted)
-      thrown = thrown_by(with_line_of(Game(built.site), in_line), wanted)
-      expect marks.size == thrown.size and thrown.size == min(in_line, 10)
-      for place, mark in marks {
-        met = first_meeting(world, thrown[place])
-        expect met.position.distance_to(mark.end) < 0.001
-        expect (mark.landing == :river) == (met.activity is :afloat(_))
-      }
-    }
-  }
 }
 
 test "a short volley is spread evenly over a full one's range, and a lone robot ignores the spread" {
@@ -132,10 +59,6 @@ test "whatever is launched, the bodies agree with the rules and the game comes t
   }
 }
 
-fn any_aim(edit rng: Rng) -> Aim {
-  aim.nearest_aim(rng.below(76), rng.between(20, 100), rng.below(101))
-}
-
 // Half of the time, the player launches again while the bridge still sways.
 fn any_patience(edit rng: Rng) -> Int {
   if rng.chance(0.5) { rng.below(90) } else { 3600 }
@@ -157,7 +80,7 @@ test "in every canyon, the rules hold for drawn volleys that pile up at the far 
   var rng = random.new(Int(site))
   for _ in 0..3 {
     var played = Refereed(site)
-    at_lip = aim.nearest_aim(rng.between(25, 45), rng.between(94, 100), rng.below(35))
+    at_lip = Aim(rng.between(25, 45), rng.between(94, 100), rng.below(35))
     while played.game.phase != :over { played.play(at_lip, any_patience(edit rng)) }
   }
 }
@@ -170,13 +93,7 @@ fn play_near(site: Site, plan: [Aim], edit rng: Rng) -> Refereed {
   while played.game.phase != :over {
     planned = plan.get(played.game.volleys) else plan[plan.size - rng.between(1, 2)]
     stray = if played.game.volleys < exact { 0 } else { 5 }
-    strayed = aim.nearest_aim(
-      planned.angle + rng.between(-stray, stray),
-      planned.strength + rng.between(-stray, stray),
-      planned.spread + rng.between(-stray, stray),
-    )
-
-    played.play(strayed, patience: any_patience(edit rng))
+    played.play(aim_near(planned, stray, edit rng), patience: any_patience(edit rng))
   }
 
   played
@@ -206,7 +123,7 @@ fn play_with_tears(site: Site, edit rng: Rng) -> Refereed {
     for _ in 0..rng.below(400) { played.tick() }
     id = rng.choice(played.game.world.holders()) else break
     if played.game.phase is not :crossing | :unpicking { continue }
-    played.game.world.bodies[id].left.load = 10.0 * crew.grip_limit
+    overload(edit played.game, id, :left)
   }
 
   played.wait()
@@ -263,13 +180,7 @@ test "drawn bridges that are strained, but would have held, are rescued whole" {
   last = volleys[volleys.size - 1]
   for _ in 0..150 {
     var played = copy built
-    played.launch(
-      aim.nearest_aim(
-        last.angle + rng.between(-2, 2),
-        last.strength + rng.between(-2, 2),
-        last.spread + rng.between(-2, 2),
-      )
-    )
+    played.launch(aim_near(last, 2, edit rng))
     while played.game.phase is :launching | :torn | :crossing { played.tick() }
     if played.game.phase != :unpicking or not would_hold(played.game) { continue }
     played.wait()
@@ -351,37 +262,9 @@ test "a route that breaks puts the player back to aiming, with whoever is still 
   for _ in 0..60 { game.advance() }
   expect game.phase == :crossing and not game.launch(into_river)
 
-  for id in [5, 6] { game.world.bodies[id].left.load = 10.0 * crew.grip_limit }
-  while not game.is_at_rest() { game.advance() }
+  for id in [5, 6] { overload(edit game, id, :left) }
+  come_to_rest(edit game)
   expect game.phase == :aiming and game.world.crew.tally().waiting > 70
-}
-
-// Makes a route with First Gap's plan, and tears it from the near wall once this few are in line.
-pub fn game_with_torn_route(in_line: Int) -> Game {
-  var game = Game(:first_gap)
-  for planned in plans.for_site(:first_gap) {
-    expect not game.was_bridged and game.launch(planned)
-    while not game.is_at_rest() and not game.was_bridged { game.advance() }
-  }
-
-  while game.world.bodies.count(body => body.activity is :queuing) > in_line { game.advance() }
-  for id in game.world.holders() {
-    for hand in Hand.all {
-      if game.world.crew.robots[id].hold(hand) == :rock(near_rock) {
-        game.world.bodies[id].arm(hand).load = 10.0 * crew.grip_limit
-      }
-    }
-  }
-
-  while not game.is_at_rest() { game.advance() }
-  game
-}
-
-// The first route is made by the third volley, and the game ends after the sixth.
-pub fn game_with_broken_route() -> Game {
-  var game = game_with_torn_route(in_line: 22)
-  while game.phase != :over { play(edit game, into_river) }
-  game
 }
 
 test "volleys that come after the first route don't count against par" {

@@ -1,8 +1,8 @@
 import random
-import ./aim { nearest_aim }
 import ./canyon { Site }
-import ./game { game_after, game_with_torn_route, with_line_of }
+import ./game { with_line_of }
 import ./gap
+import ./support/games { any_aim, come_to_rest, game_after, game_with_torn_route, play }
 import ./support/referee { has_route }
 import ./support/volleys { heavy_high_road, into_river, opening_volley, two_volleys }
 import ./world { World }
@@ -23,7 +23,7 @@ fn launch_as_offered(edit game: Game, offered: Outlook, wait_ticks: Int) {
   expect bridge(game.world) == bridge(offered.then.world)
   expect game.world.crew.tally().fallen == before.crew.tally().fallen + offered.falls
   expect offered.then.is_bridged or gap.of(game.world).width() < gap.of(before).width()
-  while not game.is_at_rest() { game.advance() }
+  come_to_rest(edit game)
 }
 
 // Follows hints until there's a route or none is offered, with a different wait before each.
@@ -108,11 +108,7 @@ test "in drawn games, every hint comes true, and following them nearly always ma
   var rng = random.new(Int(site)), routes = 0
   for _ in 0..3 {
     var game = Game(site)
-    for _ in 0..rng.between(1, 3) {
-      game.launch(nearest_aim(rng.below(76), rng.between(20, 100), rng.below(101)))
-      while not game.is_at_rest() { game.advance() }
-    }
-
+    for _ in 0..rng.between(1, 3) { play(edit game, any_aim(edit rng)) }
     follow_hints(edit game)
     if game.was_bridged { routes += 1 }
   }

@@ -1,4 +1,4 @@
-import ./game { game_after, game_with_torn_route }
+import ./support/games { game_after, game_with_torn_route }
 import ./support/volleys { at_far_wall, closing_volley, into_river, two_volleys }
 
 test "an outlook ends at rest, and counts only the robots that fall from now on" {

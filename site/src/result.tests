@@ -1,6 +1,6 @@
 import test_tabs { css, role }
 import ./aim { Aim }
-import ./game { game_with_broken_route }
+import ./support/games { game_with_broken_route }
 import ./support/playing { launch, open_game, skip, tally, win, win_without_waiting }
 import ./support/volleys { at_far_wall, into_river }
 

@@ -1,4 +1,4 @@
-import ./game { game_after }
+import ./support/games { game_after }
 
 const narrowing = Trial {
   aim: Aim(45, 50, 0),

@@ -1,8 +1,9 @@
 import test_tabs { BrowserTab, css, role, wait }
-import ./game { game_after }
-import ./plans
-import ./sitting { after_two_volleys, at_the_start, open_after_two_volleys }
-import ./support/playing { ask, open_game, settings, skip, tally }
+import ./support/games { game_after }
+import ./support/playing {
+  after_two_volleys, ask, at_the_start, launch_each, open_after_two_volleys, open_game, settings,
+  skip, tally,
+}
 import ./support/volleys { closing_volley, into_river, two_volleys }
 
 with test_tabs
@@ -19,10 +20,6 @@ fn speaks_of_hint(tab: BrowserTab) -> Bool {
 fn finish(tab: BrowserTab) {
   playing.launch(tab, closing_volley)
   skip(tab, 21s)
-}
-
-fn play_two_volleys(tab: BrowserTab) {
-  for planned in plans.for_site(:first_gap)[..2] { playing.launch(tab, planned) }
 }
 
 test "the button sets the sliders to the search's volley and launches nothing, and the hint comes true" {
@@ -84,7 +81,7 @@ test "a hint costs its own game the par star even if it isn't used, and costs no
   tab.click("Try again")
   expect tab.attribute("Fast forward", "aria-pressed") == "true"
   tab.press("f")
-  play_two_volleys(tab)
+  launch_each(tab, two_volleys)
   expect ask(tab) == makes_route
   finish(tab)
   expect tab.count(css(".result .met")) == 2 and tab.texts(css(".stars"))[0] == "★★★"
@@ -103,7 +100,7 @@ test "the mark comes back with its game, and outlasts taking back every volley" 
   tab.press("z")
   tab.press("z")
   expect tally(tab) == at_the_start and tab.is_enabled("Start over")
-  play_two_volleys(tab)
+  launch_each(tab, two_volleys)
   finish(tab)
   expect tab.texts(css(".stars"))[0] == "★★☆"
 }

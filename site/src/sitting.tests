@@ -1,10 +1,11 @@
-import test_tabs { BrowserTab, css, role, wait }
+import test_tabs { css, role, wait }
 import ./advice
 import ./aim { nearest_aim }
-import ./calls { down, furthest, right }
-import ./game { game_after, game_with_torn_route }
 import ./grips { RobotId }
-import ./support/playing { open_game, settings, skip, tally }
+import ./support/games { down, furthest, game_after, game_with_torn_route, right }
+import ./support/playing {
+  after_two_volleys, at_the_start, open_after_two_volleys, open_game, settings, skip, tally,
+}
 import ./support/volleys {
   closing_volley, hanging_by_one, into_river, onto_near_lip, opening_volley, torn_by_a_call,
 }
@@ -429,16 +430,6 @@ test "whatever the player does, choosing ends when it should and Z goes back a s
     is_choosing = is_choosing and goes_on
     expect (sitting.calling == :choosing) == is_choosing
   }
-}
-
-pub const after_two_volleys: List<Text> = ["Waiting 80", "Linked 19", "Across 1", "Fallen 0"]
-pub const at_the_start: List<Text> = ["Waiting 100", "Linked 0", "Across 0", "Fallen 0"]
-
-pub fn open_after_two_volleys() -> BrowserTab {
-  tab = open_game()
-  for planned in plans.for_site(:first_gap)[..2] { playing.launch(tab, planned) }
-  expect tally(tab) == after_two_volleys
-  tab
 }
 
 test "after R the page offers the game back, and Z returns to it and then takes back its volleys"

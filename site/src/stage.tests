@@ -1,13 +1,14 @@
 import test_tabs { BrowserTab, TestColor, becomes_true, css, wait }
 import ./aim { nearest_aim, volley_size }
-import ./calls { down, furthest }
 import ./camera
 import ./forecast
-import ./game { Game, game_after }
+import ./game { Game }
 import ./hint
-import ./plans
-import ./sitting { open_after_two_volleys }
-import ./support/playing { ask, launch, open_game, pixel_of, point_at, set_aim, settings, win }
+import ./support/games { down, furthest, game_after, right }
+import ./support/playing {
+  ask, launch, launch_each, open_after_two_volleys, open_game, pixel_of, point_at, set_aim,
+  settings, win,
+}
 import ./support/volleys {
   below_the_picture, far_back_on_ledge, into_river, nine_volleys, onto_near_lip, opening_volley,
   two_volleys,
@@ -75,15 +76,11 @@ const green = (182, 240, 120)
 const teal = (98, 220, 216)
 
 test "each linked robot and arm is drawn where the game has it, and the pyramid shrinks" {
-  aim = onto_near_lip
-  var game = Game(:first_gap)
-  game.launch(aim)
-  while not game.is_at_rest() { game.advance() }
-
+  game = game_after(:first_gap, [onto_near_lip])
   tab = open_game()
   top_of_pyramid = at(-222.5, -160.0)
   expect shows_robot(tab, top_of_pyramid, yellow)
-  launch(tab, aim)
+  launch(tab, onto_near_lip)
   expect not shows_robot(tab, top_of_pyramid, yellow)
   expect game.world.holders().size == 10
   for id in game.world.holders() {
@@ -113,17 +110,10 @@ fn is_bright(tab: BrowserTab, point: Vector) -> Bool {
 }
 
 test "the landing dots of a tight group are each as bright as one alone" {
-  tab = open_game()
-  var game = Game(:first_gap)
-  for aim in plans.for_site(:first_gap)[..2] {
-    launch(tab, aim)
-    game.launch(aim)
-    while not game.is_at_rest() { game.advance() }
-  }
-
-  aim = onto_near_lip
+  game = game_after(:first_gap, two_volleys)
+  tab = open_after_two_volleys()
   for place in 0..volley_size {
-    expect is_bright(tab, forecast.of_throw(game.world, aim.velocity(place)).end)
+    expect is_bright(tab, forecast.of_throw(game.world, onto_near_lip.velocity(place)).end)
   }
 }
 
@@ -152,9 +142,9 @@ test "with one robot in line there's one mark, which shows over the fallen, and 
   set_time_limit(3m)
   world = game_after(:first_gap, nine_volleys).world
   tab = open_game()
-  for volley in nine_volleys { launch(tab, volley) }
+  launch_each(tab, nine_volleys)
   tab.press("c")
-  playing.click_at(tab, world.bodies[furthest(world, calls.right)].position)
+  playing.click_at(tab, world.bodies[furthest(world, right)].position)
   playing.skip(tab, 9s)
   launch(tab, into_river)
   expect tab.texts(css(".tally dd")) == ["1", "19", "0", "80"]
@@ -236,7 +226,7 @@ test "while the player chooses, every linked robot is in sight, on a desktop or 
   volleys = each(hard_to_see)
   world = game_after(:first_gap, volleys).world
   tab = open_game()
-  for volley in volleys { launch(tab, volley) }
+  launch_each(tab, volleys)
   for (width, height) in [(1280, 800), (390, 844), (844, 390)] {
     tab.resize(width, height, pixel_ratio: 2.0)
     wait(400ms)

@@ -5,6 +5,7 @@ import ../camera { Camera }
 import ../canyon { Site }
 import ../plans
 import ../vector { Vector, at }
+import ./volleys { two_volleys }
 
 // Few frames make a long game quick to test, and the game itself doesn't depend on them.
 pub fn open_game() -> BrowserTab {
@@ -56,14 +57,28 @@ pub fn launch(tab: BrowserTab, aim: Aim) {
   skip(tab, 12s)
 }
 
+pub fn launch_each(tab: BrowserTab, volleys: [Aim]) {
+  for volley in volleys { launch(tab, volley) }
+}
+
+pub const after_two_volleys: List<Text> = ["Waiting 80", "Linked 19", "Across 1", "Fallen 0"]
+pub const at_the_start: List<Text> = ["Waiting 100", "Linked 0", "Across 0", "Fallen 0"]
+
+pub fn open_after_two_volleys() -> BrowserTab {
+  tab = open_game()
+  launch_each(tab, two_volleys)
+  expect tally(tab) == after_two_volleys
+  tab
+}
+
 pub fn win(tab: BrowserTab, site: Site) {
-  for aim in plans.for_site(site) { launch(tab, aim) }
+  launch_each(tab, plans.for_site(site))
   skip(tab, 21s)
 }
 
 // Plays the canyon's plan, and stops as soon as the page says that nobody else will cross.
 pub fn win_without_waiting(tab: BrowserTab, site: Site) {
-  for aim in plans.for_site(site) { launch(tab, aim) }
+  launch_each(tab, plans.for_site(site))
   expect becomes_true(30s, () => tab.is_visible("Everyone who could cross has crossed."))
 }
 
