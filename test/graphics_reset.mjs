@@ -40,8 +40,7 @@ await withGame(async page => {
   await page.launch(45, 37, 15)
   await expectSamePictureAfterReset(page, "after two volleys")
   await expectSamePictureAfterReset(page, "a second time")
-  const figures = await page.run(() => [...document.querySelectorAll(".tally dd")].map(dd => dd.textContent))
-  assert.deepEqual(figures, ["80", "19", "1", "0"])
+  assert.deepEqual(await page.tally(), { waiting: 80, linked: 19, across: 1, fallen: 0 })
 })
 
 await withGame(async page => {

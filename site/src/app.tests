@@ -1,7 +1,8 @@
 import test_tabs { becomes_true, css, wait }
 import ./aim { Aim }
+import ./crew
 import ./plans
-import ./support/playing { launch, open_game, set_aim, tally }
+import ./support/playing { at_the_start, launch, open_game, set_aim, tally }
 import ./support/volleys { at_far_wall, into_river }
 
 with test_tabs
@@ -19,18 +20,18 @@ test "there's red rock under each ledge, and a gap between them" {
 
 test "a volley at the far wall links ten, and one into the river loses ten" {
   tab = open_game()
-  expect tally(tab) == ["Waiting 100", "Linked 0", "Across 0", "Fallen 0"]
+  expect tally(tab) == at_the_start
   set_aim(tab, at_far_wall)
   tab.click("Launch")
   expect tab.is_disabled("Launch")
   wait(6s)
-  expect tally(tab) == ["Waiting 90", "Linked 10", "Across 0", "Fallen 0"]
+  expect tally(tab) == crew.Tally { waiting: 90, linked: 10, across: 0, fallen: 0 }
 
   set_aim(tab, Aim(60, 60, 0))
   expect tab.texts(css(".setting")) == ["Angle 60°", "Strength 60%", "Spread 0%"]
   tab.click("Launch")
   wait(6s)
-  expect tally(tab) == ["Waiting 80", "Linked 10", "Across 0", "Fallen 10"]
+  expect tally(tab) == crew.Tally { waiting: 80, linked: 10, across: 0, fallen: 10 }
 }
 
 test "choosing a canyon starts afresh there, with its own rocks" {
@@ -39,7 +40,7 @@ test "choosing a canyon starts afresh there, with its own rocks" {
   wait(3s)
   tab.click("The Needle, 0 stars")
   wait(1s)
-  expect tally(tab) == ["Waiting 100", "Linked 0", "Across 0", "Fallen 0"]
+  expect tally(tab) == at_the_start
   needle = tab.color_at(css(".scenery"), 640.0, 370.0)
   expect needle.r > needle.b + 40
 }
@@ -77,11 +78,11 @@ test "a volley can be taken back, even in mid-air" {
   wait(1s)
   tab.click("Take back the volley")
   wait(5s)
-  expect tally(tab) == ["Waiting 90", "Linked 0", "Across 0", "Fallen 10"]
+  expect tally(tab) == crew.Tally { waiting: 90, linked: 0, across: 0, fallen: 10 }
   expect tab.texts(css(".par")) == ["1 volley used, par 5"]
 
   tab.click("Start over")
-  expect tally(tab) == ["Waiting 100", "Linked 0", "Across 0", "Fallen 0"]
+  expect tally(tab) == at_the_start
   expect tab.is_enabled("Back to your game")
 }
 
@@ -89,7 +90,7 @@ test "choosing the canyon that's being played doesn't throw the game away" {
   tab = open_game()
   launch(tab, into_river)
   tab.click("First Gap, 0 stars")
-  expect tally(tab)[3] == "Fallen 10"
+  expect tally(tab).fallen == 10
 }
 
 test "fast forward gets through a volley in a third of the time" {
@@ -97,12 +98,12 @@ test "fast forward gets through a volley in a third of the time" {
   set_aim(tab, into_river)
   tab.click("Launch")
   wait(1400ms)
-  expect tally(tab)[3] == "Fallen 0"
+  expect tally(tab).fallen == 0
   wait(4s)
   tab.click("Fast forward")
   tab.click("Launch")
   wait(1400ms)
-  expect tally(tab)[3] == "Fallen 20"
+  expect tally(tab).fallen == 20
 }
 
 test "the game stands still while its tab is hidden" {
@@ -113,7 +114,7 @@ test "the game stands still while its tab is hidden" {
   wait(1m)
   tab.show()
   wait(400ms)
-  expect tally(tab)[3] == "Fallen 0"
+  expect tally(tab).fallen == 0
 }
 
 test "muting outlasts a reload" {

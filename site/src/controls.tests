@@ -1,11 +1,12 @@
 // Calling a robot back, as the player does it.
 import test_tabs { BrowserTab, becomes_true, css, open_blank_tab, wait }
 import ./aim { Aim }
+import ./crew { Tally }
 import ./game { Game }
 import ./support/games { come_to_rest, down, furthest, game_after, right }
 import ./support/playing {
-  click_at, launch, launch_each, open_after_two_volleys, open_game, pixel_of, point_at, settings,
-  skip,
+  after_two_volleys, at_the_start, click_at, launch, launch_each, open_after_two_volleys, open_game,
+  pixel_of, point_at, settings, skip, tally,
 }
 import ./support/volleys {
   below_the_picture, closing_volley, far_back_on_ledge, hanging_by_one, into_river, nine_volleys,
@@ -17,9 +18,6 @@ with test_tabs
 
 const choose = "Choose a robot to call back."
 const nobody_there = "There's no linked robot there."
-
-// Waiting, linked, across and fallen.
-fn figures(tab: BrowserTab) -> Text { tab.texts(css(".tally dd")).join(" ") }
 
 fn place_of_furthest(game: Game, direction: Vector) -> Vector {
   game.world.bodies[furthest(game.world, direction)].position
@@ -37,7 +35,8 @@ fn call_back_at(tab: BrowserTab, point: Vector, site: Site = :first_gap) {
 
 fn expect_one_called_from_first_volley(tab: BrowserTab) {
   for _ in 0..2 {
-    expect figures(tab) == "91 8 1 0" and settings(tab) == ["45°", "97%", "10%"]
+    expect tally(tab) == Tally { waiting: 91, linked: 8, across: 1, fallen: 0 }
+    expect settings(tab) == ["45°", "97%", "10%"]
     expect tab.has_text(css(".advice"), " 10 volleys left.")
     expect tab.texts(css(".par")) == ["1 volley used, par 5"]
     skip(tab, 9s)
@@ -47,7 +46,7 @@ fn expect_one_called_from_first_volley(tab: BrowserTab) {
 test "C and a click put a robot back in line, and only the next drag aims" {
   tab = open_game()
   launch(tab, opening_volley)
-  expect figures(tab) == "90 9 1 0"
+  expect tally(tab) == Tally { waiting: 90, linked: 9, across: 1, fallen: 0 }
   tab.press("c")
   expect tab.is_visible(choose) and tab.attribute("Call back", "aria-pressed") == "true"
   point_at(tab, lowest_after([opening_volley]))
@@ -57,7 +56,8 @@ test "C and a click put a robot back in line, and only the next drag aims" {
   expect_one_called_from_first_volley(tab)
 
   click_at(tab, at(100.0, 100.0))
-  expect settings(tab)[1] != "97%" and figures(tab) == "91 8 1 0"
+  expect settings(tab)[1] != "97%"
+  expect tally(tab) == Tally { waiting: 91, linked: 8, across: 1, fallen: 0 }
 }
 
 test "a call that's taken back leaves the solution as good as ever" {
@@ -66,10 +66,11 @@ test "a call that's taken back leaves the solution as good as ever" {
   near_arm = world.holders().map(id => world.bodies[id].position).filter(place => place.x < 250.0)
   tab = open_after_two_volleys()
   call_back_at(tab, near_arm.max_by(place => place.x.ordered_bits()) else panic("there's an arm"))
-  expect figures(tab) == "81 18 1 0" and tab.is_enabled("Take back the call")
+  expect tally(tab) == Tally { waiting: 81, linked: 18, across: 1, fallen: 0 }
+  expect tab.is_enabled("Take back the call")
   skip(tab, 9s)
   tab.press("z")
-  expect figures(tab) == "80 19 1 0" and tab.is_enabled("Take back the volley")
+  expect tally(tab) == after_two_volleys and tab.is_enabled("Take back the volley")
 
   launch(tab, closing_volley)
   skip(tab, 21s)
@@ -90,15 +91,15 @@ test "a whole volley is called back from The Fang, and Z takes back each call an
     come_to_rest(edit game)
   }
 
-  expect figures(tab) == "100 0 0 0" and tab.is_disabled("Call back")
+  expect tally(tab) == at_the_start and tab.is_disabled("Call back")
   expect tab.texts(css(".par")) == ["1 volley used, par 6"]
   for linked in 1..=10 {
     tab.press("z")
-    expect figures(tab) == "{100 - linked} {linked} 0 0"
+    expect tally(tab) == Tally { waiting: 100 - linked, linked, across: 0, fallen: 0 }
   }
 
   tab.press("z")
-  expect figures(tab) == "100 0 0 0" and tab.texts(css(".par")) == ["0 volleys used, par 6"]
+  expect tally(tab) == at_the_start and tab.texts(css(".par")) == ["0 volleys used, par 6"]
 }
 
 test "a click on the sun, or on the robot that's across, is refused and leaves nothing to take back" {
@@ -106,21 +107,22 @@ test "a click on the sun, or on the robot that's across, is refused and leaves n
   for point in [at(300.0, -62.0), at(492.0, -9.0)] {
     call_back_at(tab, point)
     wait(2s)
-    expect tab.is_visible(nobody_there) and figures(tab) == "80 19 1 0"
+    expect tab.is_visible(nobody_there) and tally(tab) == after_two_volleys
     expect settings(tab) == ["45°", "37%", "15%"]
   }
 
   tab.press("z")
-  expect figures(tab) == "90 9 1 0" and not tab.is_visible(nobody_there)
+  expect tally(tab) == Tally { waiting: 90, linked: 9, across: 1, fallen: 0 }
+  expect not tab.is_visible(nobody_there)
 }
 
 test "the page says why a robot that others hang by has to stay" {
   tab = open_game()
   launch_each(tab, hanging_by_one)
-  before = figures(tab)
+  before = tally(tab)
   call_back_at(tab, game_after(:first_gap, hanging_by_one).world.bodies[99].position)
   expect tab.is_visible("That robot can't let go, or others would be cut off from rock.")
-  expect figures(tab) == before
+  expect tally(tab) == before
 }
 
 test "when a call tears the bridge, the page says so until the player can aim again" {
@@ -128,7 +130,7 @@ test "when a call tears the bridge, the page says so until the player can aim ag
   tab = open_game()
   tab.click("High Road, 0 stars")
   launch_each(tab, torn_by_a_call)
-  expect figures(tab) == "20 80 0 0"
+  expect tally(tab) == Tally { waiting: 20, linked: 80, across: 0, fallen: 0 }
   call_back_at(tab, game_after(:high_road, torn_by_a_call).world.bodies[89].position, :high_road)
   expect becomes_true(2s, () => tab.is_disabled("Launch"))
   while tab.is_disabled("Launch") {
@@ -138,7 +140,7 @@ test "when a call tears the bridge, the page says so until the player can aim ag
 
   expect tab.has_text(css(".advice"), " 3 volleys left.")
   skip(tab, 9s)
-  expect figures(tab) == "21 76 0 3"
+  expect tally(tab) == Tally { waiting: 21, linked: 76, across: 0, fallen: 3 }
 }
 
 test "Escape, C or the button ends the choosing, and then a click aims" {
@@ -153,7 +155,7 @@ test "Escape, C or the button ends the choosing, and then a click aims" {
 
   expect not tab.is_visible(choose)
   click_at(tab, lowest_after(two_volleys))
-  expect figures(tab) == "80 19 1 0" and settings(tab) != ["45°", "37%", "15%"]
+  expect tally(tab) == after_two_volleys and settings(tab) != ["45°", "37%", "15%"]
 }
 
 test "C does nothing in a new game, while a volley is in the air or while a solution is watched" {
@@ -171,7 +173,7 @@ test "C does nothing in a new game, while a volley is in the air or while a solu
     expect_no_choosing(tab)
   }
 
-  expect tab.texts(css(".linked dd")) != ["0"]
+  expect tally(tab).linked > 0
 }
 
 fn expect_no_choosing(tab: BrowserTab) {
@@ -183,16 +185,17 @@ test "a robot that's called back with ten in line is launched by itself, as voll
   set_time_limit(3m)
   tab = open_game()
   launch_each(tab, nine_volleys)
-  expect figures(tab) == "10 10 0 80"
+  expect tally(tab) == Tally { waiting: 10, linked: 10, across: 0, fallen: 80 }
   call_back_at(tab, place_of_furthest(game_after(:first_gap, nine_volleys), right))
-  expect figures(tab) == "11 9 0 80" and tab.has_text(css(".advice"), " 2 volleys left.")
+  expect tally(tab) == Tally { waiting: 11, linked: 9, across: 0, fallen: 80 }
+  expect tab.has_text(css(".advice"), " 2 volleys left.")
   skip(tab, 9s)
   launch(tab, into_river)
-  expect tab.texts(css(".waiting dd")) == ["1"] and tab.has_text(css(".advice"), " 1 volley left.")
+  expect tally(tab).waiting == 1 and tab.has_text(css(".advice"), " 1 volley left.")
   tab.click("Launch")
   expect tab.is_visible("Volley 11 is away.")
   skip(tab, 12s)
-  expect tab.texts(css(".waiting dd")) == ["0"]
+  expect tally(tab).waiting == 0
 }
 
 fn tap_at(tab: BrowserTab, pixel: Vector) {
@@ -242,7 +245,7 @@ test "a clump that hangs below the picture comes into sight, and its lowest is c
   set_time_limit(2m)
   tab = open_game()
   launch_each(tab, below_the_picture)
-  expect figures(tab) == "60 32 0 8"
+  expect tally(tab) == Tally { waiting: 60, linked: 32, across: 0, fallen: 8 }
   tab.press("c")
   wait(400ms)
 
@@ -252,7 +255,7 @@ test "a clump that hangs below the picture comes into sight, and its lowest is c
   tab.point_at(css(".action"), lowest.x, lowest.y)
   tab.pointer_down()
   tab.pointer_up()
-  expect figures(tab) == "61 31 0 8"
+  expect tally(tab) == Tally { waiting: 61, linked: 31, across: 0, fallen: 8 }
 
   // In the usual view, a level throw at 60% passes through this point.
   tab.type("Angle", "0")
@@ -264,11 +267,11 @@ test "on an upright phone, a robot far back on the near ledge comes into sight a
   set_time_limit(2m)
   tab = open_on_phone(390, 844)
   launch_each(tab, far_back_on_ledge)
-  expect figures(tab) == "70 30 0 0"
+  expect tally(tab) == Tally { waiting: 70, linked: 30, across: 0, fallen: 0 }
   tab.tap("Call back")
   wait(400ms)
   tap_at(tab, lowest_teal(tab, 0, 32, 300, 480) else panic("the robot is in sight"))
-  expect figures(tab) == "71 29 0 0"
+  expect tally(tab) == Tally { waiting: 71, linked: 29, across: 0, fallen: 0 }
 }
 
 test "the buttons keep their words and the sliders have room, at any width" {

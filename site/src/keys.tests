@@ -28,9 +28,9 @@ test "Space launches one volley, however it's pressed or held, and Z takes that 
   tab.key_repeat("space")
   tab.key_up("space")
   wait(5s)
-  expect tally(tab)[3] == "Fallen 10"
+  expect tally(tab).fallen == 10
   tab.press("z")
-  expect tally(tab)[3] == "Fallen 0" and tab.is_disabled("Take back the volley")
+  expect tally(tab).fallen == 0 and tab.is_disabled("Take back the volley")
 }
 
 test "Space launches after a canyon has been chosen with the mouse" {
@@ -48,7 +48,7 @@ test "the game waits while the help is open" {
   expect tab.is_visible(role(:dialog, "How to play"))
   wait(5s)
   tab.press("escape")
-  expect tally(tab)[3] == "Fallen 0"
+  expect tally(tab).fallen == 0
   wait(5s)
-  expect tally(tab)[3] == "Fallen 10"
+  expect tally(tab).fallen == 10
 }

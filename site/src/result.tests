@@ -1,7 +1,7 @@
 import test_tabs { css, role }
 import ./aim { Aim }
 import ./support/games { game_with_broken_route }
-import ./support/playing { launch, open_game, skip, tally, win, win_without_waiting }
+import ./support/playing { at_the_start, launch, open_game, skip, tally, win, win_without_waiting }
 import ./support/volleys { at_far_wall, into_river }
 
 with test_tabs
@@ -16,7 +16,7 @@ test "a perfect game earns three stars, which outlast a reload" {
 
   tab.click("On to The Needle")
   expect tab.attribute("The Needle, 0 stars", "aria-pressed") == "true"
-  expect tally(tab) == ["Waiting 100", "Linked 0", "Across 0", "Fallen 0"]
+  expect tally(tab) == at_the_start
   tab.reload()
   expect tab.is_visible(role(:button, "First Gap, 3 stars"))
 }
@@ -40,7 +40,7 @@ test "a lost game says who's where, and doesn't replace a better record" {
     and tab.texts(css(".result button")) == ["Show me how", "Try again"]
 
   tab.click("Try again")
-  expect tally(tab) == ["Waiting 100", "Linked 0", "Across 0", "Fallen 0"]
+  expect tally(tab) == at_the_start
   expect tab.is_visible(role(:button, "First Gap, 2 stars"))
 }
 
@@ -73,7 +73,7 @@ test "a game that loses a volley misses just the star for everyone" {
   // With the result out of the way, the last volley can still be taken back.
   tab.press("escape")
   tab.click("Take back the volley")
-  expect tab.is_enabled("Launch") and tally(tab)[0] == "Waiting 70"
+  expect tab.is_enabled("Launch") and tally(tab).waiting == 70
 }
 
 test "a better game replaces its own canyon's record, and leaves the others" {
@@ -118,7 +118,7 @@ test "once nobody else can cross, the stars are kept, however soon and whichever
   exit = each(Exit.all)
   tab = open_game()
   win_without_waiting(tab, :first_gap)
-  expect tally(tab)[2] == "Across 100" and tab.count(css(".result")) == 0
+  expect tally(tab).across == 100 and tab.count(css(".result")) == 0
   match exit {
     :another_canyon => tab.click("The Needle, 0 stars")
     :start_over => tab.press("r")
@@ -130,6 +130,6 @@ test "once nobody else can cross, the stars are kept, however soon and whichever
     :reload => tab.reload()
   }
 
-  expect tally(tab)[0] == if exit == :take_back { "Waiting 80" } else { "Waiting 100" }
+  expect tally(tab).waiting == if exit == :take_back { 80 } else { 100 }
   expect tab.is_visible(role(:button, "First Gap, 3 stars"))
 }

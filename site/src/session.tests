@@ -1,8 +1,9 @@
 import test_tabs { BrowserTab, css, role, wait }
+import ./crew { Tally }
 import ./support/games { game_after }
 import ./support/playing {
   after_two_volleys, ask, at_the_start, launch_each, open_after_two_volleys, open_game, settings,
-  skip, tally,
+  skip, tally, win,
 }
 import ./support/volleys { closing_volley, into_river, two_volleys }
 
@@ -37,12 +38,12 @@ test "the button sets the sliders to the search's volley and launches nothing, a
     == ["{offered.aim.angle}°", "{offered.aim.strength}%", "{offered.aim.spread}%"]
   expect tab.value("Angle") == "{offered.aim.angle}"
     and tab.value("Spread") == "{offered.aim.spread}"
-  expect tally(tab) == ["Waiting 70", "Linked 29", "Across 1", "Fallen 0"]
+  expect tally(tab) == Tally { waiting: 70, linked: 29, across: 1, fallen: 0 }
 
   tab.click("Launch")
   expect tab.is_visible("Volley 4 is away.")
   skip(tab, 12s)
-  expect tally(tab)[1] == "Linked {offered.then.world.holders().size}"
+  expect tally(tab).linked == offered.then.world.holders().size
 }
 
 test "following hints from the start wins every star but par" {
@@ -73,7 +74,7 @@ test "a hint costs its own game the par star even if it isn't used, and costs no
   tab.set_frame_rate(5)
   expect tab.is_visible(role(:button, "First Gap, 2 stars"))
 
-  playing.win(tab, :first_gap)
+  win(tab, :first_gap)
   expect tab.texts(css(".result .summary")) == ["3 volleys · 100 across"]
   expect tab.texts(css(".stars"))[0] == "★★★"
 
@@ -124,7 +125,7 @@ test "a search that finds nothing says so, leaves the aim alone and is free" {
   set_time_limit(3m)
   tab = open_game()
   for _ in 0..9 { playing.launch(tab, into_river) }
-  expect tally(tab) == ["Waiting 10", "Linked 0", "Across 0", "Fallen 90"]
+  expect tally(tab) == Tally { waiting: 10, linked: 0, across: 0, fallen: 90 }
   expect ask(tab) == "I found no volley that helps. Try taking one back."
   expect settings(tab) == ["60°", "65%", "0%"] and par_line(tab) == "9 volleys used, par 5"
 }
@@ -136,7 +137,7 @@ test "taking back a volley ends the search, which never shows anything" {
   expect tab.is_visible(looking)
   tab.press("z")
   wait(20s)
-  expect tally(tab) == ["Waiting 90", "Linked 9", "Across 1", "Fallen 0"]
+  expect tally(tab) == Tally { waiting: 90, linked: 9, across: 1, fallen: 0 }
   expect not speaks_of_hint(tab) and par_line(tab) == "1 volley used, par 5"
   expect settings(tab) == ["45°", "37%", "15%"]
 }

@@ -1,10 +1,12 @@
 import test_tabs { css, role, wait }
 import ./advice
 import ./aim { nearest_aim }
+import ./crew { Tally }
 import ./grips { RobotId }
 import ./support/games { down, furthest, game_after, game_with_torn_route, right }
 import ./support/playing {
-  after_two_volleys, at_the_start, open_after_two_volleys, open_game, settings, skip, tally,
+  after_two_volleys, at_the_start, launch, open_after_two_volleys, open_game, set_aim, settings,
+  skip, tally,
 }
 import ./support/volleys {
   closing_volley, hanging_by_one, into_river, onto_near_lip, opening_volley, torn_by_a_call,
@@ -445,7 +447,7 @@ test "after R the page offers the game back, and Z returns to it and then takes 
   expect tab.texts(css(".par")) == ["2 volleys used, par 5"]
   expect tab.count(css(".set-aside")) == 0 and tab.is_enabled("Take back the volley")
   tab.press("z")
-  expect tally(tab) == ["Waiting 90", "Linked 9", "Across 1", "Fallen 0"]
+  expect tally(tab) == Tally { waiting: 90, linked: 9, across: 1, fallen: 0 }
 }
 
 test "a game outlasts another canyon and its solution, and only the player's own earns stars"
@@ -464,7 +466,7 @@ test "a game outlasts another canyon and its solution, and only the player's own
   expect tab.attribute("First Gap, 0 stars", "aria-pressed") == "true"
   expect tally(tab) == after_two_volleys and tab.is_enabled("Launch")
 
-  playing.launch(tab, closing_volley)
+  launch(tab, closing_volley)
   skip(tab, 21s)
   expect tab.texts(css(".result .summary")) == ["3 volleys · 100 across"]
   expect tab.texts(css(".stars")) == ["★★★", "☆☆☆", "☆☆☆", "☆☆☆", "☆☆☆"]
@@ -473,7 +475,7 @@ test "a game outlasts another canyon and its solution, and only the player's own
 test "launching gives up the game that was set aside" with test_tabs {
   tab = open_after_two_volleys()
   tab.press("r")
-  playing.launch(tab, opening_volley)
+  launch(tab, opening_volley)
   expect tab.count(css(".set-aside")) == 0
   tab.press("z")
   expect tally(tab) == at_the_start and tab.is_disabled("Take back the volley")
@@ -481,15 +483,15 @@ test "launching gives up the game that was set aside" with test_tabs {
 
 test "a volley that's left in mid-air waits there, until the button brings it back" with test_tabs {
   tab = open_game()
-  playing.set_aim(tab, into_river)
+  set_aim(tab, into_river)
   tab.click("Launch")
   wait(1s)
   tab.click("Start over")
   wait(10s)
   tab.click("Back to your game")
-  expect tab.is_visible("Volley 1 is away.") and tally(tab)[3] == "Fallen 0"
+  expect tab.is_visible("Volley 1 is away.") and tally(tab).fallen == 0
   wait(5s)
-  expect tally(tab)[3] == "Fallen 10"
+  expect tally(tab).fallen == 10
 }
 
 test "Z works after Start over has been clicked, though that disables the button that has the focus"

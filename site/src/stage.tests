@@ -1,13 +1,14 @@
 import test_tabs { BrowserTab, TestColor, becomes_true, css, wait }
 import ./aim { nearest_aim, volley_size }
 import ./camera
+import ./crew { Tally }
 import ./forecast
 import ./game { Game }
 import ./hint
 import ./support/games { down, furthest, game_after, right }
 import ./support/playing {
-  ask, launch, launch_each, open_after_two_volleys, open_game, pixel_of, point_at, set_aim,
-  settings, win,
+  ask, click_at, launch, launch_each, open_after_two_volleys, open_game, pixel_of, point_at,
+  set_aim, settings, skip, tally, win,
 }
 import ./support/volleys {
   below_the_picture, far_back_on_ledge, into_river, nine_volleys, onto_near_lip, opening_volley,
@@ -144,10 +145,10 @@ test "with one robot in line there's one mark, which shows over the fallen, and 
   tab = open_game()
   launch_each(tab, nine_volleys)
   tab.press("c")
-  playing.click_at(tab, world.bodies[furthest(world, right)].position)
-  playing.skip(tab, 9s)
+  click_at(tab, world.bodies[furthest(world, right)].position)
+  skip(tab, 9s)
   launch(tab, into_river)
-  expect tab.texts(css(".tally dd")) == ["1", "19", "0", "80"]
+  expect tally(tab) == Tally { waiting: 1, linked: 19, across: 0, fallen: 80 }
 
   // At 45 degrees, 70% is 217.8 units a second each way. That's past the river after 103 ticks.
   set_aim(tab, Aim(45, 70, 0))
@@ -167,8 +168,8 @@ test "with one robot in line there's one mark, which shows over the fallen, and 
   }
 
   tab.click("Launch")
-  playing.skip(tab, 12s)
-  expect tab.texts(css(".tally dd")) == ["0", "20", "0", "80"]
+  skip(tab, 12s)
+  expect tally(tab) == Tally { waiting: 0, linked: 20, across: 0, fallen: 80 }
 }
 
 test "a robot that's called back leaves a flourish, and is drawn in line at once" {

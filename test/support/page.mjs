@@ -88,6 +88,9 @@ async function openGame(browser, address) {
     click: label => page.run(label => [...document.querySelectorAll("button")]
       .find(button => (button.ariaLabel ?? button.textContent) === label).click(), label),
 
+    tally: () => page.run(() => Object.fromEntries([...document.querySelectorAll(".tally div")]
+      .map(part => [part.className, parseInt(part.querySelector("dd").textContent)]))),
+
     // Launches a volley, and waits long enough for the bridge to come to rest.
     async launch(...aim) {
       await page.run(aim => document.querySelectorAll("input").forEach((slider, index) => {

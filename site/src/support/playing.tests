@@ -3,6 +3,7 @@ import test_tabs { BrowserTab, becomes_true, css, open_tab, wait }
 import ../aim { Aim }
 import ../camera { Camera }
 import ../canyon { Site }
+import ../crew { Tally }
 import ../plans
 import ../vector { Vector, at }
 import ./volleys { two_volleys }
@@ -22,7 +23,15 @@ pub fn set_aim(tab: BrowserTab, aim: Aim) {
 }
 
 pub fn settings(tab: BrowserTab) -> List<Text> { tab.texts(css(".setting b")) }
-pub fn tally(tab: BrowserTab) -> List<Text> { tab.texts(css(".tally div")) }
+
+// Reads the page's four figures, and expects each to be beside its own word.
+pub fn tally(tab: BrowserTab) -> Tally {
+  [waiting, linked, across, fallen] = tab.texts(css(".tally dd")).filter_map(text => text.to_int())
+    else panic("the tally has four figures")
+  expect tab.texts(css(".tally div"))
+    == ["Waiting {waiting}", "Linked {linked}", "Across {across}", "Fallen {fallen}"]
+  Tally { waiting, linked, across, fallen }
+}
 
 // Where a point of the canyon is on the canvas.
 pub fn pixel_of(tab: BrowserTab, point: Vector, site: Site = :first_gap) -> Vector {
@@ -61,8 +70,8 @@ pub fn launch_each(tab: BrowserTab, volleys: [Aim]) {
   for volley in volleys { launch(tab, volley) }
 }
 
-pub const after_two_volleys: List<Text> = ["Waiting 80", "Linked 19", "Across 1", "Fallen 0"]
-pub const at_the_start: List<Text> = ["Waiting 100", "Linked 0", "Across 0", "Fallen 0"]
+pub const after_two_volleys = Tally { waiting: 80, linked: 19, across: 1, fallen: 0 }
+pub const at_the_start = Tally { waiting: 100, linked: 0, across: 0, fallen: 0 }
 
 pub fn open_after_two_volleys() -> BrowserTab {
   tab = open_game()
