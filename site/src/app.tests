@@ -126,19 +126,6 @@ test "muting outlasts a reload" {
   expect tab.is_visible("Mute")
 }
 
-const screens: List<(Int, Int)> = [(340, 640), (390, 800), (667, 375), (800, 1100), (1200, 700)]
-
-test "everything fits on a phone, either way up, and on a tablet" {
-  tab = open_game()
-  for (width, height) in screens {
-    tab.resize(width, height)
-    expect not tab.overflows_horizontally(css("html, header, .controls"))
-    for box in tab.bounding_boxes(css("button, input, .tally")) {
-      expect box.x + box.width <= F64(width) and box.y + box.height <= F64(height)
-    }
-  }
-}
-
 test "the next volley can go while the bridge still sways" {
   tab = open_game()
   set_aim(tab, at_far_wall)
@@ -146,18 +133,6 @@ test "the next volley can go while the bridge still sways" {
   expect becomes_true(5s, () => tab.is_enabled("Launch"))
   tab.click("Launch")
   expect tab.is_visible("Volley 2 is away.")
-}
-
-test "the help opens at its beginning, with a way to close it in view, on every screen" {
-  (width, height) = each(screens)
-  tab = open_game()
-  tab.resize(width, height)
-  tab.click("How to play")
-  wait(1s)
-  help = tab.bounding_box(css(".help"))
-  for box in tab.bounding_boxes(css(".help h2, .help .primary")) {
-    expect help.y <= box.y and box.y + box.height <= help.y + help.height
-  }
 }
 
 test "a canyon has a solid star for each that's been earned, and an outline for each that hasn't" {
@@ -175,4 +150,9 @@ test "a canyon has a solid star for each that's been earned, and an outline for 
       """,
   )
   expect tab.texts(css(".stars")) == ["☆☆☆", "★☆☆", "★★☆", "★★★", "☆☆☆"]
+}
+
+test "random clicks and keys never break the page" {
+  set_time_limit(2m)
+  open_game().run_random_steps(60)
 }

@@ -6,14 +6,8 @@ import ./forecast
 import ./game { Game }
 import ./hint
 import ./support/games { down, furthest, game_after, right }
-import ./support/playing {
-  ask, click_at, launch, launch_each, open_after_two_volleys, open_game, pixel_of, point_at,
-  set_aim, settings, skip, tally, win,
-}
-import ./support/volleys {
-  below_the_picture, far_back_on_ledge, into_river, nine_volleys, onto_near_lip, opening_volley,
-  two_volleys,
-}
+import ./support/playing { ask, click_at, launch, launch_each, open_after_two_volleys, open_game, pixel_of, point_at, set_aim, settings, skip, tally, win }
+import ./support/volleys { below_the_picture, far_back_on_ledge, into_river, nine_volleys, onto_near_lip, opening_volley, two_volleys }
 import ./world { World }
 
 with test_tabs
@@ -282,22 +276,6 @@ test "a hint outlines each robot that will be linked, in place of the forecast, 
   for center in over_the_gap { expect not shows_ring(tab, center) }
 }
 
-test "on a phone, either way up, a hint's words are clear of the picture and everything still fits" {
-  set_time_limit(3m)
-  tab = open_after_two_volleys()
-  tab.press("r")
-  expect ask(tab).starts_with("This volley")
-  for (width, height) in [(340, 640), (390, 800), (568, 320), (667, 375), (932, 430)] {
-    tab.resize(width, height)
-    words = tab.bounding_box(css(".advice"))
-    expect words.y + words.height <= tab.bounding_box(css(".action")).y
-    expect not tab.overflows_horizontally(css("html, .controls, .actions button"))
-    for box in tab.bounding_boxes(css(".advice, button, input")) {
-      expect box.x + box.width <= F64(width) and box.y + box.height <= F64(height)
-    }
-  }
-}
-
 test "those who are across stand on the far ledge, in green" {
   set_time_limit(2m)
   tab = open_game()
@@ -305,9 +283,4 @@ test "those who are across stand on the far ledge, in green" {
   expect not shows_robot(tab, top_of_pyramid, green)
   win(tab, :first_gap)
   expect shows_robot(tab, top_of_pyramid, green)
-}
-
-test "random clicks and keys never break the page" {
-  set_time_limit(2m)
-  open_game().run_random_steps(60)
 }

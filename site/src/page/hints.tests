@@ -1,11 +1,14 @@
+// Hints, as the player sees them.
 import test_tabs { BrowserTab, css, role, wait }
-import ./crew { Tally }
-import ./support/games { game_after }
-import ./support/playing {
-  after_two_volleys, ask, at_the_start, launch_each, open_after_two_volleys, open_game, settings,
-  skip, tally, win,
+import ../aim { Aim }
+import ../crew { Tally }
+import ../hint
+import ../support/games { game_after }
+import ../support/playing {
+  after_two_volleys, ask, at_the_start, launch, launch_each, open_after_two_volleys, open_game,
+  set_aim, settings, skip, tally, win,
 }
-import ./support/volleys { closing_volley, into_river, two_volleys }
+import ../support/volleys { closing_volley, into_river, two_volleys }
 
 with test_tabs
 
@@ -19,16 +22,16 @@ fn speaks_of_hint(tab: BrowserTab) -> Bool {
 }
 
 fn finish(tab: BrowserTab) {
-  playing.launch(tab, closing_volley)
+  launch(tab, closing_volley)
   skip(tab, 21s)
 }
 
 test "the button sets the sliders to the search's volley and launches nothing, and the hint comes true" {
   set_time_limit(3m)
   volleys = two_volleys + [Aim(15, 68, 25)]
-  offered = hints.find(game_after(:first_gap, volleys)).hint else panic("there's a hint")
+  offered = hint.find(game_after(:first_gap, volleys)).hint else panic("there's a hint")
   tab = open_after_two_volleys()
-  playing.launch(tab, Aim(15, 68, 25))
+  launch(tab, Aim(15, 68, 25))
   expect tab.attribute("Hint", "data-tip")?.contains("costs the par star") == true
   tab.click("Hint")
   expect tab.is_visible(looking)
@@ -64,7 +67,7 @@ test "a hint costs its own game the par star even if it isn't used, and costs no
   set_time_limit(5m)
   tab = open_after_two_volleys()
   expect ask(tab) == makes_route and par_line(tab) == "2 volleys used, par 5, with hints"
-  playing.set_aim(tab, closing_volley)
+  set_aim(tab, closing_volley)
   expect not speaks_of_hint(tab)
   finish(tab)
   expect tab.texts(css(".result .summary")) == ["3 volleys · 100 across · with hints"]
@@ -124,7 +127,7 @@ test "asking keeps a game that's set aside, and doesn't mark it" {
 test "a search that finds nothing says so, leaves the aim alone and is free" {
   set_time_limit(3m)
   tab = open_game()
-  for _ in 0..9 { playing.launch(tab, into_river) }
+  for _ in 0..9 { launch(tab, into_river) }
   expect tally(tab) == Tally { waiting: 10, linked: 0, across: 0, fallen: 90 }
   expect ask(tab) == "I found no volley that helps. Try taking one back."
   expect settings(tab) == ["60°", "65%", "0%"] and par_line(tab) == "9 volleys used, par 5"

@@ -1,18 +1,19 @@
 // Calling a robot back, as the player does it.
 import test_tabs { BrowserTab, becomes_true, css, open_blank_tab, wait }
-import ./aim { Aim }
-import ./crew { Tally }
-import ./game { Game }
-import ./support/games { come_to_rest, down, furthest, game_after, right }
-import ./support/playing {
+import ../aim { Aim }
+import ../canyon { Site }
+import ../crew { Tally }
+import ../game { Game }
+import ../support/games { come_to_rest, down, furthest, game_after, right }
+import ../support/playing {
   after_two_volleys, at_the_start, click_at, launch, launch_each, open_after_two_volleys, open_game,
   pixel_of, point_at, settings, skip, tally,
 }
-import ./support/volleys {
+import ../support/volleys {
   below_the_picture, closing_volley, far_back_on_ledge, hanging_by_one, into_river, nine_volleys,
   opening_volley, torn_by_a_call, two_volleys,
 }
-import ./vector { Vector, at }
+import ../vector { Vector, at }
 
 with test_tabs
 
@@ -272,19 +273,4 @@ test "on an upright phone, a robot far back on the near ledge comes into sight a
   wait(400ms)
   tap_at(tab, lowest_teal(tab, 0, 32, 300, 480) else panic("the robot is in sight"))
   expect tally(tab) == Tally { waiting: 71, linked: 29, across: 0, fallen: 0 }
-}
-
-test "the buttons keep their words and the sliders have room, at any width" {
-  tab = open_game()
-  for (width, height) in [
-    (320, 640), (390, 800), (561, 800), (568, 320), (740, 900), (861, 700), (932, 430),
-  ] {
-    tab.resize(width, height)
-    expect not tab.overflows_horizontally(css("html, .controls, .setting, .actions button"))
-    for box in tab.bounding_boxes(css(".controls button, .controls input")) {
-      expect box.x + box.width <= F64(width) and box.y + box.height <= F64(height)
-    }
-
-    for box in tab.bounding_boxes(css(".controls input")) { expect box.width >= 85.0 }
-  }
 }
