@@ -2,10 +2,16 @@ import random { Rng }
 import ./crew { Tally }
 import ./plans
 import ./score
-import ./support/games { aim_near, any_aim, come_to_rest, game_after, game_with_broken_route, play, thrown_by }
+import ./support/games {
+  aim_near, any_aim, come_to_rest, furthest, game_after, game_with_broken_route, play, right,
+  thrown_by,
+}
 import ./support/referee { Refereed }
 import ./support/scenes
-import ./support/volleys { at_far_wall, heavy_high_road, heavy_long_drops, into_river, strained_high_roads, swinging_long_drop }
+import ./support/volleys {
+  at_far_wall, heavy_high_road, heavy_long_drops, into_river, nine_volleys, strained_high_roads,
+  swinging_long_drop,
+}
 
 test "a volley is ten robots" {
   var game = Game(:first_gap)
@@ -25,6 +31,21 @@ test "a short volley is spread evenly over a full one's range, and a lone robot 
     speed = if count == 1 { 220.0 } else { 176.0 + 88.0 * F64(place) / F64(count - 1) }
     expect body.velocity.x.is_near(speed, 0.001)
   }
+}
+
+test "a volley of one is away for as long as it takes to throw a full one" {
+  var game = game_after(:first_gap, nine_volleys)
+  expect game.call_back(furthest(game.world, right))
+  come_to_rest(edit game)
+  play(edit game, into_river)
+  expect game.world.line_size() == 1 and game.launch(Aim(0, 20, 0))
+
+  start = copy game.world.tick
+  while game.world.crew.tally().waiting > 0 { game.advance() }
+  expect game.world.tick - start == 30
+  expect game.world.crew.tally() == Tally { waiting: 0, linked: 20, across: 0, fallen: 80 }
+  while game.phase == :launching { game.advance() }
+  expect game.world.tick - start == 82
 }
 
 test "a second volley has to wait for the first" {

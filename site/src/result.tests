@@ -1,7 +1,9 @@
-import test_tabs { css, role }
+import test_tabs { becomes_true, css, role }
 import ./aim { Aim }
 import ./support/games { game_with_broken_route }
-import ./support/playing { at_the_start, launch, open_game, skip, tally, win, win_without_waiting }
+import ./support/playing {
+  at_the_start, launch, launch_each, open_game, skip, tally, win, win_without_waiting,
+}
 import ./support/volleys { at_far_wall, into_river }
 
 with test_tabs
@@ -58,6 +60,32 @@ test "watching a solution takes no input, and earns no record" {
 
   tab.click("Your turn")
   expect tab.is_enabled("Launch") and tab.is_visible(role(:button, "The Fang, 0 stars"))
+}
+
+test "after a lost game, Show me how plays the solution, and the record is still the player's" {
+  set_time_limit(3m)
+  tab = open_game()
+  tab.click("Long Drop, 0 stars")
+  launch_each(tab, [Aim(28, 95, 8); 10])
+  best = "Your best here: 35 across in 10 volleys"
+  expect tab.texts(css(".result h2, .result p"))
+    == ["No way across", "10 volleys · 35 across · 65 left hanging", best]
+  expect tab.count(css(".result .met")) == 0
+
+  tab.click("Show me how")
+  expect becomes_true(90s, () => tab.is_visible("Your turn"))
+  expect tab.texts(css(".result p")) == ["5 volleys · 100 across", best]
+  expect tab.texts(css(".result button")) == ["Your turn"] and tab.texts(css(".stars"))[3] == "☆☆☆"
+}
+
+test "a win in the last canyon offers no next one" {
+  set_time_limit(2m)
+  tab = open_game()
+  tab.click("The Fang, 0 stars")
+  launch_each(tab, [Aim(5, 33, 10), Aim(5, 71, 0), Aim(5, 99, 10), Aim(20, 82, 45)])
+  skip(tab, 21s)
+  expect tab.texts(css(".result .summary")) == ["4 volleys · 100 across"]
+  expect tab.count(css(".result .met")) == 3 and tab.texts(css(".result button")) == ["Try again"]
 }
 
 test "a game that loses a volley misses just the star for everyone" {

@@ -1,13 +1,20 @@
 import test_tabs { BrowserTab, TestColor, becomes_true, css, wait }
-import ./aim { nearest_aim, volley_size }
+import ./aim { muzzle, volley_size }
+import ./calls
 import ./camera
 import ./crew { Tally }
 import ./forecast
 import ./game { Game }
 import ./hint
 import ./support/games { down, furthest, game_after, right }
-import ./support/playing { ask, click_at, launch, launch_each, open_after_two_volleys, open_game, pixel_of, point_at, set_aim, settings, skip, tally, win }
-import ./support/volleys { below_the_picture, far_back_on_ledge, into_river, nine_volleys, onto_near_lip, opening_volley, two_volleys }
+import ./support/playing {
+  ask, click_at, launch, launch_each, open_after_two_volleys, open_game, pixel_of, point_at,
+  set_aim, settings, skip, tally, win,
+}
+import ./support/volleys {
+  below_the_picture, far_back_on_ledge, into_river, nine_volleys, onto_near_lip, opening_volley,
+  two_volleys,
+}
 import ./world { World }
 
 with test_tabs
@@ -40,6 +47,19 @@ test "a second finger is ignored, and an interrupted touch doesn't block the nex
   tab.cancel_touch()
   tab.finger_down(css(".action"), 100.0, 300.0)
   expect settings(tab) == ["0°", "20%", "0%"]
+}
+
+test "a drag that's held while the view widens for choosing still aims by the usual view" {
+  set_time_limit(2m)
+  tab = open_game()
+  launch_each(tab, below_the_picture)
+  set_aim(tab, level)
+  point_at(tab, at(100.0, 0.0))
+  tab.pointer_down()
+  tab.press("c")
+  expect tab.is_visible("Choose a robot to call back.")
+  point_at(tab, one_second_out)
+  expect settings(tab) == ["0°", "60%", "0%"] and not tab.is_visible("Choose a robot to call back.")
 }
 
 test "a throw that will miss everything is marked in red at the river" {
@@ -120,7 +140,7 @@ test "however a volley is spread, no landing dot is darkened by another" {
   // These land on the near lip and on the far wall.
   for (angle, strength) in [(45, 37), (15, 95)] {
     for spread in [0, 2, 5, 10, 20] {
-      aim = nearest_aim(angle, strength, spread)
+      aim = Aim(angle, strength, spread)
       set_aim(tab, aim)
       wait(400ms)
       for place in 0..volley_size {
@@ -235,6 +255,20 @@ test "while the player chooses, every linked robot is in sight, on a desktop or 
     wait(400ms)
     expect scenery_colors(tab, box.width, box.height) == usual
   }
+}
+
+test "the barrel is in front of the robots, except while the player chooses" {
+  set_time_limit(2m)
+  volleys = List.filled(6, Aim(75, 20, 0))
+  world = game_after(:first_gap, volleys).world
+  id = calls.nearest_linked(world, muzzle, reach: 20.0) else panic("the heap reaches the launcher")
+  tab = open_game()
+  tab.resize(1280, 1400)
+  launch_each(tab, volleys)
+  expect not shows_robot(tab, world.bodies[id].position, teal)
+  tab.press("c")
+  wait(400ms)
+  expect shows_robot(tab, world.bodies[id].position, teal)
 }
 
 fn scenery_colors(tab: BrowserTab, width: F64, height: F64) -> List<TestColor> {

@@ -11,7 +11,7 @@ import ../support/playing {
 }
 import ../support/volleys {
   below_the_picture, closing_volley, far_back_on_ledge, hanging_by_one, into_river, nine_volleys,
-  opening_volley, torn_by_a_call, two_volleys,
+  onto_near_lip, opening_volley, torn_by_a_call, two_volleys,
 }
 import ../vector { Vector, at }
 
@@ -157,6 +157,69 @@ test "Escape, C or the button ends the choosing, and then a click aims" {
   expect not tab.is_visible(choose)
   click_at(tab, lowest_after(two_volleys))
   expect tally(tab) == after_two_volleys and settings(tab) != ["45°", "37%", "15%"]
+}
+
+test "a refusal outlasts F and M, and Escape or a change of aim takes it away" {
+  tab = open_game()
+  launch(tab, opening_volley)
+  for (key, angle) in [("escape", "45°"), ("up", "46°")] {
+    call_back_at(tab, at(200.0, -200.0))
+    expect tab.is_visible(nobody_there)
+    for other in ["f", "m"] {
+      tab.press(other)
+      expect tab.is_visible(nobody_there)
+    }
+
+    tab.press(key)
+    expect settings(tab)[0] == angle
+    expect tab.texts(css(".advice")) == [
+      "The bridge needs an end on this side. Drag to aim a volley at the near lip. 9 volleys left.",
+    ]
+  }
+}
+
+test "Escape closes the help first, and only a second one ends the choosing" {
+  tab = open_game()
+  launch(tab, opening_volley)
+  tab.press("c")
+  tab.press("?")
+  expect tab.count(css(".help")) == 1
+  tab.press("escape")
+  expect tab.count(css(".help")) == 0 and tab.is_visible(choose)
+  tab.press("escape")
+  expect not tab.is_visible(choose)
+}
+
+fn open_after_a_call() -> BrowserTab {
+  tab = open_game()
+  launch(tab, opening_volley)
+  call_back_at(tab, lowest_after([opening_volley]))
+  skip(tab, 9s)
+  tab
+}
+
+test "a game that's set aside comes back with its call still to be taken back" {
+  tab = open_after_a_call()
+  tab.click("The Needle, 0 stars")
+  tab.press("z")
+  expect tab.attribute("First Gap, 0 stars", "aria-pressed") == "true"
+  expect tally(tab) == Tally { waiting: 91, linked: 8, across: 1, fallen: 0 }
+  expect tab.is_enabled("Take back the call")
+
+  tab.press("z")
+  expect tally(tab) == Tally { waiting: 90, linked: 9, across: 1, fallen: 0 }
+  expect tab.is_enabled("Take back the volley")
+}
+
+test "taking back a volley leaves the aim, and then the button offers the call that came before" {
+  tab = open_after_a_call()
+  launch(tab, onto_near_lip)
+  expect tally(tab) == Tally { waiting: 81, linked: 18, across: 1, fallen: 0 }
+  expect tab.is_enabled("Take back the volley")
+
+  tab.press("z")
+  expect tally(tab) == Tally { waiting: 91, linked: 8, across: 1, fallen: 0 }
+  expect settings(tab) == ["45°", "37%", "15%"] and tab.is_enabled("Take back the call")
 }
 
 test "C does nothing in a new game, while a volley is in the air or while a solution is watched" {

@@ -49,6 +49,18 @@ test "the button sets the sliders to the search's volley and launches nothing, a
   expect tally(tab).linked == offered.then.world.holders().size
 }
 
+test "the hints for a bridge that's one volley short, and for a new canyon, are the recorded ones" {
+  set_time_limit(3m)
+  tab = open_after_two_volleys()
+  expect ask(tab) == makes_route and settings(tab) == ["22°", "72%", "54%"]
+
+  tab.reload()
+  tab.set_frame_rate(5)
+  tab.click("The Needle, 0 stars")
+  expect ask(tab) == "This volley narrows the gap. Nobody falls."
+  expect settings(tab) == ["0°", "33%", "28%"]
+}
+
 test "following hints from the start wins every star but par" {
   set_time_limit(5m)
   tab = open_game()
