@@ -7,7 +7,6 @@ import /site/src/canyon { Site, far_rock }
 import /site/src/game { Game }
 import /site/src/grips { RobotId }
 import /site/src/plans
-import /site/src/routes { Network, Routes }
 import /site/src/support/games { aim_near, come_to_rest }
 import /site/src/support/volleys {
   heavy_high_road, heavy_long_drops, strained_high_roads, swinging_fang, swinging_long_drop,
@@ -28,7 +27,7 @@ const heavy_bridges: List<(Site, List<Aim>)> = [
 ]
 
 fn with_way_across(game: Game) -> List<RobotId> {
-  ways = Routes(Network(game.world.crew, game.world.canyon.rocks.size), far_rock)
+  ways = game.world.routes_to(far_rock)
   game.world.holders().filter(id => ways.has_way_from(:robot(id)))
 }
 

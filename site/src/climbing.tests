@@ -1,10 +1,7 @@
-import ./routes { Network }
 import ./support/scenes { short_cut }
 
 fn climb(edit world: World, ticks: Int) {
-  for _ in 0..ticks {
-    advance(edit world, Routes(Network(world.crew, 2), far_rock))
-  }
+  for _ in 0..ticks { advance(edit world, world.routes_to(far_rock)) }
 }
 
 test "a climber goes down the near wall, over each robot and up the far wall, without a jump" {

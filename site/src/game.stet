@@ -10,7 +10,7 @@ import ./grips { Hand, RobotId, crew_size }
 import ./hands
 import ./joining
 import ./physics
-import ./routes { Network, Routes }
+import ./routes { Routes }
 import ./unpicking
 import ./ways
 import ./world { World }
@@ -192,7 +192,9 @@ fn Game.move_everyone(edit self) {
   physics.advance(edit @world)
   change_grips(edit @world)
 
-  routes = Routes(Network(@world.crew, @world.canyon.rocks.size), far_rock)
+  // The rest of the tick goes by this one search. A volunteer may yet break the route, and that
+  // shows in the next tick's.
+  routes = @world.routes_to(far_rock)
   @is_bridged = routes.has_way_from(:rock(near_rock))
   if @is_bridged { @was_bridged = true }
   @follow(routes)
@@ -273,7 +275,7 @@ fn Game.phase_given(self, routes: Routes) -> Phase {
     return if unpicking.rescuable(@world, routes).is_empty() { :settling } else { :unpicking }
   }
 
-  if has_climbers or routes.has_way_from(:rock(near_rock)) { return :crossing }
+  if has_climbers or @is_bridged { return :crossing }
   if has_flyers {
     return if @phase == :launching { :launching } else { :torn }
   }
@@ -287,7 +289,7 @@ fn Game.send_next(edit self, routes: Routes) {
 
   if @volley is not none or not @was_bridged or @world.tick < @next_departure { return }
   if @world.next_in_line() is some(id) {
-    if not routes.has_way_from(:rock(near_rock)) { return }
+    if not @is_bridged { return }
     climbing.leave_line(edit @world, id)
   } else {
     if unpicking.should_pause(@world, @world.tick - @next_departure) { return }

@@ -183,8 +183,7 @@ test "a strained bridge isn't brought down by its own rescue" {
 fn would_hold(take game: Game) -> Bool {
   game.next_departure = Int.max_value()
   for _ in 0..600 { game.advance() }
-  Routes(Network(game.world.crew, game.world.canyon.rocks.size), far_rock)
-    .has_way_from(:rock(near_rock))
+  game.world.routes_to(far_rock).has_way_from(:rock(near_rock))
 }
 
 test "drawn bridges that are strained, but would have held, are rescued whole" {

@@ -2,7 +2,6 @@
 // linked robots that have a way to it.
 import ./canyon { far_rock, near_rock }
 import ./grips { RockId }
-import ./routes { Network, Routes }
 import ./vector { Vector }
 import ./world { World }
 
@@ -28,7 +27,7 @@ pub fn of(world: World) -> Gap {
 }
 
 fn side(world: World, cliff: RockId, lip: Vector) -> List<Vector> {
-  routes = Routes(Network(world.crew, world.canyon.rocks.size), cliff)
+  routes = world.routes_to(cliff)
   linked = world.holders().filter(id => routes.has_way_from(:robot(id)))
   linked.map(id => world.bodies[id].position) + [lip]
 }

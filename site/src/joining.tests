@@ -2,7 +2,7 @@ import ./canyon { Site }
 import ./support/scenes { empty_canyon, pin }
 import ./vector { at }
 
-fn is_bridged(world: World) -> Bool { Routes(Network(world.crew, 2), 1).has_way_from(:rock(0)) }
+fn is_bridged(world: World) -> Bool { world.routes_to(1).has_way_from(:rock(0)) }
 
 fn two_full_handed_robots(apart: F64) -> World {
   var world = empty_canyon()

@@ -1,17 +1,14 @@
 import ./canyon { far_rock }
-import ./routes { Network }
 import ./support/scenes { empty_canyon, hang, pin, short_cut }
 import ./vector { at }
-
-fn routes_in(world: World) -> Routes { Routes(Network(world.crew, 2), far_rock) }
 
 // Unpicks a bridge that's held still, and gives the order in which the robots left.
 fn unpick(edit world: World) -> List<RobotId> {
   var order = List<RobotId>()
   for _ in 0..1000 {
-    climbing.advance(edit world, routes_in(world))
+    climbing.advance(edit world, world.routes_to(far_rock))
     before = world.holders()
-    if release_one(edit world, routes_in(world)) {
+    if release_one(edit world, world.routes_to(far_rock)) {
       order.extend(before.filter(id => world.crew.robots[id].status != :linked))
     }
 

@@ -3,6 +3,7 @@ import ./aim { volley_size }
 import ./canyon { Canyon, far_rock, near_rock }
 import ./crew { Crew, grip_limit }
 import ./grips { Hand, Robot, RobotId, RockId, Roster, Status, crew_size }
+import ./routes { Network, Routes }
 import ./vector { Vector }
 import ./ways { Place, has_way }
 
@@ -137,6 +138,11 @@ pub fn World.ids_where(self, is_wanted: fn(Body) -> Bool) -> List<RobotId> {
 pub fn World.holders(self) -> List<RobotId> { @ids_where(body => body.activity is :holding) }
 pub fn World.climbers(self) -> List<RobotId> { @ids_where(body => body.activity is :climbing(_)) }
 pub fn World.flyers(self) -> List<RobotId> { @ids_where(body => body.activity is :flying) }
+
+// The shortest ways to a rock, over the grips that the crew has now.
+pub fn World.routes_to(self, goal: RockId) -> Routes {
+  Routes(Network(@crew, @canyon.rocks.size), goal)
+}
 
 pub fn World.sways_slower_than(self, speed: F64) -> Bool {
   @holders().all(id => @bodies[id].velocity.length() < speed)
