@@ -43,7 +43,7 @@ fn Aim.speed(self) -> F64 { top_speed * F64(@strength) / 100.0 }
 
 // A volley goes from its shortest throw to its longest, so each robot can catch the one before.
 // A short one covers the same range as a full one, but a lone robot has no spread.
-pub fn Aim.velocity(self, place: Int, out_of: Int = volley_size) -> Vector {
+pub fn Aim.velocity(self, place: Int, out_of: Int) -> Vector {
   if out_of == 1 { return @heading() * @speed() }
   margin = @speed() * widest_spread * F64(@spread) / 100.0
   slowest = @speed() - margin

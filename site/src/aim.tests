@@ -2,32 +2,33 @@ import ./canyon { Site }
 
 test "with no spread all ten are thrown alike" {
   aim = Aim(30, 50, 0)
-  expect aim.velocity(0) == aim.velocity(9)
-  expect aim.velocity(0).x.is_near(190.5, 0.1) and aim.velocity(0).y.is_near(-110.0, 0.1)
+  first = aim.velocity(0, out_of: volley_size)
+  expect first == aim.velocity(9, out_of: volley_size)
+  expect first.x.is_near(190.5, 0.1) and first.y.is_near(-110.0, 0.1)
 }
 
 test "a spread volley goes from short to long" {
   aim = Aim(45, 40, 100)
-  expect aim.velocity(0).length().is_near(132.0, 0.1)
-  expect aim.velocity(9).length().is_near(220.0, 0.1)
+  expect aim.velocity(0, out_of: volley_size).length().is_near(132.0, 0.1)
+  expect aim.velocity(9, out_of: volley_size).length().is_near(220.0, 0.1)
 }
 
 test "spread never throws a robot faster than full strength does" (aim: Aim) {
-  expect aim.velocity(9).length() < top_speed + 0.001
+  expect aim.velocity(9, out_of: volley_size).length() < top_speed + 0.001
 }
 
 test "every canyon is too wide to jump, at every angle" {
   for site in Site.all {
     lip = site.canyon().far_lip
     for angle in 0..=75 {
-      velocity = Aim { angle, strength: 100, spread: 100 }.velocity(9)
+      velocity = Aim(angle, 100, 100).velocity(9, out_of: volley_size)
       expect flight_at(velocity, (lip.x - muzzle.x) / velocity.x).y > lip.y + 40.0
     }
   }
 }
 
 fn miss(aim: Aim, target: Vector) -> F64 {
-  velocity = aim.velocity(0)
+  velocity = aim.velocity(0, out_of: volley_size)
   (flight_at(velocity, (target.x - muzzle.x) / velocity.x).y - target.y).abs()
 }
 

@@ -1,5 +1,5 @@
 import random
-import ./aim { Aim, muzzle }
+import ./aim { Aim, muzzle, volley_size }
 import ./canyon { Site }
 import ./game { Game, with_line_of }
 import ./support/games { any_aim, play, thrown_by }
@@ -8,22 +8,22 @@ import ./world { Body }
 
 test "a lone robot ends up where its forecast says" (site: Site, aim: Aim) {
   var world = World(site.canyon())
-  forecast = of_throw(world, aim.velocity(0))
-  world.throw(0, muzzle, aim.velocity(0))
+  forecast = of_throw(world, aim.velocity(0, out_of: volley_size))
+  world.throw(0, muzzle, aim.velocity(0, out_of: volley_size))
   while world.bodies[0].activity is :flying { run(edit world, 1) }
   expect world.bodies[0].position.distance_to(forecast.end) < 0.001
   expect (forecast.landing == :river) == (world.crew.robots[0].status == :fallen)
 }
 
 test "a forecast stops at the bridge" {
-  forecast = of_throw(short_cut(), Aim(60, 65, 0).velocity(0))
+  forecast = of_throw(short_cut(), Aim(60, 65, 0).velocity(0, out_of: volley_size))
   expect forecast.landing == :bridge and 57.0 < forecast.end.y < 70.0
 }
 
 test "a throw gets clear of a robot that's just within reach behind the muzzle" {
   var world = scenes.empty_canyon()
   scenes.pin(edit world, 0, muzzle + Vector { x: -42.0 })
-  expect of_throw(world, Aim(0, 60, 0).velocity(0)).landing == :river
+  expect of_throw(world, Aim(0, 60, 0).velocity(0, out_of: volley_size)).landing == :river
 }
 
 // Flies a robot through a world that stands still, until it grabs, starts to roll or falls.

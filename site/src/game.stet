@@ -27,7 +27,10 @@ const longest_sway = 400
 // to move, but the bridge might yet sag into a route.
 pub type Phase = aiming | launching | torn | crossing | unpicking | settling | over
 
-data Volley { aim: Aim, size: Int, thrown: Int = 0, next_tick: Int }
+// The launcher goes through a full volley's turns, however few robots it has. A short volley is
+// thrown in the first `size` of them, and the rest are empty, so every volley keeps the same pace.
+data Volley { aim: Aim, size: Int, turn: Int = 0, next_tick: Int }
+const turns_in_volley = volley_size
 
 pub type Game {
   pub readonly site: Site,
@@ -305,15 +308,10 @@ fn Game.throw_next(edit self) {
   volley = @volley else return
   if @world.tick < volley.next_tick { return }
   if @world.next_in_line() is some(id) {
-    @world.throw(id, muzzle, volley.aim.velocity(volley.thrown, out_of: volley.size))
+    @world.throw(id, muzzle, volley.aim.velocity(volley.turn, out_of: volley.size))
     @world.report(:launch, id)
   }
 
-  next = Volley {
-    ..volley,
-    thrown: volley.thrown + 1,
-    next_tick: @world.tick + ticks_between_throws,
-  }
-
-  @volley = if next.thrown < volley_size { next } else { none }
+  next = Volley { ..volley, turn: volley.turn + 1, next_tick: @world.tick + ticks_between_throws }
+  @volley = if next.turn < turns_in_volley { next } else { none }
 }

@@ -118,6 +118,11 @@ test "the sights mark both ends of a spread volley" {
   }
 }
 
+// The forecast for one robot of a full volley.
+fn mark_of(world: World, aim: Aim, place: Int) -> forecast.Forecast {
+  forecast.of_throw(world, aim.velocity(place, out_of: volley_size))
+}
+
 // Where the soft edge of one dot lies over another, the canvas rounds their yellow a little.
 fn is_bright(tab: BrowserTab, point: Vector) -> Bool {
   color = color_in_canyon(tab, point)
@@ -128,7 +133,7 @@ test "the landing dots of a tight group are each as bright as one alone" {
   game = game_after(:first_gap, two_volleys)
   tab = open_after_two_volleys()
   for place in 0..volley_size {
-    expect is_bright(tab, forecast.of_throw(game.world, onto_near_lip.velocity(place)).end)
+    expect is_bright(tab, mark_of(game.world, onto_near_lip, place).end)
   }
 }
 
@@ -144,7 +149,7 @@ test "however a volley is spread, no landing dot is darkened by another" {
       set_aim(tab, aim)
       wait(400ms)
       for place in 0..volley_size {
-        throw = forecast.of_throw(world, aim.velocity(place))
+        throw = mark_of(world, aim, place)
         expect throw.landing == :river or is_bright(tab, throw.end)
       }
     }
@@ -173,10 +178,10 @@ test "with one robot in line there's one mark, which shows over the fallen, and 
   set_aim(tab, Aim(45, 94, 100))
   wait(400ms)
   bare = Game(:first_gap).world
-  dot = forecast.of_throw(bare, Aim(45, 94, 0).velocity(0)).end
+  dot = mark_of(bare, Aim(45, 94, 0), 0).end
   expect dot.x > 370.0 and is_bright(tab, dot)
   for place in 0..volley_size {
-    end = forecast.of_throw(bare, Aim(45, 94, 100).velocity(place)).end
+    end = mark_of(bare, Aim(45, 94, 100), place).end
     expect end.distance_to(dot) < 7.0
       or not (is_bright(tab, end) or color_in_canyon(tab, end) == red)
   }
@@ -291,7 +296,7 @@ test "a hint outlines each robot that will be linked, in place of the forecast, 
   offered = hint.find(game).hint else panic("there's a hint")
   foreseen = offered.then.world.holders().map(id => offered.then.world.bodies[id].position)
   over_the_gap = foreseen.filter(center => 190.0 < center.x < 290.0)
-  dot = forecast.of_throw(game.world, offered.aim.velocity(0)).end
+  dot = mark_of(game.world, offered.aim, 0).end
   tab = open_after_two_volleys()
   set_aim(tab, offered.aim)
   wait(400ms)
@@ -306,7 +311,7 @@ test "a hint outlines each robot that will be linked, in place of the forecast, 
   other = onto_near_lip
   set_aim(tab, other)
   wait(400ms)
-  expect is_bright(tab, forecast.of_throw(game.world, other.velocity(0)).end)
+  expect is_bright(tab, mark_of(game.world, other, 0).end)
   for center in over_the_gap { expect not shows_ring(tab, center) }
 }
 
