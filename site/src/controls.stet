@@ -62,10 +62,9 @@ pub view Controls() {
 view Tools() {
   live has_begun = session.game.volleys > 0 or session.is_watching or session.with_hints
   live can_return = session.site_set_aside is not none
-  live latest = if session.game.was_call_latest { "call" } else { "volley" }
 
   <Tool
-    label={if @can_return { "Back to your game" } else { "Take back the {@latest}" }}
+    label={if @can_return { "Back to your game" } else { "Take back the {session.latest_step.name}" }}
     class.inviting={@can_return}
     icon={icons.undo_2}
     disabled={not session.can_undo}

@@ -40,7 +40,6 @@ pub type Game {
   pub readonly was_bridged: Bool = false,
   pub readonly is_bridged: Bool = false,  // There was a route once the latest grips had changed.
   pub readonly volleys_to_route: Int = 0,
-  pub readonly was_call_latest: Bool = false,  // There has been a call since the latest volley.
   volley: Volley? = none,
   next_departure: Int = 0,
   quiet_ticks: Int = 0,
@@ -130,7 +129,6 @@ pub fn Game.launch(edit self, aim: Aim) -> ignorable Bool {
   @volley = Volley { aim, size: @world.next_volley_size(), next_tick: @world.tick }
   @volleys += 1
   if not @was_bridged { @volleys_to_route += 1 }
-  @was_call_latest = false
   @phase = :launching
   @quiet_ticks = 0
   true
@@ -155,7 +153,6 @@ pub fn Game.call_back(edit self, id: RobotId) -> Bool {
   claim @was_bridged == old @was_bridged and @phase == old @phase
 
   if @phase != :aiming or not calls.send_to_line(edit @world, id) { return false }
-  @was_call_latest = true
   @quiet_ticks = 0
   true
 }

@@ -28,6 +28,7 @@ var searches = 0
 
 pub live game = @sitting.shown.game
 pub live aim = @sitting.shown.aim
+pub live latest_step = @sitting.shown.latest_step
 pub live with_hints = @sitting.shown.with_hints
 pub live outcome = @sitting.shown.score()
 pub live is_watching = @sitting.is_watching

@@ -1,34 +1,13 @@
 // One sitting at the page, in which the player plays, takes volleys back, moves on and watches.
-import extra/undo
 import ./aim { Aim }
+import ./attempt { Attempt }
 import ./calls
 import ./canyon { Site }
 import ./game { Game }
 import ./hint { Answer }
 import ./outlook { Outlook }
-import ./plans
 import ./score { Score }
 import ./vector { Vector }
-
-// Each step of the history is the game as it was just before a volley or a call.
-pub data Attempt {
-  game: Game,
-  aim: Aim,
-  history: undo.History<Game>,
-  with_hints: Bool = false,  // This is outside the history, so taking back doesn't undo it.
-  answer: Answer? = none,    // The latest to be found, which may be for an earlier bridge.
-}
-
-pub fn Attempt.score(self) -> Score {
-  claim if @with_hints { not result.meets(:par, @game.site) }
-
-  score.of(@game, @with_hints)
-}
-
-fn Attempt.new(site: Site) -> Attempt {
-  history = undo.History<Game>.new(max_steps: Size.largest())
-  Attempt { game: Game(site), aim: plans.for_site(site)[0], history }
-}
 
 // Whether the player has asked for a hint, and hasn't done anything since to drop it.
 pub type Asking = not_asked | looking | answered
@@ -151,8 +130,7 @@ pub fn Sitting.launch(edit self) {
   @set_aside = none
   @asking = :not_asked
   @calling = :not_calling
-  @shown.history.record(copy @shown.game)
-  @shown.game.launch(@shown.aim)
+  @shown.launch()
 }
 
 // A game that has a volley has none set aside, so Z after a call can only mean that call.
@@ -185,24 +163,28 @@ pub fn Sitting.choose(edit self, point: Vector, reach: F64) -> Vector? {
 
   // One that is can be taken back, to exactly the game before it.
   claim if result is not none { identical(after_take_back(self).shown.game, old @shown.game) }
+  claim if result is not none {
+    after_take_back(self).shown.latest_step == old @shown.latest_step
+  }
+
   claim if result is not none { @asking == :not_asked }
 
   if @calling != :choosing { return none }
-  before = copy @shown.game
-  id = calls.nearest_linked(before.world, point, reach) else {
+  id = calls.nearest_linked(@shown.game.world, point, reach) else {
     @calling = :refused(:nobody_there)
     return none
   }
 
-  if not @shown.game.call_back(id) {
-    @calling = :refused(if before.phase == :aiming { :holds_others_up } else { :robots_in_the_air })
+  position = copy @shown.game.world.bodies[id].position
+  if not @shown.call_back(id) {
+    is_aiming = @shown.game.phase == :aiming
+    @calling = :refused(if is_aiming { :holds_others_up } else { :robots_in_the_air })
     return none
   }
 
   @asking = :not_asked
   @calling = :not_calling
-  @shown.history.record(before)
-  before.world.bodies[id].position
+  position
 }
 
 pub fn Sitting.can_take_back(self) -> Bool { @set_aside is not none or @shown.history.can_undo() }
@@ -223,13 +205,14 @@ pub fn Sitting.take_back(edit self) {
     @shown = left
     @is_watching = false
   } else {
-    @shown.history.undo(edit @shown.game)
+    @shown.take_back()
   }
 }
 
 spec fn Sitting.has_same_games(self, other: Sitting) -> Bool {
   identical(@shown.game, other.shown.game)
     and identical(@shown.history, other.shown.history)
+    and @shown.latest_step == other.shown.latest_step
     and identical(@set_aside, other.set_aside)
 }
 
@@ -288,6 +271,7 @@ pub fn Sitting.advance(edit self) -> Score? {
 
   // The game takes the same tick whether or not a hint has been asked for.
   claim @is_watching or identical(@shown.game, after_tick(old @shown.game))
+  claim @shown.latest_step == old @shown.latest_step
 
   earlier_phase = copy @shown.game.phase
   @shown.game.advance()
@@ -315,11 +299,4 @@ fn after_take_back(take sitting: Sitting) -> Sitting {
 fn after_tick(take game: Game) -> Game {
   game.advance()
   game
-}
-
-// The next aim is on show for as long as the bridge takes to come to rest.
-fn Attempt.follow_plan(edit self) {
-  if @game.phase != :aiming { return }
-  @aim = plans.for_site(@game.site).get(@game.volleys) else return
-  if @game.is_at_rest() { @game.launch(@aim) }
 }

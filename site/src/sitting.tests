@@ -1,6 +1,8 @@
 import ./advice
 import ./aim { nearest_aim }
+import ./attempt { Snapshot }
 import ./grips { RobotId }
+import ./plans
 import ./support/games { down, furthest, game_after, game_with_torn_route, right }
 import ./support/volleys {
   closing_volley, hanging_by_one, into_river, onto_near_lip, torn_by_a_call,
@@ -16,6 +18,11 @@ fn Sitting.run(edit self, ticks: Int) -> List<Score> {
   }
 
   scores
+}
+
+// All that taking back has to restore.
+fn Sitting.snapshot(self) -> Snapshot {
+  Snapshot { game: @shown.game, latest_step: @shown.latest_step }
 }
 
 // Plays First Gap's plan for this many ticks, with five seconds for each volley.
@@ -181,17 +188,17 @@ test "taking back a call gives exactly the game before it, whether that was at r
   expect sitting.shown.aim == onto_near_lip and sitting.calling == :not_calling
   _ = sitting.run(each(0, 500))
   sitting.take_back()
-  expect sitting.shown.game == uncalled.shown.game
+  expect sitting.snapshot() == uncalled.snapshot()
 
   sitting.take_back()
   uncalled.take_back()
-  expect sitting.shown.game == uncalled.shown.game
+  expect sitting.snapshot() == uncalled.snapshot()
 }
 
 test "over a thousand volleys and calls can all be taken back" {
   set_time_limit(3m)
   var sitting = after_volleys(0), steps = 0
-  start = copy sitting.shown.game
+  start = sitting.snapshot()
   sitting.set_aim(onto_near_lip)
   while steps <= 1100 {
     if sitting.can_call_back() {
@@ -205,7 +212,7 @@ test "over a thousand volleys and calls can all be taken back" {
   }
 
   for _ in 0..steps { sitting.take_back() }
-  expect sitting.shown.game == start and not sitting.can_take_back()
+  expect sitting.snapshot() == start and not sitting.can_take_back()
 }
 
 test "a call is refused if others hang by the robot, and nobody else is taken in its place" {
@@ -220,7 +227,7 @@ test "a call is refused if others hang by the robot, and nobody else is taken in
 test "a call can tear a strained bridge, and the next is refused while robots are in the air" {
   var sitting = Sitting()
   sitting.shown.game = game_after(:high_road, torn_by_a_call)
-  whole = copy sitting.shown.game
+  whole = sitting.snapshot()
   expect sitting.call(89)
   sitting.start_choosing()
   while sitting.can_launch() and not sitting.shown.game.is_at_rest() { _ = sitting.advance() }
@@ -231,7 +238,7 @@ test "a call can tear a strained bridge, and the next is refused while robots ar
   _ = sitting.come_to_rest()
   expect sitting.shown.game.world.crew.tally().fallen == 3
   sitting.take_back()
-  expect sitting.shown.game == whole
+  expect sitting.snapshot() == whole
 }
 
 type Errand = choosing | refused | looking
@@ -371,7 +378,7 @@ test "whatever the player does, hints change no game, show only when they should
 
     is_wanted = is_wanted and not alone.shown.game.is_bridged
     expect (helped.asking != :not_asked) == is_wanted and helped.shown.with_hints == is_marked
-    expect helped.shown.game == alone.shown.game and helped.shown.aim == alone.shown.aim
+    expect helped.snapshot() == alone.snapshot() and helped.shown.aim == alone.shown.aim
     expect helped.set_aside?.game == alone.set_aside?.game
   }
 }
@@ -384,8 +391,8 @@ test "whatever the player does, choosing ends when it should and Z goes back a s
   turns: Turns,
 ) {
   set_time_limit(5m)
-  var sitting = after_volleys(0), earlier = [copy sitting.shown.game].list()
-  var set_aside = List<Game>(), is_choosing = false
+  var sitting = after_volleys(0), earlier = [sitting.snapshot()].list()
+  var set_aside = List<Snapshot>(), is_choosing = false
   sitting.launch()
   _ = sitting.come_to_rest()
   for turn in [Turn.start_choosing, :click(0), :start_choosing] + turns {
@@ -400,7 +407,7 @@ test "whatever the player does, choosing ends when it should and Z goes back a s
       :click_on_sky => expect sitting.choose(Vector { y: -200.0 }, reach: 24.0) is none
       :click(place) => if linked.size > 0 and sitting.click_on(linked[place % linked.size]) {
         expect is_choosing and sitting.shown.aim == before.shown.aim
-        earlier.push(before.shown.game)
+        earlier.push(before.snapshot())
         is_choosing = false
         continue
       }
@@ -409,7 +416,7 @@ test "whatever the player does, choosing ends when it should and Z goes back a s
 
     if turn is not :move(_) { expect sitting.shown == before.shown }
     match turn {
-      :move(:launch) => if before.can_launch() { earlier.push(before.shown.game) }
+      :move(:launch) => if before.can_launch() { earlier.push(before.snapshot()) }
       :move(:start_over | :visit | :watch) => {
         if before.set_aside is none { set_aside = earlier }
         earlier = []
@@ -417,7 +424,7 @@ test "whatever the player does, choosing ends when it should and Z goes back a s
       :move(:take_back) => if before.set_aside is not none {
         earlier = set_aside
       } else {
-        expect sitting.shown.game == (earlier.pop() else before.shown.game)
+        expect sitting.snapshot() == (earlier.pop() else before.snapshot())
       }
       else => {}
     }
