@@ -26,11 +26,14 @@ pub fn for_sitting(sitting: Sitting) -> Text {
 }
 
 fn reply_to_player(sitting: Sitting) -> Text? {
-  if sitting.calling == :choosing { return "Choose a robot to call back." }
-  if sitting.calling is :refused(refusal) { return for_refusal(refusal) }
-  if sitting.asking == :looking { return "Looking for a volley…" }
+  if sitting.requests.calling == :choosing { return "Choose a robot to call back." }
+  if sitting.requests.calling is :refused(refusal) { return for_refusal(refusal) }
+  if sitting.requests.asking == :looking { return "Looking for a volley…" }
   if sitting.hint() is some(hint) { return for_hint(hint.then.is_bridged, hint.falls) }
-  if sitting.asking == :answered { return "I found no volley that helps. Try taking one back." }
+  if sitting.requests.asking == :answered {
+    return "I found no volley that helps. Try taking one back."
+  }
+
   none
 }
 

@@ -9,7 +9,7 @@ pub type Order =
   | launch
   | hint
   | call_back
-  | stop_choosing
+  | end_choosing_or_refusal
   | take_back
   | start_over
   | fast_forward
@@ -26,7 +26,7 @@ pub const commands: List<Command<Order>> = [
   Command { id: :launch, label: "Launch", keys: "space" },
   Command { id: :hint, label: "Hint", keys: "h" },
   Command { id: :call_back, label: "Call back", keys: "c" },
-  Command { id: :stop_choosing, label: "Stop choosing", keys: "escape" },
+  Command { id: :end_choosing_or_refusal, label: "Stop choosing", keys: "escape" },
   Command { id: :take_back, label: "Take back", keys: "z" },
   Command { id: :start_over, label: "Start over", keys: "r" },
   Command { id: :fast_forward, label: "Fast forward", keys: "f" },
@@ -49,7 +49,7 @@ pub fn press(event: KeyEvent) {
     :launch => session.launch()
     :hint => session.ask_for_hint()
     :call_back => session.toggle_choosing()
-    :stop_choosing => session.stop_choosing()
+    :end_choosing_or_refusal => session.end_choosing_or_refusal()
     :take_back => session.take_back()
     :start_over => session.start_over()
     :fast_forward => session.toggle_speed()

@@ -37,9 +37,9 @@ pub live phase = @game.phase
 pub live tally = @game.world.crew.tally()
 pub live can_launch = @sitting.can_launch()
 pub live can_undo = @sitting.can_take_back()
-live asking = @sitting.asking
+live asking = @sitting.requests.asking
 pub live hint = @sitting.hint()
-pub live is_choosing = @sitting.calling == :choosing
+pub live is_choosing = @sitting.requests.calling == :choosing
 pub live can_call_back = @sitting.can_call_back()
 pub live advice_text = advice.for_sitting(@sitting)
 
@@ -75,10 +75,10 @@ task look_for_hint {
 }
 
 pub fn toggle_choosing() {
-  if @is_choosing { @sitting.stop_choosing() } else { @sitting.start_choosing() }
+  if @is_choosing { @sitting.end_choosing_or_refusal() } else { @sitting.start_choosing() }
 }
 
-pub fn stop_choosing() { @sitting.stop_choosing() }
+pub fn end_choosing_or_refusal() { @sitting.end_choosing_or_refusal() }
 
 pub fn choose(point: Vector, reach: F64) {
   position = @sitting.choose(point, reach) else return

@@ -9,6 +9,11 @@ import ./outlook { Outlook }
 import ./score { Score }
 import ./vector { Vector }
 
+// What the player has asked for, and how far each has got. Both are about the bridge and the aim as
+// they stand, so an action that moves on from those drops them together.
+pub data Requests { asking: Asking, calling: Calling }
+const no_requests = Requests { asking: :not_asked, calling: :not_calling }
+
 // Whether the player has asked for a hint, and hasn't done anything since to drop it.
 pub type Asking = not_asked | looking | answered
 
@@ -21,8 +26,7 @@ pub type Sitting {
   // While this is true the page plays the canyon's plan, and the player only looks on.
   pub readonly is_watching: Bool = false,
   pub readonly set_aside: Attempt? = none,
-  pub readonly asking: Asking = :not_asked,
-  pub readonly calling: Calling = :not_calling,
+  pub readonly requests: Requests = no_requests,
 }
   // Calls are unlimited, so there's no telling how many steps there will be to take back.
   claim @shown.history.max_steps == Size.largest()
@@ -46,20 +50,24 @@ pub type Sitting {
   }
   // The answer on show is for the bridge on show, which is at rest, and the launcher is set to its
   // volley. One that comes before the first route has marked the game.
-  claim if @asking == :answered {
+  claim if @requests.asking == :answered {
     @shown.answer is some(answer)
       and answer.is_for(@shown.game)
       and if answer.hint is some(offered) {
         @shown.aim == offered.aim and (@shown.with_hints or @shown.game.was_bridged)
       }
   }
-  claim if @is_watching { @asking == :not_asked }
+  claim if @is_watching { @requests.asking == :not_asked }
   // Nobody chooses a robot in a watched game, while another is set aside, or while a hint might yet
   // move the aim.
-  claim if @calling == :choosing {
-    not @is_watching and @set_aside is none and @asking != :looking
+  claim if @requests.calling == :choosing {
+    not @is_watching and @set_aside is none and @requests.asking != :looking
   }
-  // Nothing else marks a game, and the mark only leaves the page when the game does.
+  // No request outlasts a step that's made or taken back, whichever action does that.
+  claim every pub method {
+    identical(@shown.history, old @shown.history) or @requests == no_requests
+  }
+  // Only a hint marks a game, and the mark only leaves the page when the game does.
   claim every pub method {
     if @shown.with_hints != old @shown.with_hints and not identical(some(@shown), old @set_aside) {
       if @shown.with_hints {
@@ -83,20 +91,17 @@ pub fn Sitting.new() -> Sitting { Sitting { shown: Attempt(:first_gap) } }
 
 pub fn Sitting.visit(edit self, site: Site) {
   claim identical(@set_aside, old @game_in_progress())
-  claim @asking == :not_asked and not @shown.with_hints
-  claim @calling == :not_calling
+  claim @requests == no_requests and not @shown.with_hints
 
   left = replace(edit @shown, Attempt(site))
   if not @is_watching and left.game.volleys > 0 and left.game.phase != :over { @set_aside = left }
   @is_watching = false
-  @asking = :not_asked
-  @calling = :not_calling
+  @requests = no_requests
 }
 
 pub fn Sitting.start_over(edit self) {
   claim identical(@set_aside, old @game_in_progress())
-  claim @asking == :not_asked and not @shown.with_hints
-  claim @calling == :not_calling
+  claim @requests == no_requests and not @shown.with_hints
 
   @visit(@shown.game.site)
 }
@@ -109,27 +114,25 @@ pub fn Sitting.watch(edit self) {
 }
 
 pub fn Sitting.set_aim(edit self, wanted: Aim) {
-  claim @shown.aim == old @shown.aim or (@asking == :not_asked and @calling == :not_calling)
+  claim @shown.aim == old @shown.aim or @requests == no_requests
 
   if @is_watching or wanted == @shown.aim { return }
   @shown.aim = wanted
-  @asking = :not_asked
-  @calling = :not_calling
+  @requests = no_requests
 }
 
 pub fn Sitting.can_launch(self) -> Bool { @shown.game.phase == :aiming and not @is_watching }
 
 pub fn Sitting.launch(edit self) {
   claim if old @can_launch() {
-    @set_aside is none and @asking == :not_asked and @calling == :not_calling
+    @set_aside is none and @requests == no_requests
   } else {
     identical(self, old self)
   }
 
   if not @can_launch() { return }
   @set_aside = none
-  @asking = :not_asked
-  @calling = :not_calling
+  @requests = no_requests
   @shown.launch()
 }
 
@@ -141,25 +144,37 @@ pub fn Sitting.can_call_back(self) -> Bool {
 // This ends a search, or its answer could move the aim while the player chooses.
 pub fn Sitting.start_choosing(edit self) {
   claim identical(@shown, old @shown)
-  claim if old @can_call_back() { @calling == :choosing } else { identical(self, old self) }
+  claim if old @can_call_back() {
+    @requests.calling == :choosing
+  } else {
+    identical(self, old self)
+  }
 
   if not @can_call_back() { return }
-  @calling = :choosing
-  if @asking == :looking { @asking = :not_asked }
+  @requests.calling = :choosing
+  if @requests.asking == :looking { @requests.asking = :not_asked }
 }
 
-pub fn Sitting.stop_choosing(edit self) { @calling = :not_calling }
+pub fn Sitting.end_choosing_or_refusal(edit self) { @requests.calling = :not_calling }
 
 // Calls back the nearest linked robot within reach. Returns where it was, if that was carried out.
 pub fn Sitting.choose(edit self, point: Vector, reach: F64) -> Vector? {
-  claim @calling != :choosing and @shown.aim == old @shown.aim
+  claim @requests.calling != :choosing and @shown.aim == old @shown.aim
   claim @shown.with_hints == old @shown.with_hints
-  claim if old @calling != :choosing { identical(self, old self) }
+  claim if old @requests.calling != :choosing { identical(self, old self) }
   claim (result is not none) == (Game.call_back returned true)
 
   // A call that isn't carried out changes nothing but the reason that's on show.
-  claim if result is none { identical(self, Sitting { ..old self, calling: @calling }) }
-  claim if result is none and old @calling == :choosing { @calling is :refused(_) }
+  claim if result is none {
+    identical(self, Sitting {
+      ..old self,
+      requests: Requests { ..old @requests, calling: @requests.calling },
+    })
+  }
+
+  claim if result is none and old @requests.calling == :choosing {
+    @requests.calling is :refused(_)
+  }
 
   // One that is can be taken back, to exactly the game before it.
   claim if result is not none { identical(after_take_back(self).shown.game, old @shown.game) }
@@ -167,23 +182,22 @@ pub fn Sitting.choose(edit self, point: Vector, reach: F64) -> Vector? {
     after_take_back(self).shown.latest_step == old @shown.latest_step
   }
 
-  claim if result is not none { @asking == :not_asked }
+  claim if result is not none { @requests == no_requests }
 
-  if @calling != :choosing { return none }
+  if @requests.calling != :choosing { return none }
   id = calls.nearest_linked(@shown.game.world, point, reach) else {
-    @calling = :refused(:nobody_there)
+    @requests.calling = :refused(:nobody_there)
     return none
   }
 
   position = copy @shown.game.world.bodies[id].position
   if not @shown.call_back(id) {
     is_aiming = @shown.game.phase == :aiming
-    @calling = :refused(if is_aiming { :holds_others_up } else { :robots_in_the_air })
+    @requests.calling = :refused(if is_aiming { :holds_others_up } else { :robots_in_the_air })
     return none
   }
 
-  @asking = :not_asked
-  @calling = :not_calling
+  @requests = no_requests
   position
 }
 
@@ -196,11 +210,10 @@ pub fn Sitting.take_back(edit self) {
     identical(self, Sitting { shown: left, is_watching: false, set_aside: none })
   }
 
-  claim if old @can_take_back() { @asking == :not_asked and @calling == :not_calling }
+  claim if old @can_take_back() { @requests == no_requests }
 
   if not @can_take_back() { return }
-  @asking = :not_asked
-  @calling = :not_calling
+  @requests = no_requests
   if @set_aside.take() is some(left) {
     @shown = left
     @is_watching = false
@@ -219,30 +232,30 @@ spec fn Sitting.has_same_games(self, other: Sitting) -> Bool {
 // If this leaves the sitting looking, it's for the caller to find an answer and pass it to `hear`.
 pub fn Sitting.ask(edit self) {
   claim @has_same_games(old self)
-  claim if old @can_launch() { @asking != :not_asked } else { identical(self, old self) }
+  claim if old @can_launch() { @requests.asking != :not_asked } else { identical(self, old self) }
 
   if not @can_launch() { return }
-  @calling = :not_calling
-  if @asking != :not_asked { return }
-  @asking = :looking
+  @requests.calling = :not_calling
+  if @requests.asking != :not_asked { return }
+  @requests.asking = :looking
   @answer_if_ready()
 }
 
 pub fn Sitting.hear(edit self, take answer: Answer) {
   claim @has_same_games(old self)
-  claim if old @asking != :looking { identical(self, old self) }
+  claim if old @requests.asking != :looking { identical(self, old self) }
 
-  if @asking != :looking { return }
+  if @requests.asking != :looking { return }
   @shown.answer = answer
   @answer_if_ready()
 }
 
 // An answer may be found before the bridge has come to rest, and then it has to wait.
 fn Sitting.answer_if_ready(edit self) {
-  if @asking != :looking { return }
+  if @requests.asking != :looking { return }
   answer = @shown.answer else return
   if not answer.is_for(@shown.game) { return }
-  @asking = :answered
+  @requests.asking = :answered
   offered = answer.hint else return
   @shown.aim = offered.aim
   if not @shown.game.was_bridged { @shown.with_hints = true }
@@ -256,7 +269,7 @@ pub fn Sitting.hint(self) -> Outlook? {
       and (@shown.with_hints or @shown.game.was_bridged)
   }
 
-  if @asking != :answered { return none }
+  if @requests.asking != :answered { return none }
   answer = try @shown.answer
   answer.hint
 }
@@ -266,8 +279,8 @@ pub fn Sitting.hint(self) -> Outlook? {
 pub fn Sitting.advance(edit self) -> Score? {
   claim if result is not none { not @is_watching }
   claim if result is some(earned) and @shown.with_hints { not earned.meets(:par, @shown.game.site) }
-  claim if old @asking == :not_asked or @shown.game.is_bridged { @asking == :not_asked }
-  claim if @shown.game.is_bridged { @calling == :not_calling }
+  claim if old @requests.asking == :not_asked { @requests.asking == :not_asked }
+  claim if @shown.game.is_bridged { @requests == no_requests }
 
   // The game takes the same tick whether or not a hint has been asked for.
   claim @is_watching or identical(@shown.game, after_tick(old @shown.game))
@@ -275,11 +288,7 @@ pub fn Sitting.advance(edit self) -> Score? {
 
   earlier_phase = copy @shown.game.phase
   @shown.game.advance()
-  if @shown.game.is_bridged {
-    @asking = :not_asked
-    @calling = :not_calling
-  }
-
+  if @shown.game.is_bridged { @requests = no_requests }
   @answer_if_ready()
   if @is_watching {
     @shown.follow_plan()

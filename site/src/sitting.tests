@@ -113,7 +113,7 @@ test "an answer waits for the bridge to come to rest, and only then moves the ai
   sitting.hear(sitting.answer_with(onto_near_lip))
   expect not sitting.shown.game.is_at_rest()
   while not sitting.shown.game.is_at_rest() {
-    expect sitting.asking == :looking and sitting.hint() is none
+    expect sitting.requests.asking == :looking and sitting.hint() is none
     expect sitting.shown.aim != onto_near_lip and not sitting.shown.with_hints
     _ = sitting.advance()
   }
@@ -135,7 +135,7 @@ test "asking again answers at once, until the game has changed" {
 
   sitting.take_back()
   sitting.ask()
-  expect sitting.asking == :looking
+  expect sitting.requests.asking == :looking
 }
 
 test "a bridge that sags into a route ends the search, for free" {
@@ -145,9 +145,9 @@ test "a bridge that sags into a route ends the search, for free" {
   while not sitting.can_launch() { _ = sitting.advance() }
   sitting.ask()
   sitting.hear(hint.find(sitting.shown.game))
-  expect sitting.asking == :looking
+  expect sitting.requests.asking == :looking
   while not sitting.shown.game.was_bridged { _ = sitting.advance() }
-  expect sitting.asking == :not_asked
+  expect sitting.requests.asking == :not_asked
   expect sitting.come_to_rest().last()?.stars(:needle) == 3
 }
 
@@ -185,7 +185,7 @@ test "taking back a call gives exactly the game before it, whether that was at r
   _ = sitting.run(each(0, 30, 500))
   var uncalled = copy sitting
   expect sitting.call(furthest(sitting.shown.game.world, down))
-  expect sitting.shown.aim == onto_near_lip and sitting.calling == :not_calling
+  expect sitting.shown.aim == onto_near_lip and sitting.requests.calling == :not_calling
   _ = sitting.run(each(0, 500))
   sitting.take_back()
   expect sitting.snapshot() == uncalled.snapshot()
@@ -221,7 +221,7 @@ test "a call is refused if others hang by the robot, and nobody else is taken in
   before = copy sitting.shown
   sitting.start_choosing()
   expect sitting.choose(before.game.world.bodies[99].position, reach: 100.0) is none
-  expect sitting.calling == :refused(:holds_others_up) and sitting.shown == before
+  expect sitting.requests.calling == :refused(:holds_others_up) and sitting.shown == before
 }
 
 test "a call can tear a strained bridge, and the next is refused while robots are in the air" {
@@ -233,7 +233,7 @@ test "a call can tear a strained bridge, and the next is refused while robots ar
   while sitting.can_launch() and not sitting.shown.game.is_at_rest() { _ = sitting.advance() }
   torn = copy sitting.shown
   expect not sitting.click_on(furthest(torn.game.world, right))
-  expect sitting.calling == :refused(:robots_in_the_air) and sitting.shown == torn
+  expect sitting.requests.calling == :refused(:robots_in_the_air) and sitting.shown == torn
 
   _ = sitting.come_to_rest()
   expect sitting.shown.game.world.crew.tally().fallen == 3
@@ -272,11 +272,11 @@ test "a bridge that sags into a route ends the choosing" {
   while not sitting.can_launch() { _ = sitting.advance() }
   sitting.start_choosing()
   while not sitting.shown.game.was_bridged {
-    expect sitting.calling == :choosing
+    expect sitting.requests.calling == :choosing
     _ = sitting.advance()
   }
 
-  expect sitting.calling == :not_calling
+  expect sitting.requests.calling == :not_calling
 }
 
 test "choosing ends a search for free, and asking ends the choosing" {
@@ -284,11 +284,11 @@ test "choosing ends a search for free, and asking ends the choosing" {
   sitting.ask()
   sitting.start_choosing()
   sitting.hear(sitting.answer_with(closing_volley))
-  expect sitting.calling == :choosing and sitting.shown.aim == onto_near_lip
-  expect sitting.asking == :not_asked and not sitting.shown.with_hints
+  expect sitting.requests.calling == :choosing and sitting.shown.aim == onto_near_lip
+  expect sitting.requests.asking == :not_asked and not sitting.shown.with_hints
 
   sitting.ask()
-  expect sitting.calling == :not_calling and sitting.asking == :looking
+  expect sitting.requests.calling == :not_calling and sitting.requests.asking == :looking
 }
 
 test "a hint outlasts a refused call, but is dropped by one that's carried out" {
@@ -303,7 +303,7 @@ test "a hint outlasts a refused call, but is dropped by one that's carried out" 
   expect sitting.hint() is none and sitting.shown.aim == closing_volley and sitting.shown.with_hints
   _ = sitting.come_to_rest()
   sitting.ask()
-  expect sitting.asking == :looking
+  expect sitting.requests.asking == :looking
 }
 
 // `deliver` passes on the answer to the latest question, however out of date that has become.
@@ -377,7 +377,8 @@ test "whatever the player does, hints change no game, show only when they should
     }
 
     is_wanted = is_wanted and not alone.shown.game.is_bridged
-    expect (helped.asking != :not_asked) == is_wanted and helped.shown.with_hints == is_marked
+    expect (helped.requests.asking != :not_asked) == is_wanted
+      and helped.shown.with_hints == is_marked
     expect helped.snapshot() == alone.snapshot() and helped.shown.aim == alone.shown.aim
     expect helped.set_aside?.game == alone.set_aside?.game
   }
@@ -403,7 +404,7 @@ test "whatever the player does, choosing ends when it should and Z goes back a s
         sitting.start_choosing()
         is_choosing = is_choosing or (before.can_launch() and linked.size > 0)
       }
-      :stop_choosing => sitting.stop_choosing()
+      :stop_choosing => sitting.end_choosing_or_refusal()
       :click_on_sky => expect sitting.choose(Vector { y: -200.0 }, reach: 24.0) is none
       :click(place) => if linked.size > 0 and sitting.click_on(linked[place % linked.size]) {
         expect is_choosing and sitting.shown.aim == before.shown.aim
@@ -431,6 +432,6 @@ test "whatever the player does, choosing ends when it should and Z goes back a s
 
     goes_on = turn is :start_choosing | :move(:keep_aim | :wait(_) | :rest | :ask(_) | :deliver)
     is_choosing = is_choosing and goes_on
-    expect (sitting.calling == :choosing) == is_choosing
+    expect (sitting.requests.calling == :choosing) == is_choosing
   }
 }
