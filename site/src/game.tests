@@ -2,16 +2,10 @@ import random { Rng }
 import ./crew { Tally }
 import ./plans
 import ./score
-import ./support/games {
-  aim_near, any_aim, come_to_rest, furthest, game_after, game_with_broken_route, play, right,
-  thrown_by,
-}
+import ./support/games { aim_near, any_aim, come_to_rest, furthest, game_after, game_with_broken_route, play, right, thrown_by }
 import ./support/referee { Refereed }
 import ./support/scenes
-import ./support/volleys {
-  at_far_wall, heavy_high_road, heavy_long_drops, into_river, nine_volleys, strained_high_roads,
-  swinging_long_drop,
-}
+import ./support/volleys { at_far_wall, heavy_high_road, heavy_long_drops, into_river, nine_volleys, strained_high_roads, swinging_long_drop }
 
 test "a volley is ten robots" {
   var game = Game(:first_gap)
