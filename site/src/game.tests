@@ -1,11 +1,18 @@
 import random { Rng }
 import ./crew { Tally }
+import ./picture/flag
 import ./plans
 import ./score
-import ./support/games { aim_near, any_aim, come_to_rest, furthest, game_after, game_with_broken_route, play, right, thrown_by }
+import ./support/games {
+  aim_near, any_aim, come_to_rest, furthest, game_after, game_with_broken_route, play, right,
+  thrown_by,
+}
 import ./support/referee { Refereed }
 import ./support/scenes
-import ./support/volleys { at_far_wall, heavy_high_road, heavy_long_drops, into_river, nine_volleys, strained_high_roads, swinging_long_drop }
+import ./support/volleys {
+  at_far_wall, heavy_high_road, heavy_long_drops, into_river, nine_volleys, strained_high_roads,
+  swinging_long_drop,
+}
 
 test "a volley is ten robots" {
   var game = Game(:first_gap)
@@ -306,10 +313,9 @@ test summary_of_drawn_game {
   :fang      => (2311, 0, 0, 27476)
 }
 
-// The flag stands this far past the far lip.
 fn linked_beyond_flag(game: Game) -> Int {
-  flag = game.world.canyon.far_lip.x + 46.0
-  game.world.holders().count(id => game.world.bodies[id].position.x > flag)
+  foot = flag.foot_in(game.world.canyon)
+  game.world.holders().count(id => game.world.bodies[id].position.x > foot.x)
 }
 
 test "robots that roll onto the far ledge are across, and don't heap up there" {

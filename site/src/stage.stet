@@ -3,12 +3,9 @@ import browser
 import ./aim { Aim }
 import ./camera as cameras { Camera }
 import ./canyon { Site }
-import ./picture/crowd
-import ./picture/launcher
-import ./picture/outlines
-import ./picture/pen as draw { Pen }
+import ./layers
+import ./picture/pen as draw
 import ./picture/scenery
-import ./picture/sights
 import ./picture/sparks { Spark }
 import ./session
 import ./sound
@@ -61,30 +58,13 @@ fn animate(canvas: HTMLCanvasElement) {
     flourishes.extend(events.map(event => Spark { event }))
 
     pen = draw.start(canvas, camera_for(canvas)) else continue
-    paint_action(pen, flourishes, idle_clock(now))
+    layers.paint(pen, flourishes, idle_clock(now))
   }
 }
 
 // The fidgeting stops for someone who has asked their device for less motion.
 fn idle_clock(now: F64) -> F64 {
   if Window.matches_media("(prefers-reduced-motion: reduce)") { 0.0 } else { now / 1000.0 }
-}
-
-fn paint_action(pen: Pen, flourishes: [Spark], seconds: F64) {
-  game = session.game
-  sparks.paint_flag(pen, game.world.canyon.far_lip + at(46.0, 0.0), game.was_bridged, seconds)
-  launcher.paint_tower(pen)
-  crowd.paint_fallen(pen, game.world, seconds)
-  if game.phase == :aiming and session.hint is none {
-    sights.paint(pen, game.world, session.aim, seconds)
-  }
-
-  // The barrel mustn't hide a robot that the player might choose.
-  if session.is_choosing { launcher.paint_barrel(pen, session.aim) }
-  crowd.paint(pen, game.world, seconds)
-  if session.hint is some(hint) { outlines.paint(pen, hint.then.world) }
-  for spark in flourishes { sparks.paint(pen, spark) }
-  if not session.is_choosing { launcher.paint_barrel(pen, session.aim) }
 }
 
 // A drag works from the aim that it began with, so wandering out of range and back undoes itself.

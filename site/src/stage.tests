@@ -7,8 +7,14 @@ import ./forecast
 import ./game { Game }
 import ./hint
 import ./support/games { down, furthest, game_after, right }
-import ./support/playing { ask, click_at, launch, launch_each, open_after_two_volleys, open_game, pixel_of, point_at, set_aim, settings, skip, tally, win }
-import ./support/volleys { below_the_picture, far_back_on_ledge, into_river, nine_volleys, onto_near_lip, opening_volley, two_volleys }
+import ./support/playing {
+  ask, click_at, launch, launch_each, open_after_two_volleys, open_game, pixel_of, point_at,
+  set_aim, settings, skip, tally, win,
+}
+import ./support/volleys {
+  below_the_picture, far_back_on_ledge, into_river, nine_volleys, onto_near_lip, opening_volley,
+  two_volleys,
+}
 import ./world { World }
 
 with test_tabs

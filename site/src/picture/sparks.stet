@@ -36,18 +36,3 @@ pub fn paint(pen: Pen, spark: Spark) {
 
   pen.global_alpha = 1.0
 }
-
-// The flag on the far ledge is pale until there's a route.
-pub fn paint_flag(pen: Pen, foot: Vector, is_won: Bool, seconds: F64) {
-  top = foot + at(0.0, -74.0)
-  flutter = 3.0 * (seconds * 4.0).sin()
-  cloth = [
-    top,
-    top + at(18.0, 5.0 - flutter),
-    top + at(38.0, 12.0 + flutter),
-    top + at(18.0, 19.0 - flutter),
-    top + at(0.0, 25.0),
-  ]
-  draw.polygon(pen, cloth, if is_won { "#b6f078" } else { "#fff3e6" })
-  draw.line(pen, [foot, top], 3.5, "#57488a")
-}
