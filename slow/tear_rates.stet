@@ -8,7 +8,9 @@ import /site/src/game { Game }
 import /site/src/grips { RobotId }
 import /site/src/plans
 import /site/src/support/games { aim_near, come_to_rest }
-import /site/src/support/volleys { heavy_high_road, heavy_long_drops, strained_high_roads, swinging_fang, swinging_long_drop }
+import /site/src/support/volleys {
+  heavy_high_road, heavy_long_drops, strained_high_roads, swinging_fang, swinging_long_drop,
+}
 
 const games_per_bridge = 1000
 const stray = 5

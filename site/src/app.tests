@@ -7,17 +7,6 @@ import ./support/volleys { at_far_wall, into_river }
 
 with test_tabs
 
-test "there's red rock under each ledge, and a gap between them" {
-  tab = open_game()
-  for x in [100.0, 1180.0] {
-    rock = tab.color_at(css(".scenery"), x, 380.0)
-    expect rock.r > rock.b + 40
-  }
-
-  gap = tab.color_at(css(".scenery"), 540.0, 560.0)
-  expect gap.r < gap.b + 20
-}
-
 test "a volley at the far wall links ten, and one into the river loses ten" {
   tab = open_game()
   expect tally(tab) == at_the_start

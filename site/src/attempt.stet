@@ -20,8 +20,8 @@ pub data Attempt {
   aim: Aim,
   history: undo.History<Snapshot>,
   latest_step: Step = :volley,  // The first step is always a volley.
-  with_hints: Bool = false,  // This is outside the history, so taking back doesn't undo it.
-  answer: Answer? = none,    // The latest to be found, which may be for an earlier bridge.
+  with_hints: Bool = false,     // This is outside the history, so taking back doesn't undo it.
+  answer: Answer? = none,       // The latest to be found, which may be for an earlier bridge.
 }
 
 pub fn Attempt.new(site: Site) -> Attempt {

@@ -4,7 +4,9 @@ import ./canyon { Site }
 import ./crew { Tally }
 import ./plans
 import ./score
-import ./support/games { come_to_rest, down, furthest, game_after, game_with_torn_route, play, right }
+import ./support/games {
+  come_to_rest, down, furthest, game_after, game_with_torn_route, play, right,
+}
 import ./support/referee { Refereed }
 import ./support/scenes { empty_canyon, hang, pin }
 import ./support/volleys { at_far_wall, into_river, nine_volleys, onto_near_lip, opening_volley }

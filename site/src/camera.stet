@@ -16,6 +16,13 @@ const widest_margin = 40.0
 // `origin` is where the near lip is on the canvas, and `size` is the canvas's, both in CSS pixels.
 pub data Camera { size: Vector, origin: Vector, scale: F64 }
 
+// The view of a world on a canvas of this size, for painting it and for pointing at it.
+pub fn of(world: World, size: Vector, is_choosing: Bool) -> Camera {
+  usual = Camera(world.canyon, size)
+  if is_choosing { widened(usual, world) } else { usual }
+}
+
+// The usual view, which depends only on the canyon.
 pub fn Camera.new(canyon: Canyon, size: Vector) -> Camera {
   gap = canyon.far_lip.x
   top = min(-least_sky, canyon.far_lip.y - headroom)
@@ -26,8 +33,8 @@ pub fn Camera.new(canyon: Canyon, size: Vector) -> Camera {
 }
 
 // The usual view, widened to take in any linked robot that's even partly outside it.
-pub fn for_choosing(world: World, size: Vector) -> Camera {
-  usual = Camera(world.canyon, size)
+fn widened(usual: Camera, world: World) -> Camera {
+  size = usual.size
   (low, high) = (usual.top_left(), usual.bottom_right())
   left = low.x - widening(world, center => low.x - center.x)
   right = high.x + widening(world, center => center.x - high.x)

@@ -37,7 +37,7 @@ test "wherever the linked robots are, choosing shows them all, and moves the vie
   world.throw(99, at(0.0, 2500.0), Vector {})
 
   usual = Camera(site.canyon(), size)
-  choosing = for_choosing(world, size)
+  choosing = of(world, size, is_choosing: true)
   for center in centers { expect choosing.shows_robot(center, slack: 0.001) }
   expect choosing == usual or not centers.all(center => usual.shows_robot(center, slack: -0.001))
 }

@@ -64,7 +64,9 @@ view Tools() {
   live can_return = session.site_set_aside is not none
 
   <Tool
-    label={if @can_return { "Back to your game" } else { "Take back the {session.latest_step.name}" }}
+    label={
+      if @can_return { "Back to your game" } else { "Take back the {session.latest_step.name}" }
+    }
     class.inviting={@can_return}
     icon={icons.undo_2}
     disabled={not session.can_undo}

@@ -1,7 +1,9 @@
 import test_tabs { becomes_true, css, role }
 import ./aim { Aim }
 import ./support/games { game_with_broken_route }
-import ./support/playing { at_the_start, launch, launch_each, open_game, skip, tally, win, win_without_waiting }
+import ./support/playing {
+  at_the_start, launch, launch_each, open_game, skip, tally, win, win_without_waiting,
+}
 import ./support/volleys { at_far_wall, into_river }
 
 with test_tabs

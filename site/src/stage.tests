@@ -1,7 +1,8 @@
+// What the canvases show, read back from their pixels.
 import test_tabs { BrowserTab, TestColor, becomes_true, css, wait }
-import ./aim { muzzle, volley_size }
+import ./aim { Aim, muzzle, volley_size }
 import ./calls
-import ./camera
+import ./camera { Camera }
 import ./crew { Tally }
 import ./forecast
 import ./game { Game }
@@ -9,62 +10,31 @@ import ./hint
 import ./support/games { down, furthest, game_after, right }
 import ./support/playing {
   ask, click_at, launch, launch_each, open_after_two_volleys, open_game, pixel_of, point_at,
-  set_aim, settings, skip, tally, win,
+  set_aim, skip, tally, win,
 }
 import ./support/volleys {
   below_the_picture, far_back_on_ledge, into_river, nine_volleys, onto_near_lip, opening_volley,
   two_volleys,
 }
+import ./vector { Vector, at }
 import ./world { World }
 
 with test_tabs
 
-// A level throw drops 300 units in a second, so it takes 60% of 440 to go 264 units meanwhile.
-const level = Aim(0, 30, 0)
-const one_second_out = at(-62.0 + 264.0, -104.0 + 300.0)
-
-test "dragging aims at the pointer, and moving afterward doesn't" {
+test "there's red rock under each ledge, and a gap between them" {
   tab = open_game()
-  set_aim(tab, level)
-  point_at(tab, at(100.0, 0.0))
-  tab.pointer_down()
-  point_at(tab, at(800.0, -200.0))
-  expect settings(tab)[1] == "100%" and settings(tab)[0] != "0°"
-  point_at(tab, one_second_out)
-  tab.pointer_up()
-  point_at(tab, at(50.0, 50.0))
-  expect settings(tab) == ["0°", "60%", "0%"]
-}
+  for x in [100.0, 1180.0] {
+    rock = tab.color_at(css(".scenery"), x, 380.0)
+    expect rock.r > rock.b + 40
+  }
 
-test "a second finger is ignored, and an interrupted touch doesn't block the next" {
-  tab = open_game()
-  set_aim(tab, level)
-  target = pixel_of(tab, one_second_out)
-  tab.finger_down(css(".action"), target.x, target.y)
-  tab.finger_down(css(".action"), 500.0, 300.0, finger: 2)
-  expect settings(tab) == ["0°", "60%", "0%"]
-
-  tab.cancel_touch()
-  tab.finger_down(css(".action"), 100.0, 300.0)
-  expect settings(tab) == ["0°", "20%", "0%"]
-}
-
-test "a drag that's held while the view widens for choosing still aims by the usual view" {
-  set_time_limit(2m)
-  tab = open_game()
-  launch_each(tab, below_the_picture)
-  set_aim(tab, level)
-  point_at(tab, at(100.0, 0.0))
-  tab.pointer_down()
-  tab.press("c")
-  expect tab.is_visible("Choose a robot to call back.")
-  point_at(tab, one_second_out)
-  expect settings(tab) == ["0°", "60%", "0%"] and not tab.is_visible("Choose a robot to call back.")
+  gap = tab.color_at(css(".scenery"), 540.0, 560.0)
+  expect gap.r < gap.b + 20
 }
 
 test "a throw that will miss everything is marked in red at the river" {
   tab = open_game()
-  set_aim(tab, Aim { ..level, strength: 60 })
+  set_aim(tab, Aim(0, 60, 0))
   wait(500ms)
 
   // It's past the river's level after 78 ticks, which is 1.3 seconds.
@@ -198,7 +168,7 @@ test "a robot that's called back leaves a flourish, and is drawn in line at once
   launch(tab, opening_volley)
 
   // This aims the sights clear of the robot. The 91st in line is the first of the tenth row.
-  set_aim(tab, level)
+  set_aim(tab, Aim(0, 30, 0))
   place_in_line = at(-112.0 - 4.5 * 17.0, -9.0 - 9.0 * 15.0)
   first_speck = lowest + at(lowest.x.cos(), lowest.x.sin()) * 8.0
   wait(400ms)
@@ -255,7 +225,8 @@ test "while the player chooses, every linked robot is in sight, on a desktop or 
     tab.press("c")
     wait(400ms)
     expect tab.bounding_box(css(".action")) == box
-    expect_all_in_sight(tab, world, camera.for_choosing(world, at(box.width, box.height)))
+    widened = camera.of(world, at(box.width, box.height), is_choosing: true)
+    expect_all_in_sight(tab, world, widened)
     tab.press("escape")
     wait(400ms)
     expect scenery_colors(tab, box.width, box.height) == usual

@@ -5,8 +5,14 @@ import ../canyon { Site }
 import ../crew { Tally }
 import ../game { Game }
 import ../support/games { come_to_rest, down, furthest, game_after, right }
-import ../support/playing { after_two_volleys, at_the_start, click_at, launch, launch_each, open_after_two_volleys, open_game, pixel_of, point_at, settings, skip, tally }
-import ../support/volleys { below_the_picture, closing_volley, far_back_on_ledge, hanging_by_one, into_river, nine_volleys, onto_near_lip, opening_volley, torn_by_a_call, two_volleys }
+import ../support/playing {
+  after_two_volleys, at_the_start, click_at, launch, launch_each, open_after_two_volleys, open_game,
+  pixel_of, point_at, settings, skip, tally,
+}
+import ../support/volleys {
+  below_the_picture, closing_volley, far_back_on_ledge, hanging_by_one, into_river, nine_volleys,
+  onto_near_lip, opening_volley, torn_by_a_call, two_volleys,
+}
 import ../vector { Vector, at }
 
 with test_tabs

@@ -4,7 +4,10 @@ import ../aim { Aim }
 import ../crew { Tally }
 import ../hint
 import ../support/games { game_after }
-import ../support/playing { after_two_volleys, ask, at_the_start, launch, launch_each, open_after_two_volleys, open_game, set_aim, settings, skip, tally, win }
+import ../support/playing {
+  after_two_volleys, ask, at_the_start, launch, launch_each, open_after_two_volleys, open_game,
+  set_aim, settings, skip, tally, win,
+}
 import ../support/volleys { closing_volley, into_river, two_volleys }
 
 with test_tabs

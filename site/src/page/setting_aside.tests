@@ -1,7 +1,10 @@
 // Setting a game aside and bringing it back, as the player does it.
 import test_tabs { css, role, wait }
 import ../crew { Tally }
-import ../support/playing { after_two_volleys, at_the_start, launch, open_after_two_volleys, open_game, set_aim, settings, skip, tally }
+import ../support/playing {
+  after_two_volleys, at_the_start, launch, open_after_two_volleys, open_game, set_aim, settings,
+  skip, tally,
+}
 import ../support/volleys { closing_volley, into_river, opening_volley }
 
 with test_tabs
