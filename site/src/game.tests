@@ -304,7 +304,7 @@ fn summary_of_drawn_game(site: Site) -> (Int, Int, Int, Int) {
   (world.tick, world.crew.tally().across, world.crew.tally().fallen, places)
 }
 
-// These were recorded before there were calls, which mustn't change a game that has none.
+// These are recorded, so they notice any change to how a game plays.
 test summary_of_drawn_game {
   :first_gap => (4552, 95, 5, 42951)
   :needle    => (3124, 100, 0, 59400)

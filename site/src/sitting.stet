@@ -60,7 +60,7 @@ pub type Sitting {
   }
   // No request outlasts a step that's made or taken back, whichever action does that.
   claim every pub method {
-    identical(@shown.history, old @shown.history) or @requests == no_requests
+    identical(@shown.history, old @shown.history) or @has_no_requests()
   }
   // Only a hint marks a game, and the mark only leaves the page when the game does.
   claim every pub method {
@@ -76,7 +76,7 @@ pub type Sitting {
 pub fn Sitting.new() -> Sitting { Sitting { shown: Attempt(:first_gap) } }
 
 pub fn Sitting.set_aim(edit self, wanted: Aim) {
-  claim @shown.aim == old @shown.aim or @requests == no_requests
+  claim @shown.aim == old @shown.aim or @has_no_requests()
 
   if @is_watching or wanted == @shown.aim { return }
   @shown.aim = wanted
@@ -87,7 +87,7 @@ pub fn Sitting.can_launch(self) -> Bool { @shown.game.phase == :aiming and not @
 
 pub fn Sitting.launch(edit self) {
   claim if old @can_launch() {
-    @set_aside is none and @requests == no_requests
+    @set_aside is none and @has_no_requests()
   } else {
     identical(self, old self)
   }
@@ -107,7 +107,7 @@ pub fn Sitting.take_back(edit self) {
     identical(self, Sitting { shown: left, is_watching: false, set_aside: none })
   }
 
-  claim if old @can_take_back() { @requests == no_requests }
+  claim if old @can_take_back() { @has_no_requests() }
 
   if not @can_take_back() { return }
   @requests = no_requests
@@ -125,7 +125,7 @@ pub fn Sitting.advance(edit self) -> Score? {
   claim if result is not none { not @is_watching }
   claim if result is some(earned) and @shown.with_hints { not earned.meets(:par, @shown.game.site) }
   claim if old @requests.asking == :not_asked { @requests.asking == :not_asked }
-  claim if @shown.game.is_bridged { @requests == no_requests }
+  claim if @shown.game.is_bridged { @has_no_requests() }
 
   // The game takes the same tick whether or not a hint has been asked for.
   claim @is_watching or identical(@shown.game, after_tick(old @shown.game))

@@ -51,7 +51,7 @@ pub fn Sitting.choose(edit self, point: Vector, reach: F64) -> Vector? {
     after_take_back(self).shown.latest_step == old @shown.latest_step
   }
 
-  claim if result is not none { @requests == no_requests }
+  claim if result is not none { @has_no_requests() }
 
   if @requests.calling != :choosing { return none }
   id = calls.nearest_linked(@shown.game.world, point, reach) else {

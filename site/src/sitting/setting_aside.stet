@@ -4,7 +4,8 @@ part of sitting
 
 pub fn Sitting.visit(edit self, site: Site) {
   claim identical(@set_aside, old @game_in_progress())
-  claim @requests == no_requests and not @shown.with_hints
+  claim @has_no_requests()
+  claim not @shown.with_hints
 
   left = replace(edit @shown, Attempt(site))
   if not @is_watching and left.game.volleys > 0 and left.game.phase != :over { @set_aside = left }
@@ -14,7 +15,8 @@ pub fn Sitting.visit(edit self, site: Site) {
 
 pub fn Sitting.start_over(edit self) {
   claim identical(@set_aside, old @game_in_progress())
-  claim @requests == no_requests and not @shown.with_hints
+  claim @has_no_requests()
+  claim not @shown.with_hints
 
   @visit(@shown.game.site)
 }

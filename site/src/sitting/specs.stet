@@ -10,6 +10,10 @@ spec fn Sitting.game_in_progress(self) -> Attempt? {
   }
 }
 
+spec fn Sitting.has_no_requests(self) -> Bool {
+  @requests.asking == :not_asked and @requests.calling == :not_calling
+}
+
 spec fn Sitting.has_same_games(self, other: Sitting) -> Bool {
   identical(@shown.game, other.shown.game)
     and identical(@shown.history, other.shown.history)
