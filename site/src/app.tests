@@ -34,6 +34,7 @@ test "choosing a canyon starts afresh there, with its own rocks" {
   expect needle.r > needle.b + 40
 }
 
+// This is the game that README.md begins with.
 test "the advice follows the game from the first volley to the last robot" {
   set_time_limit(2m)
   tab = open_game()
@@ -57,6 +58,8 @@ test "the advice follows the game from the first volley to the last robot" {
   expect tab.is_disabled("Launch")
   expect becomes_true(20s, () => tab.is_visible("The bridge is unpicking itself from behind."))
   expect becomes_true(20s, () => tab.is_visible("Everyone who could cross has crossed."))
+  expect becomes_true(10s, () => tab.is_visible("All hundred across!"))
+  expect tab.count(css(".result .met")) == 3
 }
 
 test "a volley can be taken back, even in mid-air" {
